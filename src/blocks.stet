@@ -1,0 +1,20 @@
+// The blocks that the neighborhood is divided into.
+import error
+import json { Json }
+import server/db { Tx }
+import server/http { Created }
+import server/verbs { Verbs }
+import ./access { Block, Organizer }
+import ./fields { Name }
+
+pub fn add_routes(edit router: http.Router<Text>) { router.change("POST /blocks", add_block) }
+
+data NewBlock is Json { name: Name }
+
+fn add_block(organizer: Organizer, edit tx: Tx, new: NewBlock) -> Created<Block> {
+  added = tx.execute_one<Block>("""
+    insert into {access.blocks_to_edit(organizer)} (name) values ({new.name})
+    on conflict (name) do nothing returning *
+    """)
+  Created(added else fail error.conflict("A block already has that name.", code: "name_taken"))
+}
