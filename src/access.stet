@@ -44,6 +44,20 @@ pub Blocks is row_ids.Table {
   fn column() -> row_ids.Column { Blocks.whole().ids_in("id") }
 }
 
+pub fn blocks() -> sql.Rows<Block> { Blocks.readable() }
+
 pub fn blocks_to_edit(organizer: Organizer) -> sql.Writable<Blocks, sql.Everyone> {
   Blocks.whole().for_staff(organizer)
+}
+
+pub type Households {}
+Households is tables.Shared { name = "household" }
+
+pub Households is row_ids.Table {
+  Key = Int
+  fn column() -> row_ids.Column { Households.whole().ids_in("id") }
+}
+
+pub fn households_to_edit(organizer: Organizer) -> sql.Writable<Households, sql.Everyone> {
+  Households.whole().for_staff(organizer)
 }

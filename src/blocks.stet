@@ -1,13 +1,20 @@
 // The blocks that the neighborhood is divided into.
 import error
 import json { Json }
-import server/db { Tx }
-import server/http { Created }
+import server/db { Page, Tx }
+import server/http { Created, SignedIn }
 import server/verbs { Verbs }
 import ./access { Block, Organizer }
-import ./fields { Name }
+import ./fields { Name, Paging }
 
-pub fn add_routes(edit router: http.Router<Text>) { router.change("POST /blocks", add_block) }
+pub fn add_routes(edit router: http.Router<Text>) {
+  router.read("GET /blocks", list_blocks)
+  router.change("POST /blocks", add_block)
+}
+
+fn list_blocks(_: SignedIn<Text>, paging: Paging) -> Page<Block> {
+  db.page<Block>(access.blocks(), "id", paging.page())
+}
 
 data NewBlock is Json { name: Name }
 

@@ -17,5 +17,20 @@ pub Migrations is db.Schema {
       "create_block",
       "create table block (id bigserial primary key, name text not null unique)",
     ),
+    db.step(
+      "create_household",
+      """
+        create table household (
+          id bigserial primary key,
+          name text not null,
+          block_id bigint not null references block,
+          address text not null,
+          phone text not null,
+          languages text[] not null check (cardinality(languages) > 0),
+          max_calls bigint not null check (max_calls >= 0),
+          needs_assistance boolean not null);
+        create index household_by_block on household (block_id, id)
+        """,
+    ),
   ]
 }

@@ -1,5 +1,5 @@
 // Helpers for tests that run the real server beside an empty database, on a simulated network.
-import json
+import json { Json }
 import keys { FakeKeys }
 import server/scenarios { TestClient, as_user }
 
@@ -18,4 +18,18 @@ pub fn admin() -> TestClient { with_token("admin", admin_token) }
 
 pub fn add_block(name: Str) -> Int {
   admin().post("/blocks", json.object().put("name", name).finish()).int_at("id")
+}
+
+pub data Home is Json {
+  name: Text,
+  block_id: Int = 1,
+  address: Text = "1-2-3",
+  phone: Text = "03-0000-0000",
+  languages: List<Text> = ["ja"],
+  max_calls: Int = 0,
+  needs_assistance: Bool = false,
+}
+
+pub fn add_household(home: Home) -> Int {
+  admin().post("/households", json.encode(home)).int_at("id")
 }
