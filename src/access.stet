@@ -1,13 +1,16 @@
 // Who is calling, and which rows they may reach. A statement takes each table from one of these
 // functions, so a handler can't forget the rule.
 
+import error
 import json { Json }
 import keys
 import sql { Row }
 import server/auth
-import server/http { Staff }
+import server/db { Tx }
+import server/http { SignedIn, Staff }
 import server/row_ids { Id }
 import server/tables
+import server/verbs
 
 // ## Callers
 
@@ -18,15 +21,36 @@ pub Role is Row
 
 pub type Organizer = Staff<Text>
 
-// The organizer who signs in with ADMIN_TOKEN.
-pub const admin_id = 1
+// Anyone with an account. They make the calls of `household_id`, and lead `block_id`.
+pub check Member { pub account: Account }
 
+pub Member is verbs.Caller<Text> {
+  checks = ["account"]
+  fn admit(take by: SignedIn<Text>, _given: (), edit tx: Tx) -> Member {
+    account = tx.one<Account>("select * from {Accounts.readable(by.owner())}")
+    Member { account: account else fail error.new(401, "That account has been removed.") }
+  }
+}
+
+// A migration adds this account, which is an organizer's.
+const admin_id = 1
+
+data TokenOwner is Row { id: Int, role: Role }
+
+// The admin's token is a setting. Every other is stored, as its hash.
 pub fn sign_in(request: http.SignInRequest, admin_token: keys.Key) -> auth.SignIn<Text> {
   proof = auth.verify_key("ADMIN_TOKEN", request.bearer(), admin_token) catch e {
     return auth.key_unavailable(e)
   }
 
-  auth.by_proof_lookup(proof, _ => :found("{admin_id}", Int(Role.organizer)))
+  if proof is not none {
+    return auth.by_proof_lookup(proof, _ => :found("{admin_id}", Int(Role.organizer)))
+  }
+
+  auth.by_hash(request.bearer(), hash => {
+    owner = Accounts.whole().find_by_token<TokenOwner>("token_hash", hash) else return :unknown
+    :found("{owner.id}", Int(owner.role))
+  })
 }
 
 // ## Tables
@@ -60,4 +84,29 @@ pub Households is row_ids.Table {
 
 pub fn households_to_edit(organizer: Organizer) -> sql.Writable<Households, sql.Everyone> {
   Households.whole().for_staff(organizer)
+}
+
+pub type Accounts {}
+
+pub data Account is Json, Row {
+  id: Id<Accounts>,
+  name: Text,
+  role: Role,
+  household_id: Int?,
+  block_id: Int?,
+}
+
+Accounts is tables.OfMember {
+  name = "account"
+  member_column = "id"
+}
+
+pub Accounts is row_ids.Table {
+  Key = Int
+  fn column() -> row_ids.Column { Accounts.whole().ids_in("id") }
+}
+
+// The admin's is left out, so that it can't be removed, or get a token that outlasts ADMIN_TOKEN.
+pub fn accounts_to_edit(organizer: Organizer) -> sql.Writable<Accounts, sql.Everyone> {
+  Accounts.whole().for_staff(organizer).where("id <> {admin_id}")
 }

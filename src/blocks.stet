@@ -25,3 +25,8 @@ fn add_block(organizer: Organizer, edit tx: Tx, new: NewBlock) -> Created<Block>
     """)
   Created(added else fail error.conflict("A block already has that name.", code: "name_taken"))
 }
+
+// Refuses a request whose `block_id` names no block.
+pub fn check_exists(edit tx: Tx, block_id: Int) {
+  _ = error.check_field("block_id", tx.find<Block>(access.blocks(), block_id), "isn't a block")
+}

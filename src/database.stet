@@ -32,5 +32,21 @@ pub Migrations is db.Schema {
         create index household_by_block on household (block_id, id)
         """,
     ),
+    db.step(
+      "create_account",
+      """
+        create table account (
+          id bigserial primary key,
+          name text not null,
+          role text not null check (role in ('resident', 'leader', 'organizer')),
+          household_id bigint references household on delete cascade,
+          block_id bigint references block,
+          token_hash bytea unique,
+          check (role <> 'resident' or household_id is not null),
+          check ((role = 'leader') = (block_id is not null)));
+        create index account_by_household on account (household_id);
+        insert into account (name, role) values ('admin', 'organizer')
+        """,
+    ),
   ]
 }

@@ -8,6 +8,7 @@ import server/row
 import server/row_ids { Id }
 import server/verbs { Verbs }
 import ./access { Block, Households, Organizer }
+import ./blocks
 import ./fields { Address, Languages, MaxCalls, Name, Paging, Phone }
 
 pub fn add_routes(edit router: http.Router<Text>) {
@@ -57,7 +58,7 @@ fn show_household(organizer: Organizer, id: Int) -> Household {
 
 fn add_household(organizer: Organizer, edit tx: Tx, new: Details) -> Created<Household> {
   rows = access.households_to_edit(organizer)
-  check_block(edit tx, new.block_id)
+  blocks.check_exists(edit tx, new.block_id)
   if row.required(tx.one<Int>("select count(*) from {rows}")) >= max_households {
     fail error.conflict("The register is full.", code: "register_full")
   }
@@ -81,7 +82,7 @@ fn edit_household(
   rows = access.households_to_edit(organizer)
   stored = error.found(tx.find<Editable>(rows, id))
   details = patch.applied_to(stored.details)
-  check_block(edit tx, details.block_id)
+  blocks.check_exists(edit tx, details.block_id)
 
   tx.save(rows, stored, Editable { id, details })
   row.required(tx.find<Household>(rows, id))
@@ -89,8 +90,4 @@ fn edit_household(
 
 fn remove_household(organizer: Organizer, edit tx: Tx, id: Int) {
   tx.must_change("delete from {access.households_to_edit(organizer)} where id = {id}")
-}
-
-fn check_block(edit tx: Tx, id: Int) {
-  _ = error.check_field("block_id", tx.find<Block>(access.blocks(), id), "isn't a block")
 }

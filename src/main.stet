@@ -12,11 +12,13 @@ import server/http
 import ./access { Role }
 import ./blocks
 import ./database
+import ./accounts
 import ./households
 
 fn add_routes(edit router: http.Router<Text>) {
   blocks.add_routes(edit router)
   households.add_routes(edit router)
+  accounts.add_routes(edit router)
   router.health("/healthz", () => true)
 }
 

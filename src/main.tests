@@ -3,7 +3,7 @@ import json
 import server/db { Schema }
 import server/scenarios { anonymous }
 import server/test_db
-import ./scene { Home, add_block, add_household, admin, with_token }
+import ./scene { Home, add_block, add_household, add_leader, add_resident, admin, with_token }
 
 with scenarios
 with Keys, KeyChecks = scene.fake_keys()
@@ -59,5 +59,63 @@ test "a household needs a real block, a language and a sensible limit" {
       expect admin().post("/households", json.encode(home)).status() == 400
       expect admin().patch("/households/{id}", json.encode(home)).status() == 400
     }
+  })
+}
+
+// ## Accounts
+
+test "only organizers keep the register and hand out tokens" {
+  with_server(() => {
+    home = add_household(Home { name: "Sato", block_id: add_block("North") })
+    (sato, leader) = (add_resident("sato", home), add_leader("leader", 1))
+    expect sato.get("/me").int_at("household_id") == home
+    expect leader.get("/me").int_at("block_id") == 1
+
+    for client in [sato, leader] {
+      expect client.get("/blocks").status() == 200
+      for path in ["/households", "/households/1", "/accounts"] {
+        expect client.get(path).status() == 403
+      }
+
+      for path in ["/blocks", "/households", "/accounts", "/accounts/2/token"] {
+        expect client.post(path, "").status() == 403
+      }
+
+      expect client.patch("/households/1", `{"max_calls":9}`).status() == 403
+      expect client.delete("/households/1").status() == 403
+      expect client.delete("/accounts/2").status() == 403
+    }
+  })
+}
+
+test "a token ends when it's replaced, or its account or household is removed" {
+  with_server(() => {
+    home = add_household(Home { name: "Sato", block_id: add_block("North") })
+    clients = ["replaced", "removed", "moved"].map(name => add_resident(name, home))
+    expect admin().post("/accounts/2/token", "").status() == 201
+    expect admin().delete("/accounts/3").status() == 204
+    expect clients.map(client => client.get("/me").status()) == [401, 401, 200]
+
+    expect admin().delete("/households/{home}").status() == 204
+    expect clients[2].get("/me").status() == 401
+
+    expect admin().delete("/accounts/1").status() == 404
+    expect admin().post("/accounts/1/token", "").status() == 404
+  })
+}
+
+test "a resident needs a household, and a leader a block" {
+  with_server(() => {
+    _ = add_block("North")
+    refused = [
+      `{"name":"a","role":"resident"}`,
+      `{"name":"a","role":"resident","household_id":1}`,
+      `{"name":"a","role":"leader"}`,
+      `{"name":"a","role":"leader","block_id":2}`,
+      `{"name":"a","role":"organizer","block_id":1}`,
+    ]
+
+    for body in refused { expect admin().post("/accounts", body).status() == 400 }
+    expect admin().post("/accounts", `{"name":"a","role":"organizer"}`).status() == 201
   })
 }

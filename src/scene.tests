@@ -33,3 +33,16 @@ pub data Home is Json {
 pub fn add_household(home: Home) -> Int {
   admin().post("/households", json.encode(home)).int_at("id")
 }
+
+fn add_account(name: Str, take fields: json.Writer) -> TestClient {
+  id = admin().post("/accounts", fields.put("name", name).finish()).int_at("id")
+  with_token(name, admin().post("/accounts/{id}/token", "").text_at("token"))
+}
+
+pub fn add_resident(name: Str, household_id: Int) -> TestClient {
+  add_account(name, json.object().put("role", "resident").put("household_id", household_id))
+}
+
+pub fn add_leader(name: Str, block_id: Int) -> TestClient {
+  add_account(name, json.object().put("role", "leader").put("block_id", block_id))
+}
