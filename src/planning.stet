@@ -1,0 +1,103 @@
+// Drawing the tree at the start of a drill.
+part of tree
+
+// Every household is in the tree, and just those that were confirmed count as reached.
+spec fn is_plan_for(tree: Tree, register: Map<Int, Profile>, confirmed_safe: Set<Int>) -> Bool {
+  (every id, _ in register { tree.entries.has(id) }) and every id, entry in tree.entries {
+    register.get(id) == entry.profile
+      and if confirmed_safe.has(id) {
+        entry.status == :reached
+      } else {
+        entry.status is :assigned | :no_caller
+      }
+  }
+}
+
+// Nothing has changed, except that some households which had no caller now have one.
+spec fn only_placed(before: Tree, after: Tree) -> Bool {
+  (every id, _ in after.entries { before.entries.has(id) }) and every id, was in before.entries {
+    after.entries.get(id) is some(now)
+      and now.profile == was.profile
+      and (now.status == was.status or was.status == :no_caller and now.status == :assigned)
+  }
+}
+
+// Plans who calls whom, starting from the households that are confirmed to be safe.
+pub fn plan(register: Map<Int, Profile>, confirmed_safe: Set<Int>) -> Tree {
+  claim is_sound(result)
+  claim is_plan_for(result, register, confirmed_safe)
+  claim none_overlooked(result, [:reached, :assigned])
+
+  var tree = without_callers(register, confirmed_safe)
+  tree.place_all(min_calls: 1)
+  tree.place_all(min_calls: 0)
+  tree
+}
+
+fn without_callers(register: Map<Int, Profile>, confirmed_safe: Set<Int>) -> Tree {
+  claim is_sound(result)
+  claim is_plan_for(result, register, confirmed_safe)
+
+  var tree = Tree {}
+  for id, profile in register {
+    invariant every _, entry in tree.entries {
+      entry.caller_id is none and entry.calls == 0 and entry.status != :assigned
+    }
+
+    status: Status = if confirmed_safe.has(id) { :reached } else { :no_caller }
+    tree.entries[id] = Entry { profile, status }
+  }
+
+  tree
+}
+
+// Finds callers for the households that can make at least `min_calls`. It goes round until nothing
+// changes, since one may have to wait for a volunteer who shares their language to be placed.
+fn Tree.place_all(edit self, min_calls: Int) {
+  proved require is_sound(self)
+  claim is_sound(self) and only_placed(old self, self)
+  claim if min_calls == 0 { none_overlooked(self, [:reached, :assigned]) }
+
+  loop {
+    invariant is_sound(self) and only_placed(old self, self)
+
+    if not @place_each(@in_order_of_need(entry => entry.profile.max_calls >= min_calls)) { return }
+  }
+}
+
+// Returns whether any of these households got a caller.
+fn Tree.place_each(edit self, ids: [Int]) -> Bool {
+  proved require is_sound(self) and every id in ids { @entries.has(id) }
+  claim is_sound(self) and only_placed(old self, self)
+  claim result or identical(self, old self)
+  claim result or every id in ids { not is_overlooked(self, @entries[id], [:reached, :assigned]) }
+
+  var has_placed = false
+  for at, id in ids {
+    invariant is_sound(self) and only_placed(old self, self)
+    invariant has_placed or identical(self, old self)
+    invariant has_placed or every done in ids[..at] {
+      not is_overlooked(self, @entries[done], [:reached, :assigned])
+    }
+
+    if @entries[id].status != :no_caller { continue }
+    caller_id = @best_caller(@entries[id], [:reached, :assigned]) else continue
+    @place(id, caller_id)
+    has_placed = true
+  }
+
+  has_placed
+}
+
+fn Tree.place(edit self, id: Int, caller_id: Int) {
+  proved require is_sound(self)
+  proved require @entries.get(id) is some(callee)
+    and callee.status == :no_caller
+    and @entries.get(caller_id) is some(caller)
+    and caller.can_call(callee)
+    and caller.status is :reached | :assigned
+  claim is_sound(self) and only_placed(old self, self)
+
+  @entries[id].tier = @entries[caller_id].tier + 1
+  @assign(id, caller_id)
+}

@@ -1,0 +1,186 @@
+// One drill's calling tree, as a plain value. Nothing here reads the database or the clock.
+part planning
+
+import json { Json }
+import sql { Row }
+
+// A household with a status that `needs_knock` is on the door-knock list. It has `no_caller` if
+// nobody suitable has room to call it.
+pub table Status | needs_knock: Bool {
+  reached        | false
+  assigned       | false
+  no_caller      | true
+  no_answer      | true
+  needs_help     | true
+}
+
+pub Status is Json
+pub Status is Row
+
+// What the register said of a household when it entered the drill.
+pub data Profile { block_id: Int, languages: List<Text>, max_calls: Size, needs_assistance: Bool }
+pub Profile is Row
+
+// A household's place in the tree.
+pub data Entry {
+  profile: Profile,
+  status: Status = :no_caller,
+  caller_id: Int? = none,  // Who is to call it. That stays once they've called.
+  calls: Size = 0,         // How many calls it has been given, whether or not it has made them.
+  tier: Size = 0,          // How many calls from the top it was in the plan.
+}
+
+pub Entry is Row
+
+// The keys are the households' ids.
+pub data Tree { entries: Map<Int, Entry> = Map() }
+
+// ## The rules
+
+spec fn can_talk(a: Profile, b: Profile) -> Bool {
+  any language in a.languages { b.languages.has(language) }
+}
+
+// An assigned household has one caller, who is another household with a language in common.
+spec fn callers_fit(tree: Tree) -> Bool {
+  every id, entry in tree.entries {
+    match entry.caller_id {
+      some(caller_id) => entry.status != :no_caller
+        and caller_id != id
+        and tree.entries.get(caller_id) is some(caller)
+        and can_talk(caller.profile, entry.profile)
+      none => entry.status != :assigned
+    }
+  }
+}
+
+// Nobody has more calls than they can manage.
+spec fn loads_fit(tree: Tree) -> Bool {
+  every id, entry in tree.entries {
+    entry.calls == tree.entries.values().count(other => other.caller_id == id)
+      and entry.calls <= entry.profile.max_calls
+  }
+}
+
+// A household only waits for one that has no report yet if that's nearer the top. So no households
+// wait for each other in a circle.
+spec fn has_no_circle(tree: Tree) -> Bool {
+  every _, entry in tree.entries {
+    if entry.status == :assigned
+        and entry.caller_id is some(caller_id)
+        and tree.entries.get(caller_id) is some(caller)
+        and caller.status is :assigned | :no_caller {
+      caller.tier < entry.tier
+    }
+  }
+}
+
+// Nobody waits for a call from a household that's on the door-knock list.
+spec fn none_stranded(tree: Tree) -> Bool {
+  every _, entry in tree.entries {
+    if entry.status == :assigned
+        and entry.caller_id is some(caller_id)
+        and tree.entries.get(caller_id) is some(caller) {
+      caller.status is :reached | :assigned
+    }
+  }
+}
+
+// This much holds even while a branch is being moved.
+spec fn is_consistent(tree: Tree) -> Bool {
+  callers_fit(tree) and loads_fit(tree) and has_no_circle(tree)
+}
+
+pub spec fn is_sound(tree: Tree) -> Bool { is_consistent(tree) and none_stranded(tree) }
+
+// This household has no caller, though one with one of these statuses has room and could talk to
+// it.
+spec fn is_overlooked(tree: Tree, entry: Entry, statuses: [Status]) -> Bool {
+  entry.status == :no_caller and any _, caller in tree.entries {
+    statuses.has(caller.status)
+      and caller.calls < caller.profile.max_calls
+      and can_talk(caller.profile, entry.profile)
+  }
+}
+
+spec fn none_overlooked(tree: Tree, statuses: [Status]) -> Bool {
+  every _, entry in tree.entries { not is_overlooked(tree, entry, statuses) }
+}
+
+// ## Giving out calls
+
+fn share_language(a: Profile, b: Profile) -> Bool {
+  claim result == can_talk(a, b)
+
+  a.languages.any(language => b.languages.has(language))
+}
+
+fn Entry.can_call(self, callee: Entry) -> Bool {
+  @calls < @profile.max_calls and share_language(@profile, callee.profile)
+}
+
+// The caller with the lowest rank is chosen.
+fn Entry.rank_as_caller(self, callee: Entry) -> (Bool, Bool, Bool, Int, Int) {
+  // Those who speak another language are saved for the households that need it.
+  speaks_another = @profile.languages.any(language => not callee.profile.languages.has(language))
+
+  // A last call is saved for a stranded branch. With a limit of 2, that would leave a single chain.
+  is_last_call = @profile.max_calls >= 3 and @calls == @profile.max_calls - 1
+
+  (speaks_another, is_last_call, @profile.block_id != callee.profile.block_id, @tier, @calls)
+}
+
+// Returns the best caller for `callee` among the households that have one of these statuses.
+fn Tree.best_caller(self, callee: Entry, statuses: [Status]) -> Int? {
+  claim match result {
+    some(id) =>
+      @entries.get(id) is some(caller) and statuses.has(caller.status) and caller.can_call(callee)
+    none => every _, caller in @entries {
+      not (statuses.has(caller.status) and caller.can_call(callee))
+    }
+  }
+
+  var best: ((Bool, Bool, Bool, Int, Int), Int)? = none
+  for id, caller in @entries {
+    if not (statuses.has(caller.status) and caller.can_call(callee)) { continue }
+    candidate = (caller.rank_as_caller(callee), id)
+    if best is some(earlier) and earlier < candidate { continue }
+    best = candidate
+  }
+
+  best.map(found => found.1)
+}
+
+// Returns the households that pass `test`, in the order that they get callers. Volunteers are
+// first, since each makes room for others, and then those who need assistance.
+fn Tree.in_order_of_need(self, test: pure fn(Entry) -> Bool) -> List<Int> {
+  claim every id: Int {
+    result.has(id) == (@entries.get(id) is some(entry) and test(entry))
+  }
+
+  @entries.keys().filter(id => test(@entries[id])).sorted_by(id => {
+    profile = @entries[id].profile
+    (-profile.max_calls, not profile.needs_assistance, id)
+  })
+}
+
+fn Tree.assign(edit self, id: Int, caller_id: Int) {
+  proved require is_consistent(self)
+  proved require @entries.get(id) is some(callee)
+    and callee.status == :no_caller
+    and @entries.get(caller_id) is some(caller)
+    and caller.can_call(callee)
+    and (caller.status == :reached or caller.status == :assigned and caller.tier < callee.tier)
+
+  claim is_consistent(self)
+  claim @entries.get(id) == Entry { ..(old @entries)[id], status: :assigned, caller_id }
+  claim @entries.get(caller_id)
+    == Entry { ..(old @entries)[caller_id], calls: (old @entries)[caller_id].calls + 1 }
+  claim every other: Int {
+    other == id or other == caller_id or @entries.get(other) == (old @entries).get(other)
+  }
+
+  @entries[id].status = :assigned
+  @entries[id].caller_id = caller_id
+  @entries[caller_id].calls += 1
+}
