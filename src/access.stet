@@ -110,3 +110,40 @@ pub Accounts is row_ids.Table {
 pub fn accounts_to_edit(organizer: Organizer) -> sql.Writable<Accounts, sql.Everyone> {
   Accounts.whole().for_staff(organizer).where("id <> {admin_id}")
 }
+
+pub type Drills {}
+Drills is tables.Shared { name = "drill" }
+
+pub Drills is row_ids.Table {
+  Key = Int
+  fn column() -> row_ids.Column { Drills.whole().ids_in("id") }
+}
+
+pub fn drills() -> sql.Rows<Drills> { Drills.rows().read_only() }
+
+pub fn drills_to_edit(organizer: Organizer) -> sql.Writable<Drills, sql.Everyone> {
+  Drills.whole().for_staff(organizer)
+}
+
+pub type Entries {}
+Entries is tables.Shared { name = "entry" }
+
+// An organizer oversees all of a drill's households, and a leader those who live in their block.
+pub fn overseen_entries(member: Member, drill_id: Int) -> sql.Rows<Entries> {
+  entries = Entries.rows().where("drill_id = {drill_id}").read_only()
+  match member.account.role {
+    :organizer => entries
+    :leader => entries.where("""
+      household_id in (
+        select home.id from {Households.rows()} home where home.block_id = {member.account.block_id})
+      """)
+    :resident => fail error.forbidden()
+  }
+}
+
+// ## For the tree
+// A change to a tree may touch any household, whoever asked for it. package.stet lets only
+// tree_store.stet call these.
+
+pub fn households_for_tree() -> sql.Rows<Households> { Households.rows().read_only() }
+pub fn entries_for_tree() -> sql.Writable<Entries, sql.Everyone> { Entries.rows() }

@@ -48,5 +48,28 @@ pub Migrations is db.Schema {
         insert into account (name, role) values ('admin', 'organizer')
         """,
     ),
+    // An entry has no foreign key to its household, since an ended drill outlasts those who move.
+    db.step(
+      "create_drill",
+      """
+        create table drill (
+          id bigserial primary key,
+          name text not null,
+          started_at timestamptz not null default now(),
+          ended_at timestamptz);
+        create unique index one_open_drill on drill ((true)) where ended_at is null;
+
+        create table entry (
+          drill_id bigint not null references drill,
+          household_id bigint not null,
+          status text not null
+            check (status in ('reached', 'assigned', 'no_caller', 'no_answer', 'needs_help')),
+          caller_id bigint check (status <> 'assigned' or caller_id is not null),
+          calls bigint not null check (calls >= 0),
+          tier bigint not null,
+          primary key (drill_id, household_id));
+        create index entry_by_caller on entry (drill_id, caller_id)
+        """,
+    ),
   ]
 }

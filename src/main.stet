@@ -12,6 +12,7 @@ import server/http
 import ./access { Role }
 import ./blocks
 import ./database
+import ./drills
 import ./accounts
 import ./households
 
@@ -19,6 +20,7 @@ fn add_routes(edit router: http.Router<Text>) {
   blocks.add_routes(edit router)
   households.add_routes(edit router)
   accounts.add_routes(edit router)
+  drills.add_routes(edit router)
   router.health("/healthz", () => true)
 }
 

@@ -1,9 +1,13 @@
 // These tests run the real server beside an empty database, on a simulated network and clock.
 import json
+import tasks
 import server/db { Schema }
 import server/scenarios { anonymous }
 import server/test_db
-import ./scene { Home, add_block, add_household, add_leader, add_resident, admin, with_token }
+import ./scene {
+  Home, add_block, add_household, add_leader, add_resident, admin, shown_tree, start_sample_drill,
+  with_token,
+}
 
 with scenarios
 with Keys, KeyChecks = scene.fake_keys()
@@ -117,5 +121,37 @@ test "a resident needs a household, and a leader a block" {
 
     for body in refused { expect admin().post("/accounts", body).status() == 400 }
     expect admin().post("/accounts", `{"name":"a","role":"organizer"}`).status() == 201
+  })
+}
+
+// ## Drills
+
+test "a drill starts with everyone reached, assigned or on the door-knock list" {
+  with_server(() => {
+    start_sample_drill()
+    expect shown_tree() == "reached 1 1 2 3 4 4 no_caller"
+    expect admin().get("/drills/1").json_at("households")
+      == `{"reached":1,"assigned":6,"door_knock":1}`
+
+    // A leader sees their own block, and a resident only that there's a drill.
+    (leader, endo) = (add_leader("leader", 2), add_resident("endo", 5))
+    expect leader.get("/drills/1").json_at("households")
+      == `{"reached":0,"assigned":2,"door_knock":1}`
+    expect leader.get("/drills/1/households").int_at("items.size") == 3
+    expect endo.get("/drills").text_at("items.0.name") == "September"
+    expect endo.get("/drills/1/households").status() == 403
+    expect leader.post("/drills", `{"name":"Mine","confirmed_safe":[3]}`).status() == 403
+  })
+}
+
+test "a drill starts from real households, and only one is open at a time" {
+  with_server(() => {
+    _ = add_household(Home { name: "Sato", block_id: add_block("North") })
+    expect admin().post("/drills", `{"name":"a","confirmed_safe":[]}`).status() == 400
+    expect admin().post("/drills", `{"name":"a","confirmed_safe":[1,2]}`).status() == 400
+
+    body = `{"name":"a","confirmed_safe":[1]}`
+    expect tasks.map_index(3, _ => admin().post("/drills", body).status()).sorted()
+      == [201, 409, 409]
   })
 }

@@ -46,3 +46,36 @@ pub fn add_resident(name: Str, household_id: Int) -> TestClient {
 pub fn add_leader(name: Str, block_id: Int) -> TestClient {
   add_account(name, json.object().put("role", "leader").put("block_id", block_id))
 }
+
+// Registers this neighborhood, where those in [brackets] live in block 2, and starts drill 1.
+//
+//     1 Abe ─┬─ 2 Baba ─── 4 Doi ─┬─ 6 Fujii
+//            │                    └─ 7 Goto, who needs assistance
+//            └─ [3 Chiba] ─ [5 Endo]        [8 Hoang], with whom nobody shares a language
+pub fn start_sample_drill() {
+  for name in ["North", "South"] { _ = add_block(name) }
+  homes = [
+    Home { name: "Abe", max_calls: 3 },
+    Home { name: "Baba", max_calls: 2, languages: ["ja", "en"] },
+    Home { name: "Chiba", max_calls: 2, block_id: 2 },
+    Home { name: "Doi", max_calls: 2, languages: ["en", "ko"] },
+    Home { name: "Endo", block_id: 2 },
+    Home { name: "Fujii", languages: ["ko"] },
+    Home { name: "Goto", languages: ["ko"], needs_assistance: true },
+    Home { name: "Hoang", languages: ["vi"], block_id: 2 },
+  ]
+
+  for home in homes { _ = add_household(home) }
+  expect admin().post("/drills", `{"name":"September","confirmed_safe":[1]}`).int_at("id") == 1
+}
+
+// Shows each household's caller if it's assigned, and otherwise its status.
+pub fn shown_tree(drill_id: Int = 1) -> Text {
+  reply = admin().get("/drills/{drill_id}/households")
+  List
+    .filled_by(reply.int_at("items.size"), at => {
+      status = reply.text_at("items.{at}.status")
+      if status == "assigned" { reply.json_at("items.{at}.caller_id") } else { status }
+    })
+    .join(" ")
+}

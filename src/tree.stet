@@ -17,7 +17,7 @@ pub table Status | needs_knock: Bool {
 pub Status is Json
 pub Status is Row
 
-// What the register said of a household when it entered the drill.
+// What the register says of a household.
 pub data Profile { block_id: Int, languages: List<Text>, max_calls: Size, needs_assistance: Bool }
 pub Profile is Row
 

@@ -1,0 +1,74 @@
+// Starting a drill, and following how it goes.
+import error
+import json { Json }
+import sql { Row }
+import server/db { Page, Tx }
+import server/http { Created, SignedIn }
+import server/row
+import server/row_ids { Id }
+import server/verbs { Verbs }
+import ./access { Drills, Member, Organizer }
+import ./fields { Name, Paging }
+import ./tree { Status }
+import ./tree_store
+
+pub fn add_routes(edit router: http.Router<Text>) {
+  router.read("GET /drills", list_drills)
+  router.query("GET /drills/:drill_id", show_progress)
+  router.query("GET /drills/:drill_id/households", list_households)
+  router.change("POST /drills", start_drill)
+}
+
+pub data Drill is Json, Row { id: Id<Drills>, name: Text, started_at: Moment, ended_at: Moment? }
+
+pub fn find(edit tx: Tx, drill_id: Int) -> Drill {
+  error.found(tx.find<Drill>(access.drills(), drill_id))
+}
+
+pub fn open_drill_id(edit tx: Tx) -> Int? {
+  tx.one<Int>("select id from {access.drills()} where ended_at is null")
+}
+
+fn list_drills(_: SignedIn<Text>, paging: Paging) -> Page<Drill> {
+  db.page<Drill>(access.drills(), "id desc", paging.page())
+}
+
+type HouseholdIds = List<Int> where not it.is_empty(), "must list at least one household"
+data NewDrill is Json { name: Name, confirmed_safe: HouseholdIds }
+
+fn start_drill(organizer: Organizer, edit tx: Tx, new: NewDrill) -> Created<Drill> {
+  if open_drill_id(edit tx) is not none {
+    fail error.conflict("Another drill is still open.", code: "drill_open")
+  }
+
+  drill = row.required(
+    tx.execute_one<Drill>(
+      "insert into {access.drills_to_edit(organizer)} (name) values ({new.name}) returning *"
+    )
+  )
+  tree_store.start(edit tx, drill.id.value, Set.of(new.confirmed_safe))
+  Created(drill)
+}
+
+data Counts is Json { reached: Int, assigned: Int, door_knock: Int }
+data Progress is Json { drill: Drill, households: Counts }
+
+fn show_progress(member: Member, edit tx: Tx, drill_id: Int) -> Progress {
+  drill = find(edit tx, drill_id)
+  statuses = tx.all<Status>("select status from {access.overseen_entries(member, drill_id)}")
+  households = Counts {
+    reached: statuses.count(status => status == :reached),
+    assigned: statuses.count(status => status == :assigned),
+    door_knock: statuses.count(status => status.needs_knock),
+  }
+
+  Progress { drill, households }
+}
+
+data Place is Json, Row { household_id: Int, status: Status, caller_id: Int?, calls: Int }
+
+fn list_households(member: Member, edit tx: Tx, drill_id: Int, paging: Paging) -> Page<Place> {
+  entries = access.overseen_entries(member, drill_id)
+  _ = find(edit tx, drill_id)
+  tx.page<Place>(entries, "household_id", paging.page())
+}
