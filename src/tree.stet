@@ -1,5 +1,5 @@
 // One drill's calling tree, as a plain value. Nothing here reads the database or the clock.
-part planning
+part handover, planning, reporting
 
 import json { Json }
 import sql { Row }

@@ -55,3 +55,71 @@ test "a thousand households with a volunteer in every three are at most ten call
   tree = planned(List.filled_by(1000, id => home(if id % 3 == 0 { 5 } else { 0 }, "ja", id / 20)))
   expect tree.entries.all((_, entry) => not entry.status.needs_knock and entry.tier <= 10)
 }
+
+// ## Handing over
+
+// 0 ─┬─ 1 ─── 3 ─┬─ 5
+//    │           └─ 6
+//    └─ 2 ─── 4
+fn sample() -> Tree {
+  planned([
+    home(3),
+    home(2, "ja en"),
+    home(2, block_id: 2),
+    home(2, "en ko"),
+    home(block_id: 2),
+    home(0, "ko"),
+    home(0, "ko", needs_assistance: true),
+  ])
+}
+
+fn Tree.report(edit self, household_id: Int, outcome: Outcome, caller_id: Int?) -> Text {
+  @record(Report { household_id, outcome, caller_id })
+  @shown()
+}
+
+expect sample().shown() == "reached 0 0 1 2 3 3"
+
+test "a stranded branch moves whole to a reached household with room" {
+  var tree = planned([home(3), home(3), home(3), home(2, "ja ko"), home(0, "ko"), home(0, "ko")])
+  expect tree.shown() == "reached 0 0 1 3 3"
+  expect tree.report(1, :no_answer, 0) == "reached no_answer 0 0 3 3"
+}
+
+test "a branch that nobody can take needs knocks, until a suitable household is reached" {
+  var tree = sample()
+  expect tree.report(1, :no_answer, 0) == "reached no_answer 0 no_caller 2 no_caller no_caller"
+  expect tree.report(1, :safe, 0) == "reached reached 0 1 2 no_caller no_caller"
+  expect tree.report(3, :safe, 1) == "reached reached 0 reached 2 3 3"
+}
+
+test "a call that met silence counts toward its caller's limit, and one never made doesn't" {
+  var tree = planned([home(1), home(), home()])
+  expect tree.report(1, :no_answer, 0) == "reached no_answer no_caller"
+
+  tree = planned([home(1), home(), home()])
+  expect tree.report(1, :no_answer, none) == "reached no_answer 0"
+}
+
+test "a household that isn't reached yet may make its own calls, but takes over no others" {
+  var tree = planned([home(2), home(5), home(5), home(), home()])
+  expect tree.shown() == "reached 0 0 1 2"
+  expect tree.report(3, :safe, 1) == "reached 0 0 reached 2"
+  expect tree.report(2, :no_answer, 0) == "reached 0 no_answer reached no_caller"
+  expect tree.report(1, :safe, 0) == "reached reached no_answer reached 1"
+}
+
+test "a reached caller who then goes silent loses the calls that they haven't made" {
+  var tree = sample()
+  _ = tree.report(2, :safe, 0)
+  expect tree.report(2, :no_answer, none) == "reached 0 no_answer 1 0 3 3"
+  expect tree.report(4, :safe, 2) fails :not_your_call
+}
+
+test "only a visit clears a request for help" {
+  var tree = sample()
+  expect tree.report(4, :needs_help, 2) == "reached 0 0 1 needs_help 3 3"
+  expect tree.report(4, :safe, 2) fails :needs_a_visit
+  expect tree.report(4, :no_answer, none) == "reached 0 0 1 needs_help 3 3"
+  expect tree.report(4, :safe, none) == "reached 0 0 1 reached 3 3"
+}

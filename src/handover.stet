@@ -1,0 +1,178 @@
+// Moving the branches that are stranded, and finding callers for households that have none.
+part of tree
+
+// ## The rules
+
+// What may happen to a household that no report was about.
+spec fn is_fair_move(was: Entry, now: Entry, after: Tree) -> Bool {
+  now.profile == was.profile and match was.status {
+    // What was reported stands.
+    :reached | :no_answer | :needs_help =>
+      now.status == was.status and now.caller_id == was.caller_id
+    :no_caller => now.status == :no_caller or has_reached_caller(now, after)
+    // It stays with its caller unless they're on the door-knock list. So a branch moves whole.
+    :assigned => now.status == :assigned and now.caller_id == was.caller_id
+      or is_stranded(was, after) and (now.status == :no_caller or has_reached_caller(now, after))
+  }
+}
+
+spec fn has_reached_caller(entry: Entry, tree: Tree) -> Bool {
+  entry.status == :assigned
+    and entry.caller_id is some(caller_id)
+    and tree.entries.get(caller_id) is some(caller)
+    and caller.status == :reached
+}
+
+spec fn is_stranded(entry: Entry, tree: Tree) -> Bool {
+  entry.status == :assigned
+    and entry.caller_id is some(caller_id)
+    and tree.entries.get(caller_id) is some(caller)
+    and caller.status is not :reached | :assigned
+}
+
+// No household is added or lost, and each but `reported` has moved fairly, if at all.
+spec fn moved_fairly(before: Tree, after: Tree, reported: Int?) -> Bool {
+  (every id, _ in after.entries { before.entries.has(id) }) and every id, was in before.entries {
+    after.entries.get(id) is some(now) and (id == reported or is_fair_move(was, now, after))
+  }
+}
+
+// ## Handing over
+
+// Finds a reached caller, if there's a suitable one, for each household that needs one.
+pub fn Tree.settle(edit self) {
+  proved require is_consistent(self)
+  claim is_sound(self) and none_overlooked(self, [:reached])
+  claim moved_fairly(old self, self, none)
+
+  @offer_uncalled()
+
+  // If nobody can take a branch, its head goes on the door-knock list. That strands the branches
+  // below it, and the next round offers those.
+  loop {
+    invariant is_consistent(self) and moved_fairly(old self, self, none)
+    invariant none_overlooked(self, [:reached])
+
+    stranded = @in_order_of_need(entry => @has_lost_caller(entry))
+    if stranded.is_empty() { return }
+    for id in stranded {
+      invariant is_consistent(self) and moved_fairly(old self, self, none)
+      invariant none_overlooked(self, [:reached])
+
+      if @has_lost_caller(@entries[id]) {
+        // Only the head of a branch changes callers. Those below it keep theirs.
+        spec before = self
+        @release(id)
+        @offer(id)
+        proof stays_fair(old self, before, self, id)
+        proof makes_no_room(before, self, id)
+      }
+    }
+  }
+}
+
+fn Tree.offer_uncalled(edit self) {
+  proved require is_consistent(self)
+  claim is_consistent(self) and none_overlooked(self, [:reached])
+  claim only_uncalled_moved(old self, self)
+
+  uncalled = @in_order_of_need(entry => entry.status == :no_caller)
+  for at, id in uncalled {
+    invariant is_consistent(self) and only_uncalled_moved(old self, self)
+    invariant every other, entry in @entries {
+      uncalled[at..].has(other) or not is_overlooked(self, entry, [:reached])
+    }
+
+    if @entries[id].status != :no_caller { continue }
+    spec before = self
+    @offer(id)
+    proof makes_no_room(before, self, id)
+  }
+}
+
+fn Tree.has_lost_caller(self, entry: Entry) -> Bool {
+  claim result == is_stranded(entry, self)
+
+  entry.status == :assigned
+    and entry.caller_id is some(caller_id)
+    and @entries.get(caller_id) is some(caller)
+    and caller.status.needs_knock
+}
+
+fn Tree.offer(edit self, id: Int) {
+  proved require is_consistent(self) and @entries.get(id)?.status == :no_caller
+  claim is_consistent(self) and found_caller_or_none(old self, self, id)
+  claim not is_overlooked(self, @entries[id], [:reached])
+
+  if @best_caller(@entries[id], [:reached]) is some(caller_id) { @assign(id, caller_id) }
+}
+
+// Takes a call that hasn't been made away from its caller.
+fn Tree.release(edit self, id: Int) {
+  proved require is_consistent(self) and @entries.get(id)?.status == :assigned
+  claim is_consistent(self)
+  claim @entries.get(id) == Entry { ..(old @entries)[id], status: :no_caller, caller_id: none }
+  claim every other: Int {
+    other == id
+      or @entries.get(other) == match (old @entries).get(other) {
+        some(was) if other == (old @entries)[id].caller_id => Entry { ..was, calls: was.calls - 1 }
+        unchanged => unchanged
+      }
+  }
+
+  caller_id = @entries[id].caller_id else panic("an assigned household has a caller")
+  @entries[id].status = :no_caller
+  @entries[id].caller_id = none
+  @entries[caller_id].calls -= 1
+}
+
+// ## For the proofs
+
+spec fn only_uncalled_moved(before: Tree, after: Tree) -> Bool {
+  (every id, _ in after.entries { before.entries.has(id) }) and every id, was in before.entries {
+    after.entries.get(id) is some(now)
+      and now.profile == was.profile
+      and (now.status == was.status and now.caller_id == was.caller_id
+        or was.status == :no_caller
+          and (now.status == :no_caller or has_reached_caller(now, after)))
+  }
+}
+
+// This household now has a reached caller or none, and the others differ only in their loads.
+spec fn found_caller_or_none(before: Tree, after: Tree, id: Int) -> Bool {
+  (every other, _ in after.entries { before.entries.has(other) })
+    and every other, was in before.entries {
+      after.entries.get(other) is some(now)
+        and now.profile == was.profile
+        and if other == id {
+          now.status == :no_caller or has_reached_caller(now, after)
+        } else {
+          now.status == was.status
+            and now.caller_id == was.caller_id
+            and (was.status != :reached or now.calls >= was.calls)
+        }
+    }
+}
+
+proof fn stays_fair(first: Tree, before: Tree, after: Tree, id: Int) {
+  require moved_fairly(first, before, none) and found_caller_or_none(before, after, id)
+  require before.entries.get(id) is some(was) and is_stranded(was, before)
+  claim moved_fairly(first, after, none)
+
+  prove every _, entry in first.entries {
+    not is_stranded(entry, before) or is_stranded(entry, after)
+  }
+
+  prove every _, entry in before.entries {
+    not has_reached_caller(entry, before) or has_reached_caller(entry, after)
+  }
+}
+
+proof fn makes_no_room(before: Tree, after: Tree, id: Int) {
+  require found_caller_or_none(before, after, id)
+  claim every other, now in after.entries {
+    other == id
+      or is_overlooked(before, before.entries[other], [:reached])
+      or not is_overlooked(after, now, [:reached])
+  }
+}
