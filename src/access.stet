@@ -11,6 +11,7 @@ import server/http { SignedIn, Staff }
 import server/row_ids { Id }
 import server/tables
 import server/verbs
+import ./tree { Status }
 
 // ## Callers
 
@@ -20,6 +21,10 @@ pub Role is Json
 pub Role is Row
 
 pub type Organizer = Staff<Text>
+
+pub fn account_id(organizer: Organizer) -> Int {
+  organizer.id.to_int() else panic("sign_in names a caller by their account's id")
+}
 
 // Anyone with an account. They make the calls of `household_id`, and lead `block_id`.
 pub check Member { pub account: Account }
@@ -141,9 +146,41 @@ pub fn overseen_entries(member: Member, drill_id: Int) -> sql.Rows<Entries> {
   }
 }
 
+// An organizer may stand in for any caller, such as one who phones their results in.
+pub fn check_speaks_for(member: Member, caller_id: Int) {
+  claim succeeds == (member.account.role == :organizer or member.account.household_id == caller_id)
+
+  if member.account.role == :organizer { return }
+  if member.account.household_id != caller_id { fail error.forbidden() }
+}
+
+// A household's details, with where it stands in a drill.
+pub data Contact is Row {
+  household_id: Int,
+  name: Text,
+  phone: Text,
+  languages: List<Text>,
+  needs_assistance: Bool,
+  status: Status,
+}
+
+// The households that a caller has called, or is to call.
+pub fn callees(member: Member, drill_id: Int, caller_id: Int) -> sql.Rows<Contact> {
+  check_speaks_for(member, caller_id)
+  """
+    select household_id, name, phone, languages, needs_assistance, status
+    from {Entries.rows()} join {Households.rows()} on household.id = entry.household_id
+    where drill_id = {drill_id} and caller_id = {caller_id}
+    """
+}
+
+pub type Reports {}
+Reports is tables.Shared { name = "report" }
+
 // ## For the tree
 // A change to a tree may touch any household, whoever asked for it. package.stet lets only
 // tree_store.stet call these.
 
 pub fn households_for_tree() -> sql.Rows<Households> { Households.rows().read_only() }
 pub fn entries_for_tree() -> sql.Writable<Entries, sql.Everyone> { Entries.rows() }
+pub fn reports_for_tree() -> sql.Writable<Reports, sql.Everyone> { Reports.rows() }

@@ -1,5 +1,6 @@
 // The tables. `stet test` checks every statement in the program against them.
 import server/db
+import server/db_rules
 import server/idempotency_sql
 
 pub type Migrations {}
@@ -69,6 +70,32 @@ pub Migrations is db.Schema {
           tier bigint not null,
           primary key (drill_id, household_id));
         create index entry_by_caller on entry (drill_id, caller_id)
+        """,
+    ),
+    db.step(
+      "create_report",
+      """
+        create table report (
+          id bigserial primary key,
+          drill_id bigint not null,
+          household_id bigint not null,
+          outcome text not null check (outcome in ('safe', 'needs_help', 'no_answer')),
+          caller_id bigint,
+          account_id bigint not null,
+          reported_at timestamptz not null default now(),
+          foreign key (drill_id, household_id) references entry);
+        create index report_by_household on report (drill_id, household_id, id)
+        """,
+    ),
+    db_rules.on_update("report_is_final", "report", "false"),
+    db_rules.always(
+      "reached_only_if_reported_safe",
+      "entry",
+      """
+        (status = 'reached') = coalesce((
+          select outcome = 'safe' from report
+          where report.drill_id = entry.drill_id and report.household_id = entry.household_id
+          order by report.id desc limit 1), false)
         """,
     ),
   ]

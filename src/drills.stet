@@ -25,6 +25,12 @@ pub fn find(edit tx: Tx, drill_id: Int) -> Drill {
   error.found(tx.find<Drill>(access.drills(), drill_id))
 }
 
+pub fn check_open(edit tx: Tx, drill_id: Int) {
+  if find(edit tx, drill_id).ended_at is not none {
+    fail error.conflict("That drill has ended.", code: "drill_ended")
+  }
+}
+
 pub fn open_drill_id(edit tx: Tx) -> Int? {
   tx.one<Int>("select id from {access.drills()} where ended_at is null")
 }
@@ -46,7 +52,12 @@ fn start_drill(organizer: Organizer, edit tx: Tx, new: NewDrill) -> Created<Dril
       "insert into {access.drills_to_edit(organizer)} (name) values ({new.name}) returning *"
     )
   )
-  tree_store.start(edit tx, drill.id.value, Set.of(new.confirmed_safe))
+  tree_store.start(
+    edit tx,
+    drill.id.value,
+    Set.of(new.confirmed_safe),
+    access.account_id(organizer),
+  )
   Created(drill)
 }
 

@@ -12,6 +12,7 @@ import server/http
 import ./access { Role }
 import ./blocks
 import ./database
+import ./calls
 import ./drills
 import ./accounts
 import ./households
@@ -21,6 +22,7 @@ fn add_routes(edit router: http.Router<Text>) {
   households.add_routes(edit router)
   accounts.add_routes(edit router)
   drills.add_routes(edit router)
+  calls.add_routes(edit router)
   router.health("/healthz", () => true)
 }
 

@@ -1,12 +1,13 @@
 // These tests run the real server beside an empty database, on a simulated network and clock.
+import error
 import json
 import tasks
-import server/db { Schema }
+import server/db { Db, Schema }
 import server/scenarios { anonymous }
 import server/test_db
 import ./scene {
-  Home, add_block, add_household, add_leader, add_resident, admin, shown_tree, start_sample_drill,
-  with_token,
+  Home, add_block, add_household, add_leader, add_resident, admin, call, listed, shown_tree,
+  start_sample_drill, with_token,
 }
 
 with scenarios
@@ -153,5 +154,69 @@ test "a drill starts from real households, and only one is open at a time" {
     body = `{"name":"a","confirmed_safe":[1]}`
     expect tasks.map_index(3, _ => admin().post("/drills", body).status()).sorted()
       == [201, 409, 409]
+  })
+}
+
+// ## Calls
+
+test "a silent household's branch goes to one that has been reached" {
+  with_server(() => {
+    start_sample_drill()
+    (abe, chiba) = (add_resident("abe", 1), add_resident("chiba", 3))
+    expect chiba.get("/drills/1/callers/3/calls").json_at("items")
+      == `[{"household_id":5,"name":"Endo","phone":"03-0000-0000","languages":["ja"],"status":"assigned"}]`
+
+    expect call(abe, 1, 2, "safe").text_at("status") == "reached"
+    expect call(abe, 1, 3, "no_answer").text_at("status") == "no_answer"
+    expect shown_tree() == "reached reached no_answer 2 1 4 4 no_caller"
+    expect listed(abe.get("/drills/1/callers/1/calls")) == [5, 2, 3]
+
+    // Chiba's call was taken away, so they no longer see it, and can't report it.
+    expect listed(chiba.get("/drills/1/callers/3/calls")).is_empty()
+    expect call(chiba, 3, 5, "safe").text_at("code") == "not_your_call"
+
+    // Chiba rings back.
+    expect call(abe, 1, 3, "safe").text_at("status") == "reached"
+  })
+}
+
+test "only a household's own caller, or an organizer in their name, reports on it" {
+  with_server(() => {
+    start_sample_drill()
+    (abe, baba, leader) = (add_resident("abe", 1), add_resident("baba", 2), add_leader("leader", 1))
+    for client in [baba, leader] {
+      expect client.get("/drills/1/callers/1/calls").status() == 403
+      expect call(client, 1, 2, "safe").status() == 403
+    }
+
+    for id in [1, 4, 8, 99] {
+      expect call(abe, 1, id, "safe").text_at("code") == "not_your_call"
+    }
+
+    expect call(abe, 1, 2, "").status() == 400
+    expect abe.post("/drills/1/callers/1/calls", `{"household_id":2}`).status() == 400
+    expect abe.get("/drills/2/callers/1/calls").status() == 404
+    expect shown_tree() == "reached 1 1 2 3 4 4 no_caller"
+
+    expect call(admin(), 1, 2, "needs_help").text_at("status") == "needs_help"
+    expect call(abe, 1, 2, "safe").text_at("code") == "needs_a_visit"
+  })
+}
+
+test "the database refuses to mark a household as reached with no report that it's safe" {
+  with_server(() => {
+    start_sample_drill()
+    _ = call(admin(), 1, 2, "safe")
+    _ = call(admin(), 1, 2, "no_answer")
+    with db.Pool = db.new_pool(), Db = test_db.of_scene() {
+      for id in [2, 3] {
+        expect db.execute(
+          "update entry set status = 'reached' where household_id = {id}"
+        ) fails error.Error { status: 500, .. }
+      }
+
+      expect db.execute("update report set outcome = 'safe'") fails error.Error { status: 500, .. }
+      expect db.execute("update entry set tier = tier where household_id = 2") == 1
+    }
   })
 }

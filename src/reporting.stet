@@ -7,6 +7,7 @@ pub Outcome is Row
 
 // A report with no caller is from a knock on the door.
 pub data Report { household_id: Int, outcome: Outcome, caller_id: Int? }
+pub Report is Row
 
 pub type Refusal = unknown_household | not_your_call | needs_a_visit
 

@@ -1,7 +1,7 @@
 // Helpers for tests that run the real server beside an empty database, on a simulated network.
 import json { Json }
 import keys { FakeKeys }
-import server/scenarios { TestClient, as_user }
+import server/scenarios { Reply, TestClient, as_user }
 
 const admin_token: Str = "the admin's token for tests"
 
@@ -67,6 +67,19 @@ pub fn start_sample_drill() {
 
   for home in homes { _ = add_household(home) }
   expect admin().post("/drills", `{"name":"September","confirmed_safe":[1]}`).int_at("id") == 1
+}
+
+fn report_body(household_id: Int, outcome: Str) -> Text {
+  json.object().put("household_id", household_id).put("outcome", outcome).finish()
+}
+
+pub fn call(client: TestClient, caller_id: Int, household_id: Int, outcome: Str) -> Reply {
+  client.post("/drills/1/callers/{caller_id}/calls", report_body(household_id, outcome))
+}
+
+// Returns the `household_id` of each of a list's items.
+pub fn listed(reply: Reply) -> List<Int> {
+  List.filled_by(reply.int_at("items.size"), at => reply.int_at("items.{at}.household_id"))
 }
 
 // Shows each household's caller if it's assigned, and otherwise its status.

@@ -1,15 +1,16 @@
 // The only code that writes a drill's tree. An entry's profile isn't stored with it, but is read
 // from the register.
 import error
+import json { Json }
 import sql { Row }
 import server/db { Tx }
 import ./access
-import ./tree { Entry, Profile, Status, Tree }
+import ./tree { Entry, Profile, Refusal, Report, Status, Tree }
 
 data Registered is Row { id: Int, profile: Profile }
 
 // Plans the tree of a new drill.
-pub fn start(edit tx: Tx, drill_id: Int, confirmed_safe: Set<Int>) {
+pub fn start(edit tx: Tx, drill_id: Int, confirmed_safe: Set<Int>, account_id: Int) {
   households = tx.all<Registered>("""
     select id, block_id, languages, max_calls, needs_assistance from {access.households_for_tree()}
     """)
@@ -19,6 +20,50 @@ pub fn start(edit tx: Tx, drill_id: Int, confirmed_safe: Set<Int>) {
   }
 
   save(edit tx, drill_id, Tree {}, tree.plan(register, confirmed_safe))
+  reports = confirmed_safe.keys()
+    .map(household_id => Report { household_id, outcome: :safe, caller_id: none })
+  log(edit tx, drill_id, reports, account_id)
+}
+
+pub data Recorded is Json { household_id: Int, status: Status }
+
+pub fn record(edit tx: Tx, drill_id: Int, report: Report, account_id: Int) -> Recorded {
+  stored = load(edit tx, drill_id)
+  if not stored.is_valid() { fail error.other("the tree of drill {drill_id} is damaged") }
+
+  var changed = copy stored
+  changed.record(report) catch reason { fail explain(reason) }
+  save(edit tx, drill_id, stored, changed)
+  log(edit tx, drill_id, [report], account_id)
+  Recorded {
+    household_id: report.household_id,
+    status: changed.entries[report.household_id].status,
+  }
+}
+
+fn explain(reason: Refusal) -> error.Error {
+  match reason {
+    :unknown_household => error.not_found()
+    :not_your_call =>
+      error.conflict("That household isn't on this caller's list.", code: "not_your_call")
+    :needs_a_visit => error.conflict(
+      "They asked for help, so someone has to go to the door.",
+      code: "needs_a_visit",
+    )
+  }
+}
+
+data Loaded is Row { id: Int, entry: Entry }
+
+// Every change reads the whole tree, so two that overlap conflict, and one of them runs again.
+fn load(edit tx: Tx, drill_id: Int) -> Tree {
+  rows = tx.all<Loaded>("""
+    select id, block_id, languages, max_calls, needs_assistance, status, caller_id, calls, tier
+    from {access.entries_for_tree()}
+      join {access.households_for_tree()} on household.id = entry.household_id
+    where drill_id = {drill_id}
+    """)
+  Tree { entries: Map.of(rows, row => (row.id, row.entry)) }
 }
 
 data EntryRow is Row {
@@ -46,4 +91,11 @@ fn save(edit tx: Tx, drill_id: Int, stored: Tree, changed: Tree) {
       status = excluded.status, caller_id = excluded.caller_id, calls = excluded.calls,
       tier = excluded.tier
     """)
+}
+
+data ReportRow is Row { drill_id: Int, report: Report, account_id: Int }
+
+fn log(edit tx: Tx, drill_id: Int, reports: [Report], account_id: Int) {
+  rows = reports.map(report => ReportRow { drill_id, report, account_id })
+  _ = tx.insert_all(access.reports_for_tree(), rows)
 }

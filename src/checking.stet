@@ -1,0 +1,45 @@
+// Testing a tree that comes from the database. The proofs start from a sound one.
+part of tree
+
+pub fn Tree.is_valid(self) -> Bool {
+  claim result == is_sound(self)
+
+  calls_given = @count_calls()
+  @entries.all((id, entry) => {
+    entry.calls == (calls_given.get(id) else 0)
+      and entry.calls <= entry.profile.max_calls
+      and @has_valid_caller(id, entry)
+  })
+}
+
+// Returns how many calls each caller has been given.
+fn Tree.count_calls(self) -> Map<Int, Int> {
+  claim every id: Int {
+    (result.get(id) else 0) == @entries.values().count(entry => entry.caller_id == id)
+  }
+
+  var counts = Map<Int, Int>()
+  entries = @entries.values()
+  for at, entry in entries {
+    invariant every id: Int {
+      (counts.get(id) else 0) == entries[..at].count(done => done.caller_id == id)
+    }
+
+    if entry.caller_id is some(caller_id) { counts.increment(caller_id) }
+  }
+
+  counts
+}
+
+fn Tree.has_valid_caller(self, id: Int, entry: Entry) -> Bool {
+  caller_id = entry.caller_id else return entry.status != :assigned
+  caller = @entries.get(caller_id) else return false
+  if caller_id == id or not share_language(caller.profile, entry.profile) { return false }
+
+  match entry.status {
+    :assigned =>
+      caller.status == :reached or caller.status == :assigned and caller.tier < entry.tier
+    :no_caller => false
+    :reached | :no_answer | :needs_help => true
+  }
+}
