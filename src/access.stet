@@ -155,23 +155,32 @@ pub fn check_speaks_for(member: Member, caller_id: Int) {
 }
 
 // A household's details, with where it stands in a drill.
-pub data Contact is Row {
+pub data Contact is Json, Row {
   household_id: Int,
   name: Text,
+  block_id: Int,
+  address: Text,
   phone: Text,
   languages: List<Text>,
   needs_assistance: Bool,
   status: Status,
 }
 
+fn contacts_of(entries: sql.Rows<Entries>) -> sql.Rows<Contact> {
+  """
+    select household_id, name, block_id, address, phone, languages, needs_assistance, status
+    from {entries} join {Households.rows()} on household.id = entry.household_id
+    """
+}
+
+pub fn overseen_contacts(member: Member, drill_id: Int) -> sql.Rows<Contact> {
+  contacts_of(overseen_entries(member, drill_id))
+}
+
 // The households that a caller has called, or is to call.
 pub fn callees(member: Member, drill_id: Int, caller_id: Int) -> sql.Rows<Contact> {
   check_speaks_for(member, caller_id)
-  """
-    select household_id, name, phone, languages, needs_assistance, status
-    from {Entries.rows()} join {Households.rows()} on household.id = entry.household_id
-    where drill_id = {drill_id} and caller_id = {caller_id}
-    """
+  contacts_of(Entries.rows().where("drill_id = {drill_id} and caller_id = {caller_id}").read_only())
 }
 
 pub type Reports {}

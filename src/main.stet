@@ -12,6 +12,7 @@ import server/http
 import ./access { Role }
 import ./blocks
 import ./database
+import ./door_knocks
 import ./calls
 import ./drills
 import ./accounts
@@ -23,6 +24,7 @@ fn add_routes(edit router: http.Router<Text>) {
   accounts.add_routes(edit router)
   drills.add_routes(edit router)
   calls.add_routes(edit router)
+  door_knocks.add_routes(edit router)
   router.health("/healthz", () => true)
 }
 

@@ -77,6 +77,10 @@ pub fn call(client: TestClient, caller_id: Int, household_id: Int, outcome: Str)
   client.post("/drills/1/callers/{caller_id}/calls", report_body(household_id, outcome))
 }
 
+pub fn knock(client: TestClient, household_id: Int, outcome: Str) -> Reply {
+  client.post("/drills/1/door-knocks", report_body(household_id, outcome))
+}
+
 // Returns the `household_id` of each of a list's items.
 pub fn listed(reply: Reply) -> List<Int> {
   List.filled_by(reply.int_at("items.size"), at => reply.int_at("items.{at}.household_id"))

@@ -1,0 +1,63 @@
+// The door-knock list, and block leaders' reports from the door.
+import error
+import json { Json }
+import server/db { Tx }
+import server/http
+import server/verbs { Verbs }
+import ./access { Contact, Member }
+import ./drills
+import ./tree { Outcome, Report }
+import ./tree_store { Recorded }
+
+pub fn add_routes(edit router: http.Router<Text>) {
+  router.query("GET /drills/:drill_id/door-knocks", list_knocks)
+  router.change("POST /drills/:drill_id/door-knocks", report_knock)
+}
+
+spec fn is_urgent(contact: Contact) -> Bool {
+  contact.needs_assistance or contact.status == :needs_help
+}
+
+// Picks out those who need a knock. First are those who have asked for help, and then those who are
+// registered as needing assistance.
+fn knock_list(contacts: [Contact]) -> List<Contact> {
+  claim is_permutation(
+    result,
+    contacts.filter(contact => contact.status is not :reached | :assigned),
+  )
+  claim every later in 0..result.size {
+    every earlier in 0..later { is_urgent(result[earlier]) or not is_urgent(result[later]) }
+  }
+
+  contacts
+    .filter(contact => contact.status.needs_knock)
+    .sorted_by(contact => (contact.status != :needs_help, not contact.needs_assistance))
+}
+
+data Filter is http.Query { block_id: Int? = none }
+data Knocks is Json { items: List<Contact> }
+
+// It isn't paged, since it's reordered as reports come in, and a later page could skip someone.
+fn list_knocks(member: Member, edit tx: Tx, drill_id: Int, filter: Filter) -> Knocks {
+  var contacts = access.overseen_contacts(member, drill_id)
+  if filter.block_id is some(block_id) { contacts = contacts.where("block_id = {block_id}") }
+  _ = drills.find(edit tx, drill_id)
+
+  all = tx.all<Contact>("select * from {contacts} contact order by household_id")
+  Knocks { items: knock_list(all) }
+}
+
+data NewReport is Json { household_id: Int, outcome: Outcome }
+
+// The household needn't be on the list. So a leader can correct a mistaken report, or say that a
+// volunteer has gone silent since they were reached.
+fn report_knock(member: Member, edit tx: Tx, drill_id: Int, new: NewReport) -> Recorded {
+  entries = access.overseen_entries(member, drill_id)
+  drills.check_open(edit tx, drill_id)
+  household_id = error.found(
+    tx.one<Int>("select household_id from {entries} where household_id = {new.household_id}")
+  )
+
+  report = Report { household_id, outcome: new.outcome, caller_id: none }
+  tree_store.record(edit tx, drill_id, report, member.account.id.value)
+}
