@@ -186,6 +186,10 @@ pub fn callees(member: Member, drill_id: Int, caller_id: Int) -> sql.Rows<Contac
 pub type Reports {}
 Reports is tables.Shared { name = "report" }
 
+pub fn reports(organizer: Organizer, drill_id: Int) -> sql.Rows<Reports> {
+  Reports.whole().for_staff(organizer).where("drill_id = {drill_id}").read_only()
+}
+
 // ## For the tree
 // A change to a tree may touch any household, whoever asked for it. package.stet lets only
 // tree_store.stet call these.

@@ -1,4 +1,4 @@
-// Starting a drill, and following how it goes.
+// Starting a drill, following how it goes, and ending it.
 import error
 import json { Json }
 import sql { Row }
@@ -9,14 +9,16 @@ import server/row_ids { Id }
 import server/verbs { Verbs }
 import ./access { Drills, Member, Organizer }
 import ./fields { Name, Paging }
-import ./tree { Status }
+import ./tree { Outcome, Status }
 import ./tree_store
 
 pub fn add_routes(edit router: http.Router<Text>) {
   router.read("GET /drills", list_drills)
   router.query("GET /drills/:drill_id", show_progress)
   router.query("GET /drills/:drill_id/households", list_households)
+  router.query("GET /drills/:drill_id/reports", list_reports)
   router.change("POST /drills", start_drill)
+  router.change("POST /drills/:drill_id/end", end_drill)
 }
 
 pub data Drill is Json, Row { id: Id<Drills>, name: Text, started_at: Moment, ended_at: Moment? }
@@ -61,6 +63,15 @@ fn start_drill(organizer: Organizer, edit tx: Tx, new: NewDrill) -> Created<Dril
   Created(drill)
 }
 
+fn end_drill(organizer: Organizer, edit tx: Tx, drill_id: Int) -> Drill {
+  check_open(edit tx, drill_id)
+  tree_store.stop_calling(edit tx, drill_id)
+  tx.must_change(
+    "update {access.drills_to_edit(organizer)} set ended_at = now() where id = {drill_id}"
+  )
+  find(edit tx, drill_id)
+}
+
 data Counts is Json { reached: Int, assigned: Int, door_knock: Int }
 data Progress is Json { drill: Drill, households: Counts }
 
@@ -82,4 +93,23 @@ fn list_households(member: Member, edit tx: Tx, drill_id: Int, paging: Paging) -
   entries = access.overseen_entries(member, drill_id)
   _ = find(edit tx, drill_id)
   tx.page<Place>(entries, "household_id", paging.page())
+}
+
+data LoggedReport is Json, Row {
+  id: Int,
+  household_id: Int,
+  outcome: Outcome,
+  caller_id: Int?,
+  account_id: Int,
+  reported_at: Moment,
+}
+
+fn list_reports(
+  organizer: Organizer,
+  edit tx: Tx,
+  drill_id: Int,
+  paging: Paging,
+) -> Page<LoggedReport> {
+  _ = find(edit tx, drill_id)
+  tx.page<LoggedReport>(access.reports(organizer, drill_id), "id", paging.page())
 }

@@ -107,6 +107,21 @@ fn Tree.offer(edit self, id: Int) {
   if @best_caller(@entries[id], [:reached]) is some(caller_id) { @assign(id, caller_id) }
 }
 
+// Gives up the calls that haven't been made. Everyone who hasn't been reached then needs a knock.
+pub fn Tree.stop_calling(edit self) {
+  proved require is_sound(self)
+  claim is_sound(self) and only_released(old self, self)
+  claim every _, entry in @entries { entry.status != :assigned }
+
+  ids = @entries.keys()
+  for at, id in ids {
+    invariant is_consistent(self) and only_released(old self, self)
+    invariant every other, entry in @entries { entry.status != :assigned or ids[at..].has(other) }
+
+    if @entries[id].status == :assigned { @release(id) }
+  }
+}
+
 // Takes a call that hasn't been made away from its caller.
 fn Tree.release(edit self, id: Int) {
   proved require is_consistent(self) and @entries.get(id)?.status == :assigned
@@ -127,6 +142,13 @@ fn Tree.release(edit self, id: Int) {
 }
 
 // ## For the proofs
+
+spec fn only_released(before: Tree, after: Tree) -> Bool {
+  (every id, _ in after.entries { before.entries.has(id) }) and every id, was in before.entries {
+    after.entries.get(id) is some(now)
+      and (now.status == was.status or was.status == :assigned and now.status == :no_caller)
+  }
+}
 
 spec fn only_uncalled_moved(before: Tree, after: Tree) -> Bool {
   (every id, _ in after.entries { before.entries.has(id) }) and every id, was in before.entries {

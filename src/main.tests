@@ -264,3 +264,46 @@ test "only organizers and the block's own leaders see or report knocks" {
     expect shown_tree() == "reached 1 1 2 3 4 4 no_caller"
   })
 }
+
+// ## The end of a drill
+
+test "when a drill ends, everyone who wasn't reached is left on the door-knock list" {
+  with_server(() => {
+    start_sample_drill()
+    abe = add_resident("abe", 1)
+    _ = call(abe, 1, 2, "safe")
+    _ = call(abe, 1, 3, "no_answer")
+    expect add_leader("north", 1).post("/drills/1/end", "").status() == 403
+    expect admin().post("/drills/1/end", "").contains("ended_at")
+    expect listed(admin().get("/drills/1/door-knocks")) == [7, 3, 4, 5, 6, 8]
+
+    refused = [
+      call(abe, 1, 3, "safe"),
+      knock(admin(), 3, "safe"),
+      abe.get("/drills/1/callers/1/calls"),
+      admin().post("/drills/1/end", ""),
+    ]
+    for reply in refused { expect reply.text_at("code") == "drill_ended" }
+
+    // The next drill begins afresh, and leaves this one as it was.
+    expect admin().post("/drills", `{"name":"March","confirmed_safe":[1]}`).status() == 201
+    expect shown_tree(2) == "reached 1 1 2 3 4 4 no_caller"
+    expect shown_tree(1) == "reached reached no_answer" + " no_caller".repeat(5)
+  })
+}
+
+test "an organizer sees who reported what" {
+  with_server(() => {
+    start_sample_drill()
+    abe = add_resident("abe", 1)
+    _ = call(abe, 1, 3, "no_answer")
+    _ = knock(add_leader("south", 2), 3, "safe")
+
+    reports = admin().get("/drills/1/reports")
+    expect listed(reports) == [1, 3, 3]
+    expect [0, 1, 2].map(at => reports.int_at("items.{at}.account_id")) == [1, 2, 3]
+    expect reports.text_at("items.1.outcome") == "no_answer"
+    expect reports.int_at("items.1.caller_id") == 1
+    expect abe.get("/drills/1/reports").status() == 403
+  })
+}

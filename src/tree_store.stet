@@ -28,9 +28,7 @@ pub fn start(edit tx: Tx, drill_id: Int, confirmed_safe: Set<Int>, account_id: I
 pub data Recorded is Json { household_id: Int, status: Status }
 
 pub fn record(edit tx: Tx, drill_id: Int, report: Report, account_id: Int) -> Recorded {
-  stored = load(edit tx, drill_id)
-  if not stored.is_valid() { fail error.other("the tree of drill {drill_id} is damaged") }
-
+  stored = load_valid(edit tx, drill_id)
   var changed = copy stored
   changed.record(report) catch reason { fail explain(reason) }
   save(edit tx, drill_id, stored, changed)
@@ -39,6 +37,13 @@ pub fn record(edit tx: Tx, drill_id: Int, report: Report, account_id: Int) -> Re
     household_id: report.household_id,
     status: changed.entries[report.household_id].status,
   }
+}
+
+pub fn stop_calling(edit tx: Tx, drill_id: Int) {
+  stored = load_valid(edit tx, drill_id)
+  var changed = copy stored
+  changed.stop_calling()
+  save(edit tx, drill_id, stored, changed)
 }
 
 fn explain(reason: Refusal) -> error.Error {
@@ -51,6 +56,14 @@ fn explain(reason: Refusal) -> error.Error {
       code: "needs_a_visit",
     )
   }
+}
+
+fn load_valid(edit tx: Tx, drill_id: Int) -> Tree {
+  claim if succeeds { tree.is_sound(result) }
+
+  stored = load(edit tx, drill_id)
+  if not stored.is_valid() { fail error.other("the tree of drill {drill_id} is damaged") }
+  stored
 }
 
 data Loaded is Row { id: Int, entry: Entry }
