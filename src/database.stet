@@ -98,5 +98,16 @@ pub Migrations is db.Schema {
           order by report.id desc limit 1), false)
         """,
     ),
+    db_rules.always(
+      "everyone_is_in_the_open_drill",
+      "household",
+      """
+        not exists (
+          select 1 from drill
+          where drill.ended_at is null and not exists (
+            select 1 from entry
+            where entry.drill_id = drill.id and entry.household_id = household.id))
+        """,
+    ),
   ]
 }

@@ -9,7 +9,9 @@ import server/row_ids { Id }
 import server/verbs { Verbs }
 import ./access { Block, Households, Organizer }
 import ./blocks
+import ./drills
 import ./fields { Address, Languages, MaxCalls, Name, Paging, Phone }
+import ./tree_store
 
 pub fn add_routes(edit router: http.Router<Text>) {
   router.read("GET /households", list_households)
@@ -63,12 +65,18 @@ fn add_household(organizer: Organizer, edit tx: Tx, new: Details) -> Created<Hou
     fail error.conflict("The register is full.", code: "register_full")
   }
 
-  Created(row.required(tx.execute_one<Household>("""
+  added = row.required(tx.execute_one<Household>("""
     insert into {rows} (name, block_id, address, phone, languages, max_calls, needs_assistance)
     values ({new.name}, {new.block_id}, {new.address}, {new.phone}, {new.languages}::text[],
       {new.max_calls}, {new.needs_assistance})
     returning *
-    """)))
+    """))
+
+  if drills.open_drill_id(edit tx) is some(drill_id) {
+    tree_store.add_household(edit tx, drill_id, added.id.value)
+  }
+
+  Created(added)
 }
 
 data Editable is Row { id: Int, details: Details }
@@ -85,9 +93,18 @@ fn edit_household(
   blocks.check_exists(edit tx, details.block_id)
 
   tx.save(rows, stored, Editable { id, details })
+  if drills.open_drill_id(edit tx) is some(drill_id) {
+    tree_store.follow_register(edit tx, drill_id)
+  }
+
   row.required(tx.find<Household>(rows, id))
 }
 
+// This removes its accounts too.
 fn remove_household(organizer: Organizer, edit tx: Tx, id: Int) {
+  if drills.open_drill_id(edit tx) is not none {
+    fail error.conflict("Nobody can be removed while a drill is open.", code: "drill_open")
+  }
+
   tx.must_change("delete from {access.households_to_edit(organizer)} where id = {id}")
 }

@@ -307,3 +307,52 @@ test "an organizer sees who reported what" {
     expect abe.get("/drills/1/reports").status() == 403
   })
 }
+
+// ## Changing the register during a drill
+
+test "a household that's registered during a drill joins it" {
+  with_server(() => {
+    start_sample_drill()
+    _ = add_household(Home { name: "Ito" })
+    _ = add_household(Home { name: "Jin" })
+    expect shown_tree() == "reached 1 1 2 3 4 4 no_caller 1 no_caller"
+
+    // The database refuses one that's left out.
+    with db.Pool = db.new_pool(), Db = test_db.of_scene() {
+      expect db.execute("delete from entry where household_id = 10") fails error.Error {
+        status: 500,
+        ..,
+      }
+    }
+  })
+}
+
+test "a change to a household counts at once, unless it would undo a call" {
+  with_server(() => {
+    start_sample_drill()
+    expect admin().patch("/households/1", `{"languages":["ja","vi"]}`).status() == 200
+    expect shown_tree() == "reached 1 1 2 3 4 4 1"
+
+    for body in [`{"max_calls":2}`, `{"languages":["ja"]}`] {
+      expect admin().patch("/households/1", body).text_at("code") == "drill_open"
+    }
+
+    expect admin().get("/households/1").int_at("max_calls") == 3
+
+    _ = call(admin(), 1, 8, "no_answer")
+    _ = call(admin(), 1, 2, "no_answer")
+    _ = admin().patch("/households/8", `{"block_id":1,"needs_assistance":true}`)
+    expect listed(add_leader("north", 1).get("/drills/1/door-knocks")) == [7, 8, 2, 4, 6]
+  })
+}
+
+test "a household is only removed between drills, and its details go with it" {
+  with_server(() => {
+    start_sample_drill()
+    expect admin().delete("/households/8").text_at("code") == "drill_open"
+    _ = admin().post("/drills/1/end", "")
+    expect admin().delete("/households/8").status() == 204
+    expect not admin().get("/drills/1/door-knocks").contains("Hoang")
+    expect admin().get("/drills/1").int_at("households.door_knock") == 7
+  })
+}

@@ -39,6 +39,33 @@ pub fn record(edit tx: Tx, drill_id: Int, report: Report, account_id: Int) -> Re
   }
 }
 
+// Brings a household that has just been registered into the drill.
+pub fn add_household(edit tx: Tx, drill_id: Int, household_id: Int) {
+  tx.insert(access.entries_for_tree(), EntryRow {
+    drill_id,
+    household_id,
+    status: :no_caller,
+    caller_id: none,
+    calls: 0,
+    tier: 0,
+  })
+
+  follow_register(edit tx, drill_id)
+}
+
+// Call this after a change to the register. A new language or a higher limit may let someone be
+// called, and a change that doesn't fit the calls already given out is refused.
+pub fn follow_register(edit tx: Tx, drill_id: Int) {
+  stored = load(edit tx, drill_id)
+  if not stored.is_valid() {
+    fail error.conflict("That doesn't fit the calls in the open drill.", code: "drill_open")
+  }
+
+  var changed = copy stored
+  changed.settle()
+  save(edit tx, drill_id, stored, changed)
+}
+
 pub fn stop_calling(edit tx: Tx, drill_id: Int) {
   stored = load_valid(edit tx, drill_id)
   var changed = copy stored
