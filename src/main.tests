@@ -2,8 +2,10 @@
 import error
 import json
 import tasks
+import server/access_test { Customer }
 import server/db { Db, Schema }
-import server/scenarios { anonymous }
+import server/request_search
+import server/scenarios { anonymous, kill, start }
 import server/test_db
 import ./scene {
   Home, add_block, add_household, add_leader, add_resident, admin, call, knock, listed, shown_tree,
@@ -355,4 +357,106 @@ test "a household is only removed between drills, and its details go with it" {
     expect not admin().get("/drills/1/door-knocks").contains("Hoang")
     expect admin().get("/drills/1").int_at("households.door_knock") == 7
   })
+}
+
+// ## Races and failures
+
+test "two branches that are stranded at once don't both take the last free call" {
+  with_server(() => {
+    _ = add_block("North")
+    for max_calls in [3, 1, 1, 0, 0] { _ = add_household(Home { name: "Sato", max_calls }) }
+    _ = admin().post("/drills", `{"name":"September","confirmed_safe":[1]}`)
+    expect shown_tree() == "reached 1 1 2 3"
+
+    statuses = simulate(only: [], () => {
+      tasks.map_index(2, at => call(admin(), 1, 2 + at, "no_answer").status())
+    })
+
+    expect statuses == [200, 200]
+    expect shown_tree() is "reached no_answer no_answer 1 no_caller"
+      | "reached no_answer no_answer no_caller 1"
+  })
+}
+
+test "a household that's registered as a drill starts is in that drill" {
+  with_server(() => {
+    _ = add_household(Home { name: "Abe", block_id: add_block("North"), max_calls: 1 })
+    requests = [
+      ("/drills", copy `{"name":"September","confirmed_safe":[1]}`),
+      ("/households", json.encode(Home { name: "Baba" })),
+    ]
+
+    statuses = simulate(only: [], () => {
+      tasks.map_index(2, at => admin().post(requests[at].0, requests[at].1).status())
+    })
+
+    expect statuses == [201, 201]
+
+    // A transaction that's run again uses up an id.
+    expect shown_tree(admin().get("/drills").int_at("items.0.id")) == "reached 1"
+  })
+}
+
+test "a report and its hand-over are saved together and once, whatever fails" {
+  set_time_limit(5m)
+  with_server(() => {
+    start_sample_drill()
+    abe = add_resident("abe", 1).with_header("idempotency-key", "k")
+    _ = simulate(() => call(abe, 1, 3, "no_answer"))
+
+    kill()
+    start([])
+    handed_over = "reached 1 no_answer 2 1 4 4 no_caller"
+    expect [handed_over, "reached 1 1 2 3 4 4 no_caller"].has(shown_tree())
+    expect call(abe, 1, 3, "no_answer").status() == 200
+    expect shown_tree() == handed_over
+    expect listed(admin().get("/drills/1/reports")) == [1, 3]
+  })
+}
+
+// ## Every route
+
+fn with_open_drill(steps: fn()) {
+  with_server(() => {
+    _ = add_household(Home { name: "Chair", block_id: add_block("Center") })
+    _ = admin().post("/drills", `{"name":"September","confirmed_safe":[1]}`)
+    steps()
+  })
+}
+
+// A block, with a leader and a volunteer who has a call to make.
+fn set_up_block(name: Str) -> Customer {
+  block_id = add_block("Block {admin().get("/blocks").int_at("items.size") + 1}")
+  volunteer = add_household(Home { name, block_id, max_calls: 1 })
+  callee = add_household(Home { name: "{name}'s neighbor", block_id })
+  (leader, resident) = (add_leader(name, block_id), add_resident("{name} at home", volunteer))
+
+  _ = admin().post("/accounts", json.object().put("name", name).put("role", "organizer").finish())
+  _ = knock(leader, volunteer, "safe")
+  _ = call(resident, volunteer, callee, "no_answer")
+  _ = resident.get("/drills/1/callers/{volunteer}/calls")
+  _ = leader.get("/drills/1/door-knocks")
+
+  Customer {
+    people: [leader, resident],
+    staff: [admin()],
+    staff_only: [
+      "/households/*", "/accounts/*", "/drills/:drill_id/end", "/drills/:drill_id/reports",
+    ],
+  }
+}
+
+// This finds each route by itself, and fails if one block's people can see or change another's.
+test "each route keeps blocks apart" {
+  set_time_limit(5m)
+  access_test.run(with_open_drill, set_up_block, [
+    :shared("/blocks"),
+    :shared("/drills"),
+    :untested("/drills/:drill_id/end"),  // It would end the drill for both. A scene above tests it.
+  ])
+}
+
+test "no sequence of requests breaks a rule or gets a 500" (seed: request_search.Seed) {
+  set_time_limit(5m)
+  request_search.run(with_open_drill, seed, set_up_block)
 }

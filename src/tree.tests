@@ -123,3 +123,57 @@ test "only a visit clears a request for help" {
   expect tree.report(4, :no_answer, none) == "reached 0 0 1 needs_help 3 3"
   expect tree.report(4, :safe, none) == "reached 0 0 1 reached 3 3"
 }
+
+// ## Random drills
+// These work from the spec's words, and follow the callers by hand.
+
+type Speaks = ja | pt | both
+type Few = Int where 0 <= it <= 3
+data Resident { max_calls: Few, speaks: Speaks, lives_south: Bool }
+type Residents = List<Resident> where 1 <= it.size <= 12
+data Step { pick: u8, outcome: Outcome, is_at_door: Bool }
+
+fn Resident.profile(self) -> Profile {
+  speaks = if @speaks == :both { "ja pt" } else { @speaks.name }
+  home(@max_calls, speaks, if @lives_south { 2 } else { 1 })
+}
+
+fn Tree.leads_to_a_reached_household(self, id: Int) -> Bool {
+  var entry = @entries[id]
+  for _ in 0..@entries.size {
+    if entry.status != :assigned { break }
+    entry = @entries[entry.caller_id else return false]
+  }
+
+  entry.status == :reached
+}
+
+test "in a random drill, nobody is forgotten, overworked or wrongly called safe" (
+  residents: Residents,
+  steps: List<Step>,
+) {
+  var tree = planned(residents.map(resident => resident.profile()))
+  var said_safe = Set.of([0]), called_by = Map<Int, Int>()
+  for step in steps {
+    id = Int(step.pick) % residents.size
+    caller_id = if step.is_at_door { none } else { tree.entries[id].caller_id }
+    tree.record(Report { household_id: id, outcome: step.outcome, caller_id }) catch reason {
+      expect reason == :needs_a_visit
+      continue
+    }
+
+    if step.outcome == :safe { said_safe.add(id) } else { _ = said_safe.swap_remove(id) }
+    if caller_id is some(caller) { called_by[id] = caller }
+
+    expect tree.entries.size == residents.size
+    for each_id, entry in tree.entries {
+      expect (entry.status == :reached) == said_safe.has(each_id)
+      expect entry.status != :assigned or tree.leads_to_a_reached_household(each_id)
+
+      made = called_by.count((_, caller) => caller == each_id)
+      to_make =
+        tree.entries.count((_, other) => other.status == :assigned and other.caller_id == each_id)
+      expect made + to_make <= residents[each_id].max_calls
+    }
+  }
+}
