@@ -1,0 +1,144 @@
+#!/usr/bin/env python3
+"""Runs a drill on a full register through the built server, with many callers reporting at once."""
+import http.client
+import json
+import os
+import random
+import subprocess
+import time
+from collections import Counter
+from concurrent.futures import ThreadPoolExecutor
+
+HOUSEHOLDS = 5000
+BLOCKS = 100
+REPORTS = int(os.environ.get("REPORTS", 300))
+CALLERS_AT_ONCE = 32
+TOKEN = "the admin's token for this script"
+
+
+def send(method, path, body=None, expect=(200, 201)):
+    connection = http.client.HTTPConnection("127.0.0.1", int(os.environ["PORT"]), timeout=60)
+    headers = {"authorization": f"Bearer {TOKEN}", "content-type": "application/json"}
+    connection.request(method, path, None if body is None else json.dumps(body), headers)
+    response = connection.getresponse()
+    text = response.read()
+    connection.close()
+    assert response.status in expect, (method, path, response.status, text)
+    return json.loads(text)
+
+
+def timed(label, work):
+    started = time.monotonic()
+    result = work()
+    print(f"{label}: {time.monotonic() - started:.2f} s", flush=True)
+    return result
+
+
+def wait_for_server():
+    for _ in range(600):
+        try:
+            return send("GET", "/me")
+        except ConnectionError:
+            time.sleep(0.1)
+    raise SystemExit("the server didn't start")
+
+
+def made_up_household(rng, blocks):
+    return {
+        "name": "佐藤",
+        "block_id": rng.choice(blocks),
+        "address": "一丁目2-3",
+        "phone": "03-0000-0000",
+        "languages": rng.choices([["ja"], ["ja", "pt"], ["pt"], ["vi"]], [90, 4, 5, 1])[0],
+        "max_calls": rng.choice([0, 0, 0, 0, 3, 5]),
+        "needs_assistance": rng.random() < 0.1,
+    }
+
+
+def read_tree(drill):
+    tree, after = {}, ""
+    while after is not None:
+        page = send("GET", f"{drill}/households?after={after}")
+        tree.update((item["household_id"], item) for item in page["items"])
+        after = page.get("next")
+    return tree
+
+
+def check_rules(drill, register, said_safe):
+    tree = read_tree(drill)
+    assert tree.keys() == register.keys()
+    assert {id for id in tree if tree[id]["status"] == "reached"} == said_safe
+
+    for caller, calls in Counter(item.get("caller_id") for item in tree.values()).items():
+        assert caller is None or calls <= register[caller]["max_calls"]
+
+    assigned = {id for id in tree if tree[id]["status"] == "assigned"}
+    for id in assigned:
+        caller = tree[id]["caller_id"]
+        assert caller in assigned or caller in said_safe
+        assert set(register[id]["languages"]) & set(register[caller]["languages"])
+
+    knocks = send("GET", f"{drill}/door-knocks")["items"]
+    assert {item["household_id"] for item in knocks} == tree.keys() - assigned - said_safe
+    needs = [item["needs_assistance"] for item in knocks]
+    assert needs == sorted(needs, reverse=True)
+    return tree
+
+
+def make_calls(drill, register, said_safe, rng):
+    """Has the reached households make their calls, a tier at a time. One in ten meets silence."""
+    made = 0
+    while made < REPORTS:
+        due = [
+            (item["caller_id"], id, "safe" if rng.random() < 0.9 else "no_answer")
+            for id, item in check_rules(drill, register, said_safe).items()
+            if item["status"] == "assigned" and item["caller_id"] in said_safe
+        ][: REPORTS - made]
+        if not due:
+            break
+
+        def report(call):
+            caller, id, outcome = call
+            send("POST", f"{drill}/callers/{caller}/calls", {"household_id": id, "outcome": outcome})
+
+        with ThreadPoolExecutor(CALLERS_AT_ONCE) as pool:
+            list(pool.map(report, due))
+        said_safe.update(id for _, id, outcome in due if outcome == "safe")
+        made += len(due)
+    return made
+
+
+def run_drill():
+    rng = random.Random(1)
+    blocks = [send("POST", "/blocks", {"name": f"Block {n}"})["id"] for n in range(BLOCKS)]
+    homes = [made_up_household(rng, blocks) for _ in range(HOUSEHOLDS)]
+    homes[0].update(languages=["ja"], max_calls=10)
+    added = timed("register", lambda: [send("POST", "/households", home) for home in homes])
+    register = {home["id"]: home for home in added}
+    assert send("POST", "/households", homes[0], expect=[409])["code"] == "register_full"
+
+    top = added[0]["id"]
+    new_drill = {"name": "September", "confirmed_safe": [top]}
+    drill = "/drills/%d" % timed("start", lambda: send("POST", "/drills", new_drill))["id"]
+    said_safe = {top}
+    made = timed("calls", lambda: make_calls(drill, register, said_safe, rng))
+    check_rules(drill, register, said_safe)
+    print(made, "calls left", send("GET", drill)["households"])
+    timed("end", lambda: send("POST", f"{drill}/end"))
+
+    # The largest hand-over: the top goes silent, so every branch is stranded and none can be taken.
+    drill = "/drills/%d" % send("POST", "/drills", new_drill)["id"]
+    for outcome, said_safe in [("no_answer", set()), ("safe", {top})]:
+        knock = {"household_id": top, "outcome": outcome}
+        timed(f"top is {outcome}", lambda: send("POST", f"{drill}/door-knocks", knock))
+        check_rules(drill, register, said_safe)
+
+
+with open("server.log", "w") as log:
+    server = subprocess.Popen([os.environ["PROGRAM"]], env={**os.environ, "ADMIN_TOKEN": TOKEN}, stderr=log)
+try:
+    wait_for_server()
+    run_drill()
+finally:
+    server.terminate()
+    server.wait()
