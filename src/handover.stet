@@ -76,7 +76,7 @@ fn Tree.offer_uncalled(edit self) {
   claim is_consistent(self) and none_overlooked(self, [:reached])
   claim only_uncalled_moved(old self, self)
 
-  uncalled = @in_order_of_need(entry => entry.status == :no_caller)
+  uncalled = @callable([:reached])
   for at, id in uncalled {
     invariant is_consistent(self) and only_uncalled_moved(old self, self)
     invariant every other, entry in @entries {

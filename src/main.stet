@@ -20,11 +20,16 @@ import ./households
 
 fn add_routes(edit router: http.Router<Text>) {
   blocks.add_routes(edit router)
-  households.add_routes(edit router)
   accounts.add_routes(edit router)
-  drills.add_routes(edit router)
-  calls.add_routes(edit router)
-  door_knocks.add_routes(edit router)
+
+  // These work on a whole tree, which for a full register can take more than the usual 250 ms.
+  router.with(http.Options { cpu: 3s }, group => {
+    households.add_routes(edit group)
+    drills.add_routes(edit group)
+    calls.add_routes(edit group)
+    door_knocks.add_routes(edit group)
+  })
+
   router.health("/healthz", () => true)
 }
 

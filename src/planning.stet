@@ -61,7 +61,7 @@ fn Tree.place_all(edit self, min_calls: Int) {
   loop {
     invariant is_sound(self) and only_placed(old self, self)
 
-    if not @place_each(@in_order_of_need(entry => entry.profile.max_calls >= min_calls)) { return }
+    if not @place_each(@callable([:reached, :assigned], min_calls)) { return }
   }
 }
 

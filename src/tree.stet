@@ -115,19 +115,22 @@ fn share_language(a: Profile, b: Profile) -> Bool {
   a.languages.any(language => b.languages.has(language))
 }
 
+fn Entry.has_room(self) -> Bool { @calls < @profile.max_calls }
+
 fn Entry.can_call(self, callee: Entry) -> Bool {
-  @calls < @profile.max_calls and share_language(@profile, callee.profile)
+  @has_room() and share_language(@profile, callee.profile)
 }
 
-// The caller with the lowest rank is chosen.
-fn Entry.rank_as_caller(self, callee: Entry) -> (Bool, Bool, Bool, Int, Int) {
-  // Those who speak another language are saved for the households that need it.
-  speaks_another = @profile.languages.any(language => not callee.profile.languages.has(language))
+type Rank = (Int, Bool, Bool, Int, Int)
 
+// The caller with the lowest rank is chosen. Those with more languages are saved for the households
+// that need them.
+fn Entry.rank_as_caller(self, callee: Entry) -> Rank {
   // A last call is saved for a stranded branch. With a limit of 2, that would leave a single chain.
   is_last_call = @profile.max_calls >= 3 and @calls == @profile.max_calls - 1
+  is_in_other_block = @profile.block_id != callee.profile.block_id
 
-  (speaks_another, is_last_call, @profile.block_id != callee.profile.block_id, @tier, @calls)
+  (@profile.languages.size, is_last_call, is_in_other_block, @tier, @calls)
 }
 
 // Returns the best caller for `callee` among the households that have one of these statuses.
@@ -140,12 +143,14 @@ fn Tree.best_caller(self, callee: Entry, statuses: [Status]) -> Int? {
     }
   }
 
-  var best: ((Bool, Bool, Bool, Int, Int), Int)? = none
+  var best: (Rank, Int)? = none
   for id, caller in @entries {
-    if not (statuses.has(caller.status) and caller.can_call(callee)) { continue }
+    if not (caller.has_room() and statuses.has(caller.status)) { continue }
     candidate = (caller.rank_as_caller(callee), id)
     if best is some(earlier) and earlier < candidate { continue }
-    best = candidate
+
+    // This is the slowest test, so it comes last.
+    if share_language(caller.profile, callee.profile) { best = candidate }
   }
 
   best.map(found => found.1)
@@ -162,6 +167,41 @@ fn Tree.in_order_of_need(self, test: pure fn(Entry) -> Bool) -> List<Int> {
     profile = @entries[id].profile
     (-profile.max_calls, not profile.needs_assistance, id)
   })
+}
+
+// Returns the households with no caller that are worth a search for one, out of those that can make
+// at least `min_calls`. A search looks at the whole tree, so this saves one for each of the rest.
+fn Tree.callable(self, statuses: [Status], min_calls: Int = 0) -> List<Int> {
+  claim every id in result { @entries.has(id) }
+  claim every id, entry in @entries {
+    if entry.profile.max_calls >= min_calls and is_overlooked(self, entry, statuses) {
+      result.has(id)
+    }
+  }
+
+  on_offer = @languages_on_offer(statuses)
+  @in_order_of_need(entry => {
+    entry.status == :no_caller
+      and entry.profile.max_calls >= min_calls
+      and entry.profile.languages.any(language => on_offer.has(language))
+  })
+}
+
+fn Tree.languages_on_offer(self, statuses: [Status]) -> Set<Text> {
+  claim every _, caller in @entries {
+    if caller.has_room() and statuses.has(caller.status) {
+      every language in caller.profile.languages { result.has(language) }
+    }
+  }
+
+  var languages = Set<Text>()
+  for _, caller in @entries {
+    if caller.has_room() and statuses.has(caller.status) {
+      languages.extend(caller.profile.languages)
+    }
+  }
+
+  languages
 }
 
 fn Tree.assign(edit self, id: Int, caller_id: Int) {
