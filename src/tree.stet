@@ -128,9 +128,12 @@ type Rank = (Int, Bool, Bool, Int, Int)
 fn Entry.rank_as_caller(self, callee: Entry) -> Rank {
   // A last call is saved for a stranded branch. With a limit of 2, that would leave a single chain.
   is_last_call = @profile.max_calls >= 3 and @calls == @profile.max_calls - 1
-  is_in_other_block = @profile.block_id != callee.profile.block_id
 
-  (@profile.languages.size, is_last_call, is_in_other_block, @tier, @calls)
+  // Those near the top are reached first, so theirs are the most useful last calls to save.
+  if is_last_call { return (@profile.languages.size, true, false, -@tier, 0) }
+
+  is_in_other_block = @profile.block_id != callee.profile.block_id
+  (@profile.languages.size, false, is_in_other_block, @tier, @calls)
 }
 
 // Returns the best caller for `callee` among the households that have one of these statuses.

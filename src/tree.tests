@@ -37,6 +37,11 @@ test "volunteers go at the top, and keep their last call free" {
   expect planned([home(3), home(), home(), home(3), home(3), home()]).shown() == "reached 3 4 0 0 3"
 }
 
+test "if last calls have to be used, those nearest the top are kept longest" {
+  homes = [home(3), home(3), home(3), home(), home(), home(), home(), home(), home()]
+  expect planned(homes).shown() == "reached 0 0 1 2 1 2 1 2"
+}
+
 test "a caller from the same block is preferred" {
   homes = [home(3), home(3), home(3, block_id: 2), home(block_id: 2), home(block_id: 2), home()]
   expect planned(homes).shown() == "reached 0 0 2 2 1"
