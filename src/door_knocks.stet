@@ -19,7 +19,8 @@ spec fn is_urgent(contact: Contact) -> Bool {
 }
 
 // Picks out those who need a knock. First are those who have asked for help, and then those who are
-// registered as needing assistance.
+// registered as needing assistance. After that, a silence comes before a household that hasn't been
+// tried, which may yet get a caller.
 fn knock_list(contacts: [Contact]) -> List<Contact> {
   claim is_permutation(
     result,
@@ -31,7 +32,13 @@ fn knock_list(contacts: [Contact]) -> List<Contact> {
 
   contacts
     .filter(contact => contact.status.needs_knock)
-    .sorted_by(contact => (contact.status != :needs_help, not contact.needs_assistance))
+    .sorted_by(
+      contact => (
+        contact.status != :needs_help,
+        not contact.needs_assistance,
+        contact.status == :no_caller,
+      )
+    )
 }
 
 data Filter is http.Query { block_id: Int? = none }

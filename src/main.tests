@@ -254,6 +254,15 @@ test "a leader sees who needs a knock in their block, with those needing assista
   })
 }
 
+test "a silent household is listed before one that hasn't been tried" {
+  with_server(() => {
+    start_sample_drill()
+    _ = call(admin(), 1, 2, "no_answer")
+    _ = knock(admin(), 8, "no_answer")
+    expect listed(admin().get("/drills/1/door-knocks")) == [7, 2, 8, 4, 6]
+  })
+}
+
 test "only organizers and the block's own leaders see or report knocks" {
   with_server(() => {
     start_sample_drill()
@@ -344,7 +353,7 @@ test "a change to a household counts at once, unless it would undo a call" {
     _ = call(admin(), 1, 8, "no_answer")
     _ = call(admin(), 1, 2, "no_answer")
     _ = admin().patch("/households/8", `{"block_id":1,"needs_assistance":true}`)
-    expect listed(add_leader("north", 1).get("/drills/1/door-knocks")) == [7, 8, 2, 4, 6]
+    expect listed(add_leader("north", 1).get("/drills/1/door-knocks")) == [8, 7, 2, 4, 6]
   })
 }
 
