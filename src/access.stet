@@ -146,6 +146,23 @@ pub fn overseen_entries(member: Member, drill_id: Int) -> sql.Rows<Entries> {
   }
 }
 
+// A household's place in the tree. It has no name once it has been removed from the register.
+pub data Place is Json, Row {
+  household_id: Int,
+  name: Text?,
+  status: Status,
+  caller_id: Int?,
+  calls: Int,
+}
+
+pub fn overseen_places(member: Member, drill_id: Int) -> sql.Rows<Place> {
+  """
+    select household_id, name, status, caller_id, calls
+    from {overseen_entries(member, drill_id)}
+      left join {Households.rows()} on household.id = entry.household_id
+    """
+}
+
 // An organizer may stand in for any caller, such as one who phones their results in.
 pub fn check_speaks_for(member: Member, caller_id: Int) {
   claim succeeds == (member.account.role == :organizer or member.account.household_id == caller_id)

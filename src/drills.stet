@@ -7,7 +7,7 @@ import server/http { Created, SignedIn }
 import server/row
 import server/row_ids { Id }
 import server/verbs { Verbs }
-import ./access { Drills, Member, Organizer }
+import ./access { Drills, Member, Organizer, Place }
 import ./fields { Name, Paging }
 import ./tree { Outcome, Status }
 import ./tree_store
@@ -87,12 +87,10 @@ fn show_progress(member: Member, edit tx: Tx, drill_id: Int) -> Progress {
   Progress { drill, households }
 }
 
-data Place is Json, Row { household_id: Int, status: Status, caller_id: Int?, calls: Int }
-
 fn list_households(member: Member, edit tx: Tx, drill_id: Int, paging: Paging) -> Page<Place> {
-  entries = access.overseen_entries(member, drill_id)
+  places = access.overseen_places(member, drill_id)
   _ = find(edit tx, drill_id)
-  tx.page<Place>(entries, "household_id", paging.page())
+  tx.page<Place>(places, "household_id", paging.page())
 }
 
 data LoggedReport is Json, Row {

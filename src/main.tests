@@ -140,7 +140,8 @@ test "a drill starts with everyone reached, assigned or on the door-knock list" 
     (leader, endo) = (add_leader("leader", 2), add_resident("endo", 5))
     expect leader.get("/drills/1").json_at("households")
       == `{"reached":0,"assigned":2,"door_knock":1}`
-    expect leader.get("/drills/1/households").int_at("items.size") == 3
+    expect listed(leader.get("/drills/1/households")) == [3, 5, 8]
+    expect leader.get("/drills/1/households").text_at("items.1.name") == "Endo"
     expect endo.get("/drills").text_at("items.0.name") == "September"
     expect endo.get("/drills/1/households").status() == 403
     expect leader.post("/drills", `{"name":"Mine","confirmed_safe":[3]}`).status() == 403
@@ -364,6 +365,8 @@ test "a household is only removed between drills, and its details go with it" {
     _ = admin().post("/drills/1/end", "")
     expect admin().delete("/households/8").status() == 204
     expect not admin().get("/drills/1/door-knocks").contains("Hoang")
+    expect admin().get("/drills/1/households").json_at("items.7")
+      == `{"household_id":8,"status":"no_caller","calls":0}`
     expect admin().get("/drills/1").int_at("households.door_knock") == 7
   })
 }
