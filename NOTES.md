@@ -25,3 +25,32 @@ SPEC.md leaves these open. Each has the answer that the program gives today.
 5. A branch moves whole, and nobody is left without a caller while a suitable one has room.
 6. A block leader sees everyone in the block who needs a knock, with those needing assistance first.
 7. A household's details are seen only by organizers, its block's leaders and its caller.
+
+## Other rules
+- Only one drill is open at a time, and the service is for one association.
+- Nothing times out, and nobody is notified. Callers find new calls by reading their list. If a
+  reached volunteer stops calling, a leader reports `no_answer` at their door, which hands over the
+  calls that they haven't made.
+- Volunteers get callers first, those with the highest limit before the rest, and then households
+  that need assistance. The plan is greedy, so another tree might leave fewer without a caller.
+- Of the suitable callers, the one chosen speaks the fewest languages, then isn't down to the last of
+  three or more calls, then is in the same block, then is nearest the top, then has the fewest calls.
+  Among last calls, the one furthest from the top is used first.
+- A caller may report their calls before they have been reached. That doesn't mark them as reached.
+- A caller may report again on a household that they called, as when it rings back. The last report
+  stands, except that only `safe` at the door clears `needs_help`.
+- A silent household isn't given to another caller. It stays on the door-knock list until it's
+  reported safe.
+- A leader may report on any household in their block, whatever its status.
+- The door-knock list has those who asked for help first, then those registered as needing
+  assistance, then the rest. In each group, a silent household is before one with no caller.
+- A caller sees a household's name, phone, languages and status, and only while the drill is open.
+- A household that's registered during a drill joins it. A change to one counts at once, but is
+  refused if it would put a caller over their limit, or leave a call with no shared language.
+- A household can be removed only between drills. Its details and accounts go, and past drills keep
+  its id, status and reports.
+- Ending a drill puts everyone who's still assigned on its door-knock list, as `no_caller`. It takes
+  no more reports.
+- The register holds 5,000 households. Each has 1 to 10 languages, as lower-case codes of two or
+  three letters, and a limit of 0 to 100 calls.
+- The admin's account isn't listed, can't be removed, and has no token but `ADMIN_TOKEN`.
