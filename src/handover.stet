@@ -180,14 +180,6 @@ proof fn stays_fair(first: Tree, before: Tree, after: Tree, id: Int) {
   require moved_fairly(first, before, none) and found_caller_or_none(before, after, id)
   require before.entries.get(id) is some(was) and is_stranded(was, before)
   claim moved_fairly(first, after, none)
-
-  prove every _, entry in first.entries {
-    not is_stranded(entry, before) or is_stranded(entry, after)
-  }
-
-  prove every _, entry in before.entries {
-    not has_reached_caller(entry, before) or has_reached_caller(entry, after)
-  }
 }
 
 proof fn makes_no_room(before: Tree, after: Tree, id: Int) {

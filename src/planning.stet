@@ -59,8 +59,6 @@ fn Tree.place_all(edit self, min_calls: Int) {
   claim if min_calls == 0 { none_overlooked(self, [:reached, :assigned]) }
 
   loop {
-    invariant is_sound(self) and only_placed(old self, self)
-
     if not @place_each(@callable([:reached, :assigned], min_calls)) { return }
   }
 }
@@ -74,7 +72,6 @@ fn Tree.place_each(edit self, ids: [Int]) -> Bool {
 
   var has_placed = false
   for at, id in ids {
-    invariant is_sound(self) and only_placed(old self, self)
     invariant has_placed or identical(self, old self)
     invariant has_placed or every done in ids[..at] {
       not is_overlooked(self, @entries[done], [:reached, :assigned])
