@@ -11,32 +11,53 @@ pub Report is Row
 
 pub type Refusal = unknown_household | not_your_call | needs_a_visit
 
+// ## The rules
+
+// Any household's door may be knocked on. A call is reported only by the household's own caller,
+// who can't clear a request for help.
+spec fn may_report(tree: Tree, report: Report) -> Bool {
+  tree.entries.get(report.household_id) is some(entry)
+    and (report.caller_id is none
+      or entry.caller_id == report.caller_id
+        and not (entry.status == :needs_help and report.outcome == :safe))
+}
+
+// What a report does to the household that it's about.
+spec fn is_recorded(before: Tree, after: Tree, report: Report) -> Bool {
+  before.entries.get(report.household_id) is some(was)
+    and after.entries.get(report.household_id) is some(now)
+    and now.profile == was.profile
+    and match report.outcome {
+      :safe => now.status == :reached
+      :needs_help => now.status == :needs_help
+      :no_answer => now.status == if was.status == :needs_help { :needs_help } else { :no_answer }
+    }
+    // A call that has been made goes on counting toward its caller's limit.
+    and now.caller_id
+      == if report.caller_id is none and was.status == :assigned { none } else { was.caller_id }
+}
+
+// ## Recording
+
 // Records a report, and hands over whatever it strands.
 pub fn Tree.record(edit self, report: Report) {
   proved require is_sound(self)
   claim is_sound(self)
-  claim fails == ((old self).refusal(report) is not none)
+  claim succeeds == may_report(old self, report)
   claim if fails { identical(self, old self) }
+  claim if succeeds { is_recorded(old self, self, report) }
   claim if succeeds { moved_fairly(old self, self, report.household_id) }
   claim if succeeds { none_overlooked(self, [:reached]) }
 
-  // The household is reached if it's said to be safe, and otherwise on the door-knock list.
-  claim if succeeds {
-    @entries.get(report.household_id) is some(now)
-      and if report.outcome == :safe {
-        now.status == :reached
-      } else {
-        now.status is :no_answer | :needs_help
-      }
+  // No request for help is missed, and none is made up.
+  claim if succeeds and report.outcome == :needs_help {
+    @entries.get(report.household_id)?.status == :needs_help
   }
 
-  // A call that has been made goes on counting toward its caller's limit.
-  claim if succeeds {
-    (old @entries).get(report.household_id) is some(was)
-      and @entries.get(report.household_id) is some(now)
-      and now.profile == was.profile
-      and now.caller_id
-        == if report.caller_id is none and was.status == :assigned { none } else { was.caller_id }
+  claim every id, now in @entries {
+    if now.status == :needs_help and (old @entries)[id].status != :needs_help {
+      id == report.household_id and report.outcome == :needs_help
+    }
   }
 
   // Silence is never recorded as safe: nobody becomes reached but by a report that they are safe.
@@ -65,17 +86,7 @@ pub fn Tree.record(edit self, report: Report) {
 }
 
 fn Tree.refusal(self, report: Report) -> Refusal? {
-  // Only its own caller may report a call to a household.
-  claim if result is none and report.caller_id is some(caller_id) {
-    @entries.get(report.household_id) is some(entry) and entry.caller_id == caller_id
-  }
-
-  // A knock on any household's door may be reported, and so may any call that's waiting.
-  claim if @entries.get(report.household_id) is some(entry)
-      and (report.caller_id is none
-        or entry.status == :assigned and entry.caller_id == report.caller_id) {
-    result is none
-  }
+  claim (result is none) == may_report(self, report)
 
   entry = @entries.get(report.household_id)
   caller_id = report.caller_id else return if entry is none { :unknown_household } else { none }
