@@ -18,14 +18,30 @@ spec fn is_urgent(contact: Contact) -> Bool {
   contact.needs_assistance or contact.status == :needs_help
 }
 
-// Picks out those who need a knock. First are those who have asked for help, and then those who are
-// registered as needing assistance. After that, a silence comes before a household that hasn't been
-// tried, which may yet get a caller.
+// First are those who have asked for help, and then those who are registered as needing assistance.
+// After that, a silence comes before a household that hasn't been tried, which may yet get a
+// caller.
+spec fn may_come_before(first: Contact, second: Contact) -> Bool {
+  if (first.status == :needs_help) != (second.status == :needs_help) {
+    first.status == :needs_help
+  } else if first.needs_assistance != second.needs_assistance {
+    first.needs_assistance
+  } else {
+    not (first.status == :no_caller and second.status == :no_answer)
+  }
+}
+
+// Picks out those who need a knock, in the order that they should get one.
 fn knock_list(contacts: [Contact]) -> List<Contact> {
   claim is_permutation(
     result,
     contacts.filter(contact => contact.status is not :reached | :assigned),
   )
+  claim every later in 0..result.size {
+    every earlier in 0..later { may_come_before(result[earlier], result[later]) }
+  }
+
+  // Nobody who needs help or assistance waits behind someone who needs neither.
   claim every later in 0..result.size {
     every earlier in 0..later { is_urgent(result[earlier]) or not is_urgent(result[later]) }
   }
