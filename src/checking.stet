@@ -3,6 +3,8 @@ part of tree
 
 pub fn Tree.is_valid(self) -> Bool {
   claim result == is_sound(self)
+  claim terminates
+  claim never panics
 
   calls_given = @count_calls()
   @entries.all((id, entry) => {

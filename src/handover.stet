@@ -44,6 +44,8 @@ pub fn Tree.settle(edit self) {
   proved require is_consistent(self)
   claim is_sound(self) and none_overlooked(self, [:reached])
   claim moved_fairly(old self, self, none)
+  claim terminates
+  claim never panics
 
   @offer_uncalled()
 
@@ -52,12 +54,20 @@ pub fn Tree.settle(edit self) {
   loop {
     invariant is_consistent(self) and moved_fairly(old self, self, none)
     invariant none_overlooked(self, [:reached])
+    decreases calls_of_unreached(self)
 
+    spec at_start = self
     stranded = @in_order_of_need(entry => @has_lost_caller(entry))
     if stranded.is_empty() { return }
-    for id in stranded {
+    prove stranded.has(stranded[0])
+    for at, id in stranded {
       invariant is_consistent(self) and moved_fairly(old self, self, none)
       invariant none_overlooked(self, [:reached])
+      invariant if at == 0 {
+        identical(self, at_start)
+      } else {
+        calls_of_unreached(self) < calls_of_unreached(at_start)
+      }
 
       if @has_lost_caller(@entries[id]) {
         // Only the head of a branch changes callers. Those below it keep theirs.
@@ -103,6 +113,7 @@ fn Tree.offer(edit self, id: Int) {
   proved require is_consistent(self) and @entries.get(id)?.status == :no_caller
   claim is_consistent(self) and found_caller_or_none(old self, self, id)
   claim not is_overlooked(self, @entries[id], [:reached])
+  claim calls_of_unreached(self) == calls_of_unreached(old self)
 
   if @best_caller(@entries[id], [:reached]) is some(caller_id) { @assign(id, caller_id) }
 }
@@ -112,6 +123,8 @@ pub fn Tree.stop_calling(edit self) {
   proved require is_sound(self)
   claim is_sound(self) and only_released(old self, self)
   claim every _, entry in @entries { entry.status != :assigned }
+  claim terminates
+  claim never panics
 
   ids = @entries.keys()
   for at, id in ids {
@@ -135,6 +148,10 @@ fn Tree.release(edit self, id: Int) {
       }
   }
 
+  claim if is_stranded((old @entries)[id], old self) {
+    calls_of_unreached(self) == calls_of_unreached(old self) - 1
+  }
+
   caller_id = @entries[id].caller_id else panic("an assigned household has a caller")
   @entries[id].status = :no_caller
   @entries[id].caller_id = none
@@ -142,6 +159,11 @@ fn Tree.release(edit self, id: Int) {
 }
 
 // ## For the proofs
+
+// Each branch that's handed over takes one of these away, so handing over comes to an end.
+spec fn calls_of_unreached(tree: Tree) -> Int {
+  tree.entries.values().sum(entry => if entry.status == :reached { 0 } else { entry.calls })
+}
 
 spec fn only_released(before: Tree, after: Tree) -> Bool {
   (every id, _ in after.entries { before.entries.has(id) }) and every id, was in before.entries {

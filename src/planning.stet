@@ -22,11 +22,23 @@ spec fn only_placed(before: Tree, after: Tree) -> Bool {
   }
 }
 
+// Each round of planning lowers this, or is the last.
+spec fn count_uncalled(tree: Tree) -> Int {
+  tree.entries.values().count(entry => entry.status == :no_caller)
+}
+
+// The plan is no deeper than the number of households in it so far, so a tier can't overflow.
+spec fn tiers_fit(tree: Tree) -> Bool {
+  every _, entry in tree.entries { entry.tier + count_uncalled(tree) <= tree.entries.size }
+}
+
 // Plans who calls whom, starting from the households that are confirmed to be safe.
 pub fn plan(register: Map<Int, Profile>, confirmed_safe: Set<Int>) -> Tree {
   claim is_sound(result)
   claim is_plan_for(result, register, confirmed_safe)
   claim none_overlooked(result, [:reached, :assigned])
+  claim terminates
+  claim never panics
 
   var tree = without_callers(register, confirmed_safe)
   tree.place_all(min_calls: 1)
@@ -35,13 +47,13 @@ pub fn plan(register: Map<Int, Profile>, confirmed_safe: Set<Int>) -> Tree {
 }
 
 fn without_callers(register: Map<Int, Profile>, confirmed_safe: Set<Int>) -> Tree {
-  claim is_sound(result)
+  claim is_sound(result) and tiers_fit(result)
   claim is_plan_for(result, register, confirmed_safe)
 
   var tree = Tree {}
   for id, profile in register {
     invariant every _, entry in tree.entries {
-      entry.caller_id is none and entry.calls == 0 and entry.status != :assigned
+      entry.caller_id is none and entry.calls == 0 and entry.tier == 0 and entry.status != :assigned
     }
 
     status: Status = if confirmed_safe.has(id) { :reached } else { :no_caller }
@@ -54,25 +66,29 @@ fn without_callers(register: Map<Int, Profile>, confirmed_safe: Set<Int>) -> Tre
 // Finds callers for the households that can make at least `min_calls`. It goes round until nothing
 // changes, since one may have to wait for a volunteer who shares their language to be placed.
 fn Tree.place_all(edit self, min_calls: Int) {
-  proved require is_sound(self)
-  claim is_sound(self) and only_placed(old self, self)
+  proved require is_sound(self) and tiers_fit(self)
+  claim is_sound(self) and tiers_fit(self) and only_placed(old self, self)
   claim if min_calls == 0 { none_overlooked(self, [:reached, :assigned]) }
 
   loop {
+    decreases count_uncalled(self)
+
     if not @place_each(@callable([:reached, :assigned], min_calls)) { return }
   }
 }
 
 // Returns whether any of these households got a caller.
 fn Tree.place_each(edit self, ids: [Int]) -> Bool {
-  proved require is_sound(self) and every id in ids { @entries.has(id) }
-  claim is_sound(self) and only_placed(old self, self)
+  proved require is_sound(self) and tiers_fit(self) and every id in ids { @entries.has(id) }
+  claim is_sound(self) and tiers_fit(self) and only_placed(old self, self)
   claim result or identical(self, old self)
+  claim if result { count_uncalled(self) < count_uncalled(old self) }
   claim result or every id in ids { not is_overlooked(self, @entries[id], [:reached, :assigned]) }
 
   var has_placed = false
   for at, id in ids {
     invariant has_placed or identical(self, old self)
+    invariant if has_placed { count_uncalled(self) < count_uncalled(old self) }
     invariant has_placed or every done in ids[..at] {
       not is_overlooked(self, @entries[done], [:reached, :assigned])
     }
@@ -87,14 +103,16 @@ fn Tree.place_each(edit self, ids: [Int]) -> Bool {
 }
 
 fn Tree.place(edit self, id: Int, caller_id: Int) {
-  proved require is_sound(self)
+  proved require is_sound(self) and tiers_fit(self)
   proved require @entries.get(id) is some(callee)
     and callee.status == :no_caller
     and @entries.get(caller_id) is some(caller)
     and caller.can_call(callee)
     and caller.status is :reached | :assigned
-  claim is_sound(self) and only_placed(old self, self)
+  claim is_sound(self) and tiers_fit(self) and only_placed(old self, self)
+  claim count_uncalled(self) == count_uncalled(old self) - 1
 
   @entries[id].tier = @entries[caller_id].tier + 1
+  prove count_uncalled(self) == count_uncalled(old self)
   @assign(id, caller_id)
 }

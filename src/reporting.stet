@@ -48,6 +48,8 @@ pub fn Tree.record(edit self, report: Report) {
   claim if succeeds { is_recorded(old self, self, report) }
   claim if succeeds { moved_fairly(old self, self, report.household_id) }
   claim if succeeds { none_overlooked(self, [:reached]) }
+  claim terminates
+  claim never panics
 
   // No request for help is missed, and none is made up.
   claim if succeeds and report.outcome == :needs_help {

@@ -223,6 +223,8 @@ fn Tree.assign(edit self, id: Int, caller_id: Int) {
     other == id or other == caller_id or @entries.get(other) == (old @entries).get(other)
   }
 
+  claim count_uncalled(self) == count_uncalled(old self) - 1
+
   @entries[id].status = :assigned
   @entries[id].caller_id = caller_id
   @entries[caller_id].calls += 1
