@@ -37,10 +37,20 @@ spec fn moved_fairly(before: Tree, after: Tree, reported: Int?) -> Bool {
   }
 }
 
+// Nothing has changed, except that some calls which hadn't been made have been given up.
+spec fn only_released(before: Tree, after: Tree) -> Bool {
+  (every id, _ in after.entries { before.entries.has(id) }) and every id, was in before.entries {
+    after.entries.get(id) is some(now)
+      and now.profile == was.profile
+      and (now.status == was.status and now.caller_id == was.caller_id
+        or was.status == :assigned and now.status == :no_caller)
+  }
+}
+
 // ## Handing over
 
 // Finds a reached caller, if there's a suitable one, for each household that needs one.
-pub fn Tree.settle(edit self) {
+fn Tree.settle(edit self) {
   proved require is_consistent(self)
   claim is_sound(self) and none_overlooked(self, [:reached])
   claim moved_fairly(old self, self, none)
@@ -119,7 +129,7 @@ fn Tree.offer(edit self, id: Int) {
 }
 
 // Gives up the calls that haven't been made. Everyone who hasn't been reached then needs a knock.
-pub fn Tree.stop_calling(edit self) {
+fn Tree.stop_calling(edit self) {
   proved require is_sound(self)
   claim is_sound(self) and only_released(old self, self)
   claim every _, entry in @entries { entry.status != :assigned }
@@ -163,13 +173,6 @@ fn Tree.release(edit self, id: Int) {
 // Each branch that's handed over takes one of these away, so handing over comes to an end.
 spec fn calls_of_unreached(tree: Tree) -> Int {
   tree.entries.values().sum(entry => if entry.status == :reached { 0 } else { entry.calls })
-}
-
-spec fn only_released(before: Tree, after: Tree) -> Bool {
-  (every id, _ in after.entries { before.entries.has(id) }) and every id, was in before.entries {
-    after.entries.get(id) is some(now)
-      and (now.status == was.status or was.status == :assigned and now.status == :no_caller)
-  }
 }
 
 spec fn only_uncalled_moved(before: Tree, after: Tree) -> Bool {

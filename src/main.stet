@@ -17,6 +17,17 @@ import ./calls
 import ./drills
 import ./accounts
 import ./households
+import ./tree_store
+
+// A tree is written only by the function that's proved to keep its rules, except that a household
+// which joins an open drill is first added to it with no caller.
+claim never uses tree_store.save except [tree_store.update]
+
+claim never uses access.entries_for_tree except [
+  tree_store.load,
+  tree_store.save,
+  tree_store.add_uncalled,
+]
 
 fn add_routes(edit router: http.Router<Text>) {
   blocks.add_routes(edit router)

@@ -33,7 +33,7 @@ spec fn tiers_fit(tree: Tree) -> Bool {
 }
 
 // Plans who calls whom, starting from the households that are confirmed to be safe.
-pub fn plan(register: Map<Int, Profile>, confirmed_safe: Set<Int>) -> Tree {
+fn plan(register: Map<Int, Profile>, confirmed_safe: Set<Int>) -> Tree {
   claim is_sound(result)
   claim is_plan_for(result, register, confirmed_safe)
   claim none_overlooked(result, [:reached, :assigned])

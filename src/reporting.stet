@@ -9,7 +9,7 @@ pub Outcome is Row
 pub data Report { household_id: Int, outcome: Outcome, caller_id: Int? }
 pub Report is Row
 
-pub type Refusal = unknown_household | not_your_call | needs_a_visit
+pub type Refusal = unknown_household | not_your_call | needs_a_visit | already_started
 
 // ## The rules
 
@@ -40,7 +40,7 @@ spec fn is_recorded(before: Tree, after: Tree, report: Report) -> Bool {
 // ## Recording
 
 // Records a report, and hands over whatever it strands.
-pub fn Tree.record(edit self, report: Report) {
+fn Tree.record(edit self, report: Report) {
   proved require is_sound(self)
   claim is_sound(self)
   claim succeeds == may_report(old self, report)

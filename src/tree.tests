@@ -129,6 +129,11 @@ test "only a visit clears a request for help" {
   expect tree.report(4, :safe, none) == "reached 0 0 1 reached 3 3"
 }
 
+test "a tree that has been planned can't be planned again" {
+  var tree = sample()
+  expect tree.apply(:start(Map(), Set())) fails :already_started
+}
+
 // ## Random drills
 // These work from the spec's words, and follow the callers by hand.
 

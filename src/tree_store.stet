@@ -5,7 +5,7 @@ import json { Json }
 import sql { Row }
 import server/db { Tx }
 import ./access
-import ./tree { Entry, Profile, Refusal, Report, Status, Tree }
+import ./tree { Change, Entry, Profile, Refusal, Report, Status, Tree }
 
 data Registered is Row { id: Int, profile: Profile }
 
@@ -19,7 +19,7 @@ pub fn start(edit tx: Tx, drill_id: Int, confirmed_safe: Set<Int>, account_id: I
     fail error.with_field(error.bad_request("That isn't a household."), "confirmed_safe")
   }
 
-  save(edit tx, drill_id, Tree {}, tree.plan(register, confirmed_safe))
+  _ = update(edit tx, drill_id, :start(register, confirmed_safe))
   reports = confirmed_safe.keys()
     .map(household_id => Report { household_id, outcome: :safe, caller_id: none })
   log(edit tx, drill_id, reports, account_id)
@@ -28,10 +28,7 @@ pub fn start(edit tx: Tx, drill_id: Int, confirmed_safe: Set<Int>, account_id: I
 pub data Recorded is Json { household_id: Int, status: Status }
 
 pub fn record(edit tx: Tx, drill_id: Int, report: Report, account_id: Int) -> Recorded {
-  stored = load_valid(edit tx, drill_id)
-  var changed = copy stored
-  changed.record(report) catch reason { fail explain(reason) }
-  save(edit tx, drill_id, stored, changed)
+  changed = update(edit tx, drill_id, :report(report))
   log(edit tx, drill_id, [report], account_id)
   Recorded {
     household_id: report.household_id,
@@ -41,6 +38,11 @@ pub fn record(edit tx: Tx, drill_id: Int, report: Report, account_id: Int) -> Re
 
 // Brings a household that has just been registered into the drill.
 pub fn add_household(edit tx: Tx, drill_id: Int, household_id: Int) {
+  add_uncalled(edit tx, drill_id, household_id)
+  follow_register(edit tx, drill_id)
+}
+
+fn add_uncalled(edit tx: Tx, drill_id: Int, household_id: Int) {
   tx.insert(access.entries_for_tree(), EntryRow {
     drill_id,
     household_id,
@@ -49,28 +51,38 @@ pub fn add_household(edit tx: Tx, drill_id: Int, household_id: Int) {
     calls: 0,
     tier: 0,
   })
-
-  follow_register(edit tx, drill_id)
 }
 
 // Call this after a change to the register. A new language or a higher limit may let someone be
 // called, and a change that doesn't fit the calls already given out is refused.
 pub fn follow_register(edit tx: Tx, drill_id: Int) {
+  _ = update(edit tx, drill_id, :follow_register)
+}
+
+pub fn stop_calling(edit tx: Tx, drill_id: Int) { _ = update(edit tx, drill_id, :end) }
+
+// Loads a tree, changes it and saves it. main.stet claims that nothing else saves one.
+fn update(edit tx: Tx, drill_id: Int, change: Change) -> Tree {
+  claim before save(_, saved_id, stored, _, _) {
+    saved_id == drill_id and last load(_, drill_id) returned loaded and identical(loaded, stored)
+  }
+
+  claim save.calls.size <= 1
+  claim if succeeds { save returned _ }
+
   stored = load(edit tx, drill_id)
   if not stored.is_valid() {
-    fail error.conflict("That doesn't fit the calls in the open drill.", code: "drill_open")
+    if change is :follow_register {
+      fail error.conflict("That doesn't fit the calls in the open drill.", code: "drill_open")
+    }
+
+    fail error.other("the tree of drill {drill_id} is damaged")
   }
 
   var changed = copy stored
-  changed.settle()
-  save(edit tx, drill_id, stored, changed)
-}
-
-pub fn stop_calling(edit tx: Tx, drill_id: Int) {
-  stored = load_valid(edit tx, drill_id)
-  var changed = copy stored
-  changed.stop_calling()
-  save(edit tx, drill_id, stored, changed)
+  changed.apply(change) catch reason { fail explain(reason) }
+  save(edit tx, drill_id, stored, changed, change)
+  changed
 }
 
 fn explain(reason: Refusal) -> error.Error {
@@ -82,15 +94,8 @@ fn explain(reason: Refusal) -> error.Error {
       "They asked for help, so someone has to go to the door.",
       code: "needs_a_visit",
     )
+    :already_started => error.other("a new drill already has a tree")
   }
-}
-
-fn load_valid(edit tx: Tx, drill_id: Int) -> Tree {
-  claim if succeeds { tree.is_sound(result) }
-
-  stored = load(edit tx, drill_id)
-  if not stored.is_valid() { fail error.other("the tree of drill {drill_id} is damaged") }
-  stored
 }
 
 data Loaded is Row { id: Int, entry: Entry }
@@ -116,8 +121,10 @@ data EntryRow is Row {
 }
 
 // Writes the entries that differ from the stored ones.
-fn save(edit tx: Tx, drill_id: Int, stored: Tree, changed: Tree) {
+fn save(edit tx: Tx, drill_id: Int, stored: Tree, changed: Tree, change: Change) {
   proved require tree.is_sound(changed)
+  proved require tree.is_result_of(change, stored, changed)
+  proved require tree.does_no_harm(change, stored, changed)
 
   var rows = List<EntryRow>()
   for household_id, entry in changed.entries {

@@ -1,0 +1,92 @@
+// Every way that a stored tree can change. tree_store.stet saves only what meets these rules.
+part of tree
+
+pub type Change =
+  | start(register: Map<Int, Profile>, confirmed_safe: Set<Int>)
+  | report(Report)
+  | follow_register
+  | end
+
+// ## The rules
+
+// What each kind of change does.
+pub spec fn is_result_of(change: Change, before: Tree, after: Tree) -> Bool {
+  match change {
+    :start(register, confirmed_safe) => before.entries.is_empty()
+      and is_plan_for(after, register, confirmed_safe)
+      and none_overlooked(after, [:reached, :assigned])
+    :report(report) => may_report(before, report)
+      and is_recorded(before, after, report)
+      and moved_fairly(before, after, report.household_id)
+      and none_overlooked(after, [:reached])
+    :follow_register => moved_fairly(before, after, none) and none_overlooked(after, [:reached])
+    :end => only_released(before, after)
+      and every _, entry in after.entries { entry.status != :assigned }
+  }
+}
+
+// What no change may do, including a kind that's added later.
+pub spec fn does_no_harm(change: Change, before: Tree, after: Tree) -> Bool {
+  has_same_households(before, after)
+    and replacements_are_reached(before, after)
+    and reports_stand(change, before, after)
+}
+
+// Once a tree is planned, nobody is dropped from it or slipped into it. The profiles come from the
+// register, so a change to one here would be lost.
+spec fn has_same_households(before: Tree, after: Tree) -> Bool {
+  (before.entries.is_empty() or every id, _ in after.entries { before.entries.has(id) })
+    and every id, was in before.entries { after.entries.get(id)?.profile == was.profile }
+}
+
+// A new caller has been reached, and only takes a call whose caller can't make it.
+spec fn replacements_are_reached(before: Tree, after: Tree) -> Bool {
+  every id, was in before.entries {
+    if after.entries.get(id) is some(now)
+        and now.caller_id is not none
+        and now.caller_id != was.caller_id {
+      has_reached_caller(now, after) and (was.status == :no_caller or is_stranded(was, after))
+    }
+  }
+}
+
+// Only a report on a household makes it reached, or undoes an earlier report on it.
+spec fn reports_stand(change: Change, before: Tree, after: Tree) -> Bool {
+  every id, was in before.entries {
+    if after.entries.get(id) is some(now)
+        and now.status != was.status
+        and not (was.status is :assigned | :no_caller and now.status is :assigned | :no_caller) {
+      change is :report(report)
+        and report.household_id == id
+        and (now.status != :reached or report.outcome == :safe)
+        and (was.status != :needs_help or report.outcome == :safe and report.caller_id is none)
+    }
+  }
+}
+
+// ## Making a change
+
+pub fn Tree.apply(edit self, change: Change) {
+  proved require is_sound(self)
+  claim is_sound(self)
+  claim succeeds == match change {
+    :start(_, _) => (old @entries).is_empty()
+    :report(report) => may_report(old self, report)
+    :follow_register | :end => true
+  }
+
+  claim if succeeds { is_result_of(change, old self, self) }
+  claim if succeeds { does_no_harm(change, old self, self) }
+  claim terminates
+  claim never panics
+
+  match change {
+    :start(register, confirmed_safe) => {
+      if not @entries.is_empty() { fail Refusal.already_started }
+      self = plan(register, confirmed_safe)
+    }
+    :report(report) => @record(report)
+    :follow_register => @settle()
+    :end => @stop_calling()
+  }
+}
