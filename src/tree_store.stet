@@ -5,7 +5,8 @@ import json { Json }
 import sql { Row }
 import server/db { Tx }
 import ./access
-import ./tree { Change, Entry, Profile, Refusal, Report, Status, Tree }
+import ./tree { Change, Profile, Refusal, Report, Status, Tree }
+import ./tree_rows { EntryRow, Loaded }
 
 data Registered is Row { id: Int, profile: Profile }
 
@@ -98,8 +99,6 @@ fn explain(reason: Refusal) -> error.Error {
   }
 }
 
-data Loaded is Row { id: Int, entry: Entry }
-
 // Every change reads the whole tree, so two that overlap conflict, and one of them runs again.
 fn load(edit tx: Tx, drill_id: Int) -> Tree {
   rows = tx.all<Loaded>("""
@@ -108,16 +107,7 @@ fn load(edit tx: Tx, drill_id: Int) -> Tree {
       join {access.households_for_tree()} on household.id = entry.household_id
     where drill_id = {drill_id}
     """)
-  Tree { entries: Map.of(rows, row => (row.id, row.entry)) }
-}
-
-data EntryRow is Row {
-  drill_id: Int,
-  household_id: Int,
-  status: Status,
-  caller_id: Int?,
-  calls: Int,
-  tier: Int,
+  tree_rows.tree_of(rows)
 }
 
 // Writes the entries that differ from the stored ones.
@@ -126,13 +116,7 @@ fn save(edit tx: Tx, drill_id: Int, stored: Tree, changed: Tree, change: Change)
   proved require tree.is_result_of(change, stored, changed)
   proved require tree.does_no_harm(change, stored, changed)
 
-  var rows = List<EntryRow>()
-  for household_id, entry in changed.entries {
-    if stored.entries.get(household_id) == entry { continue }
-    Entry { status, caller_id, calls, tier, profile: _ } = entry
-    rows.push(EntryRow { drill_id, household_id, status, caller_id, calls, tier })
-  }
-
+  rows = tree_rows.rows_to_write(drill_id, stored, changed)
   _ = tx.insert_all(access.entries_for_tree(), rows, on_conflict: """
     (drill_id, household_id) do update set
       status = excluded.status, caller_id = excluded.caller_id, calls = excluded.calls,

@@ -1,0 +1,92 @@
+// The proofs assume that the SQL stores the rows that it's given. These tests try that on Postgres.
+import fake_net
+import server/db { Db, Schema }
+import server/row
+import server/test_db
+import ./database
+import ./tree { Outcome }
+
+with fake_net.Network = test_db.network(), Net = fake_net.FakeNet {}
+with test_db.TestDb = test_db.new(database.Migrations.steps)
+
+type Speaks = ja | pt | both
+type Few = Int where 0 <= it <= 3
+data Resident { max_calls: Few, speaks: Speaks, lives_south: Bool, needs_assistance: Bool }
+type Residents = List<Resident> where 3 <= it.size <= 8
+
+data Step { pick: u8, outcome: Outcome, is_at_door: Bool }
+type Steps = List<Step> where it.size <= 8
+
+fn Resident.profile(self) -> Profile {
+  Profile {
+    block_id: if @lives_south { 2 } else { 1 },
+    languages: if @speaks == :both { ["pt", "ja"] } else { [@speaks.name] },
+    max_calls: @max_calls,
+    needs_assistance: @needs_assistance,
+  }
+}
+
+// Fills the register, and returns what it says. The first household can always make some calls.
+fn register(edit tx: Tx, residents: [Resident]) -> Map<Int, Profile> {
+  _ = tx.execute("insert into block (name) values ('North'), ('South')")
+  var profiles = Map<Int, Profile>()
+  for at, resident in residents {
+    var profile = resident.profile()
+    if at == 0 { profile.max_calls += 2 }
+    id = row.required(tx.execute_one<Int>("""
+      insert into household (name, address, phone, block_id, languages, max_calls, needs_assistance)
+      values ('Sato', '1-2-3', '03', {profile.block_id}, {profile.languages}::text[],
+        {profile.max_calls}, {profile.needs_assistance})
+      returning id
+      """))
+    profiles[id] = profile
+  }
+
+  profiles
+}
+
+test "after each change, the tree that's loaded is the one that was saved" (
+  residents: Residents,
+  drills: [Steps; 2],
+) {
+  set_time_limit(120s)
+  test_db.connect(connection => with db.Pool = db.new_pool(), Db = connection {
+    profiles = db.transaction(tx => register(edit tx, residents))
+    var ended = Map<Int, Tree>()
+    for steps in drills {
+      drill_id = db.transaction(tx => {
+        id = row.required(tx.execute_one<Int>("insert into drill (name) values ('a') returning id"))
+        start(edit tx, id, Set.of([1]), account_id: 1)
+        id
+      })
+
+      var in_memory = Tree {}
+      in_memory.apply(:start(profiles, Set.of([1])))
+      expect db.snapshot(tx => load(edit tx, drill_id)) == in_memory
+
+      for step in steps {
+        household_id = 1 + Int(step.pick) % residents.size
+        caller_id = if step.is_at_door { none } else { in_memory.entries[household_id].caller_id }
+        report = Report { household_id, outcome: step.outcome, caller_id }
+        in_memory.apply(:report(report)) catch reason {
+          expect reason == :needs_a_visit
+          continue
+        }
+
+        _ = db.transaction(tx => record(edit tx, drill_id, report, account_id: 1))
+        expect db.snapshot(tx => load(edit tx, drill_id)) == in_memory
+      }
+
+      db.transaction(tx => {
+        stop_calling(edit tx, drill_id)
+        tx.must_change("update drill set ended_at = now() where id = {drill_id}")
+      })
+
+      in_memory.apply(:end)
+      ended[drill_id] = in_memory
+    }
+
+    // Each drill has rows of its own.
+    for drill_id, saved in ended { expect db.snapshot(tx => load(edit tx, drill_id)) == saved }
+  })
+}
