@@ -109,5 +109,34 @@ pub Migrations is db.Schema {
             where entry.drill_id = drill.id and entry.household_id = household.id))
         """,
     ),
+    db_rules.always(
+      "help_stands_until_a_visit",
+      "entry",
+      """
+        (status = 'needs_help') = coalesce((
+          select outcome = 'needs_help' from report
+          where report.drill_id = entry.drill_id and report.household_id = entry.household_id
+            and (outcome = 'needs_help' or outcome = 'safe' and report.caller_id is null)
+          order by report.id desc limit 1), false)
+        """,
+    ),
+    db_rules.on_update(
+      "replacement_caller_is_reached",
+      "entry",
+      """
+        new.caller_id is null or new.caller_id is not distinct from old.caller_id or exists (
+          select 1 from entry caller
+          where caller.drill_id = new.drill_id and caller.household_id = new.caller_id
+            and caller.status = 'reached')
+        """,
+    ),
+    db_rules.on_delete("report_is_kept", "report", "false"),
+    db_rules.on_delete("entry_is_kept", "entry", "false"),
+    // A door-knock list is read from the register, so this household would drop off it.
+    db_rules.on_delete(
+      "nobody_leaves_an_open_drill",
+      "household",
+      "not exists (select 1 from drill where ended_at is null)",
+    ),
   ]
 }

@@ -1,6 +1,7 @@
 // These tests run the real server beside an empty database, on a simulated network and clock.
 import error
 import json
+import sql
 import tasks
 import server/access_test { Customer }
 import server/db { Db, Schema }
@@ -371,6 +372,60 @@ test "a household is only removed between drills, and its details go with it" {
   })
 }
 
+// ## Writes that go round the service
+
+fn run_sql(statement: sql.Statement) -> Int {
+  with db.Pool = db.new_pool(), Db = test_db.of_scene() { db.execute(statement) }
+}
+
+fn expect_broken_rule(statement: sql.Statement) {
+  expect run_sql(statement) fails error.Error { status: 500, .. }
+}
+
+test "the database refuses to drop a request for help, or to make one up" {
+  with_server(() => {
+    start_sample_drill()
+    _ = call(admin(), 1, 2, "needs_help")
+    _ = call(admin(), 1, 2, "no_answer")
+    expect_broken_rule("update entry set status = 'no_answer' where household_id = 2")
+    expect_broken_rule("update entry set status = 'needs_help' where household_id = 3")
+
+    // Only a report from the door clears it.
+    expect_broken_rule("""
+      with said as (
+        insert into report (drill_id, household_id, outcome, caller_id, account_id)
+        values (1, 2, 'safe', 1, 1))
+      update entry set status = 'reached' where household_id = 2
+      """)
+    expect knock(admin(), 2, "safe").text_at("status") == "reached"
+  })
+}
+
+test "the database refuses a replacement caller who hasn't been reached" {
+  with_server(() => {
+    start_sample_drill()
+    expect_broken_rule("update entry set caller_id = 2 where household_id = 5")
+    expect run_sql("update entry set caller_id = 1 where household_id = 5") == 1
+  })
+}
+
+test "the database refuses to lose a household or a report" {
+  with_server(() => {
+    start_sample_drill()
+    _ = call(admin(), 1, 3, "no_answer")
+    expect_broken_rule("delete from household where id = 8")
+    expect_broken_rule("""
+      insert into household (name, block_id, address, phone, languages, max_calls, needs_assistance)
+      select name, block_id, address, phone, languages, max_calls, needs_assistance from household
+      """)
+
+    _ = admin().post("/drills/1/end", "")
+    expect_broken_rule("delete from report where household_id = 3")
+    expect_broken_rule("delete from entry where household_id = 8")
+    expect run_sql("delete from household where id = 8") == 1
+  })
+}
+
 // ## Races and failures
 
 test "two branches that are stranded at once don't both take the last free call" {
@@ -387,6 +442,27 @@ test "two branches that are stranded at once don't both take the last free call"
     expect statuses == [200, 200]
     expect shown_tree() is "reached no_answer no_answer 1 no_caller"
       | "reached no_answer no_answer no_caller 1"
+  })
+}
+
+test "if a request for help races a knock that finds them safe, the last in the log stands" {
+  with_server(() => {
+    _ = add_block("North")
+    for max_calls in [1, 0] { _ = add_household(Home { name: "Sato", max_calls }) }
+    _ = admin().post("/drills", `{"name":"September","confirmed_safe":[1]}`)
+
+    // The second request changes no entry, so only the log shows that the two reports overlap.
+    _ = call(admin(), 1, 2, "needs_help")
+    statuses = simulate(only: [], () => {
+      tasks.map_index(2, at => {
+        reply = if at == 0 { call(admin(), 1, 2, "needs_help") } else { knock(admin(), 2, "safe") }
+        reply.status()
+      })
+    })
+
+    expect statuses == [200, 200]
+    is_safe = admin().get("/drills/1/reports").text_at("items.3.outcome") == "safe"
+    expect shown_tree() == if is_safe { "reached reached" } else { "reached needs_help" }
   })
 }
 
