@@ -13,6 +13,8 @@ SPEC.md leaves these open. Each has the answer that the program gives today.
   as reached, it goes to the top of the door-knock list, and its branch is handed over.
 - **What if nobody can take a branch?** Its head goes on the door-knock list, and the branches below
   it are offered in turn. They get a caller again as soon as a suitable one is reached.
+- **What if another program damages a saved tree?** Its lists can still be read. But reports and
+  ending the drill get 500, and changes to the register 409, until someone repairs the rows.
 
 ## Rules that must always hold
 1. Nobody is forgotten. In a drill, every household is reached, assigned to exactly one caller, or

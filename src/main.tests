@@ -426,6 +426,60 @@ test "the database refuses to lose a household or a report" {
   })
 }
 
+// Ways to make the sample tree unsound that the database doesn't refuse.
+type Damage = miscounted | overloaded | no_language | not_below_caller | stranded | leftover_caller
+
+fn Damage.inflict(self) {
+  changed = match self {
+    :miscounted => run_sql("update entry set calls = 0 where household_id = 3")
+    :overloaded => run_sql("update household set max_calls = 1 where id = 4")
+    :no_language => run_sql("update household set languages = array['vi'] where id = 6")
+    :not_below_caller => run_sql("update entry set tier = 9 where household_id = 4")
+    :stranded => run_sql("""
+      with freed as (update entry set calls = 0 where household_id = 2)
+      update entry set status = 'no_caller', caller_id = null where household_id = 4
+      """)
+    :leftover_caller => run_sql("update entry set status = 'no_caller' where household_id = 5")
+  }
+
+  expect changed == 1
+}
+
+fn stored_rows() -> List<List<Text?>> {
+  test_db.rows("select * from household order by id")
+    + test_db.rows("select * from drill")
+    + test_db.rows("select * from entry order by household_id")
+    + test_db.rows("select * from report order by id")
+}
+
+test "a damaged tree takes no report or change, and its door-knock list can still be read" {
+  damage = each(Damage.all)
+  with_server(() => {
+    start_sample_drill()
+    abe = add_resident("abe", 1)
+    damage.inflict()
+    damaged = stored_rows()
+
+    expect call(abe, 1, 2, "safe").status() == 500
+    expect knock(admin(), 8, "safe").status() == 500
+    expect admin().post("/drills/1/end", "").status() == 500
+    expect admin().post("/households", json.encode(Home { name: "Ito" })).status() == 409
+    expect admin().patch("/households/8", `{"languages":["ja"]}`).status() == 409
+    expect stored_rows() == damaged
+    expect listed(admin().get("/drills/1/door-knocks")).has(8)
+  })
+}
+
+test "reports are taken again once a damaged tree is repaired" {
+  with_server(() => {
+    start_sample_drill()
+    Damage.overloaded.inflict()
+    expect call(admin(), 1, 2, "safe").status() == 500
+    expect admin().patch("/households/4", `{"max_calls":2}`).status() == 200
+    expect call(admin(), 1, 2, "safe").text_at("status") == "reached"
+  })
+}
+
 // ## Races and failures
 
 test "two branches that are stranded at once don't both take the last free call" {
