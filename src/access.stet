@@ -58,6 +58,40 @@ pub fn sign_in(request: http.SignInRequest, admin_token: keys.Key) -> auth.SignI
   })
 }
 
+// ## Who may see what
+
+pub spec fn oversees(account: Account, block_id: Int) -> Bool {
+  account.role == :organizer or account.role == :leader and account.block_id == block_id
+}
+
+// An organizer may stand in for any caller, such as one who phones their results in.
+pub spec fn speaks_for(account: Account, caller_id: Int) -> Bool {
+  account.role == :organizer or account.household_id == caller_id
+}
+
+fn Member.may_see_block(self, block_id: Int) -> Bool {
+  claim result == oversees(@account, block_id)
+
+  match @account.role {
+    :organizer => true
+    :leader => @account.block_id == block_id
+    :resident => false
+  }
+}
+
+pub fn check_is_overseer(member: Member) {
+  claim succeeds == (member.account.role is :organizer | :leader)
+
+  if member.account.role == :resident { fail error.forbidden() }
+}
+
+pub fn check_speaks_for(member: Member, caller_id: Int) {
+  claim succeeds == speaks_for(member.account, caller_id)
+
+  if member.account.role == :organizer { return }
+  if member.account.household_id != caller_id { fail error.forbidden() }
+}
+
 // ## Tables
 
 pub type Blocks {}
@@ -163,12 +197,26 @@ pub fn overseen_places(member: Member, drill_id: Int) -> sql.Rows<Place> {
     """
 }
 
-// An organizer may stand in for any caller, such as one who phones their results in.
-pub fn check_speaks_for(member: Member, caller_id: Int) {
-  claim succeeds == (member.account.role == :organizer or member.account.household_id == caller_id)
+// A household in another block gets the same 404 as one that doesn't exist.
+pub fn check_oversees(member: Member, edit tx: Tx, drill_id: Int, household_id: Int) {
+  claim if succeeds {
+    any find_block(_, asked_drill, asked) returned found {
+      asked_drill == drill_id
+        and asked == household_id
+        and found is some(block_id)
+        and oversees(member.account, block_id)
+    }
+  }
 
-  if member.account.role == :organizer { return }
-  if member.account.household_id != caller_id { fail error.forbidden() }
+  block_id = error.found(find_block(edit tx, drill_id, household_id))
+  if not member.may_see_block(block_id) { fail error.not_found() }
+}
+
+fn find_block(edit tx: Tx, drill_id: Int, household_id: Int) -> Int? {
+  tx.one<Int>("""
+    select block_id from {Entries.rows()} join {Households.rows()} on household.id = household_id
+    where drill_id = {drill_id} and household_id = {household_id}
+    """)
 }
 
 // A household's details, with where it stands in a drill.
@@ -183,21 +231,67 @@ pub data Contact is Json, Row {
   status: Status,
 }
 
-fn contacts_of(entries: sql.Rows<Entries>) -> sql.Rows<Contact> {
-  """
+// The households of a drill that this member oversees, in one block or in all. The statement picks
+// out the same ones, for speed, but a proof can't see what a statement does.
+pub fn overseen_contacts(
+  member: Member,
+  edit tx: Tx,
+  drill_id: Int,
+  block_id: Int?,
+) -> List<Contact> {
+  claim if succeeds {
+    any read_contacts(_, _, _, _) returned rows {
+      result == rows.filter(contact => oversees(member.account, contact.block_id))
+    }
+  }
+
+  read_contacts(member, edit tx, drill_id, block_id)
+    .filter(contact => member.may_see_block(contact.block_id))
+}
+
+fn read_contacts(member: Member, edit tx: Tx, drill_id: Int, block_id: Int?) -> List<Contact> {
+  var contacts: sql.Rows<Contact> = """
     select household_id, name, block_id, address, phone, languages, needs_assistance, status
-    from {entries} join {Households.rows()} on household.id = entry.household_id
+    from {overseen_entries(member, drill_id)}
+      join {Households.rows()} on household.id = entry.household_id
     """
+  if block_id is some(id) { contacts = contacts.where("block_id = {id}") }
+  tx.all<Contact>("select * from {contacts} contact order by household_id")
 }
 
-pub fn overseen_contacts(member: Member, drill_id: Int) -> sql.Rows<Contact> {
-  contacts_of(overseen_entries(member, drill_id))
+// A caller is told only what they need to make the call.
+pub data Call is Json, Row {
+  household_id: Int,
+  name: Text,
+  phone: Text,
+  languages: List<Text>,
+  status: Status,
 }
 
-// The households that a caller has called, or is to call.
-pub fn callees(member: Member, drill_id: Int, caller_id: Int) -> sql.Rows<Contact> {
+data CallRow is Row { caller_id: Int?, call: Call }
+
+// The calls that a caller has made or is to make, with the latter first.
+pub fn calls_of(member: Member, edit tx: Tx, drill_id: Int, caller_id: Int) -> List<Call> {
+  claim if succeeds { speaks_for(member.account, caller_id) }
+  claim if succeeds {
+    any read_calls(_, _, _) returned rows {
+      result == rows.filter(row => row.caller_id == caller_id).map(row => row.call)
+    }
+  }
+
   check_speaks_for(member, caller_id)
-  contacts_of(Entries.rows().where("drill_id = {drill_id} and caller_id = {caller_id}").read_only())
+  read_calls(edit tx, drill_id, caller_id)
+    .filter(row => row.caller_id == caller_id)
+    .map(row => row.call)
+}
+
+fn read_calls(edit tx: Tx, drill_id: Int, caller_id: Int) -> List<CallRow> {
+  tx.all<CallRow>("""
+    select caller_id, household_id, name, phone, languages, status
+    from {Entries.rows()} join {Households.rows()} on household.id = entry.household_id
+    where drill_id = {drill_id} and caller_id = {caller_id}
+    order by status <> 'assigned', needs_assistance desc, household_id
+    """)
 }
 
 pub type Reports {}

@@ -1,12 +1,11 @@
 // A caller's list, and their reports of answers and silences.
 import json { Json }
-import sql { Row }
 import server/db { Tx }
 import server/http
 import server/verbs { Verbs }
-import ./access { Member }
+import ./access { Call, Member }
 import ./drills
-import ./tree { Outcome, Report, Status }
+import ./tree { Outcome, Report }
 import ./tree_store { Recorded }
 
 pub fn add_routes(edit router: http.Router<Text>) {
@@ -14,28 +13,24 @@ pub fn add_routes(edit router: http.Router<Text>) {
   router.change("POST /drills/:drill_id/callers/:caller_id/calls", report_call)
 }
 
-// A caller is told only what they need to make the call.
-data Call is Json, Row {
-  household_id: Int,
-  name: Text,
-  phone: Text,
-  languages: List<Text>,
-  status: Status,
-}
-
 data Calls is Json { items: List<Call> }
 
-// The calls that are still to be made come first. The caller's limit keeps the list short.
+// It isn't paged, since the caller's limit keeps it short.
 fn list_calls(member: Member, edit tx: Tx, drill_id: Int, caller_id: Int) -> Calls {
+  // A caller sees only their own list, and only while the drill is open.
+  claim if succeeds {
+    drills.check_open(_, drill_id) returned _
+      and any access.calls_of(asker, _, asked_drill, asked_caller) returned calls {
+        asker.account == member.account
+          and asked_drill == drill_id
+          and asked_caller == caller_id
+          and result.items == calls
+      }
+  }
+
   access.check_speaks_for(member, caller_id)
   drills.check_open(edit tx, drill_id)
-
-  items = tx.all<Call>("""
-    select household_id, name, phone, languages, status
-    from {access.callees(member, drill_id, caller_id)} callee
-    order by status <> 'assigned', needs_assistance desc, household_id
-    """)
-  Calls { items }
+  Calls { items: access.calls_of(member, edit tx, drill_id, caller_id) }
 }
 
 data NewReport is Json { household_id: Int, outcome: Outcome }

@@ -1,5 +1,4 @@
 // The door-knock list, and block leaders' reports from the door.
-import error
 import json { Json }
 import server/db { Tx }
 import server/http
@@ -62,12 +61,23 @@ data Knocks is Json { items: List<Contact> }
 
 // It isn't paged, since it's reordered as reports come in, and a later page could skip someone.
 fn list_knocks(member: Member, edit tx: Tx, drill_id: Int, filter: Filter) -> Knocks {
-  var contacts = access.overseen_contacts(member, drill_id)
-  if filter.block_id is some(block_id) { contacts = contacts.where("block_id = {block_id}") }
-  _ = drills.find(edit tx, drill_id)
+  // Nobody is shown a household in a block that they don't oversee.
+  claim if succeeds {
+    every contact in result.items { access.oversees(member.account, contact.block_id) }
+  }
 
-  all = tx.all<Contact>("select * from {contacts} contact order by household_id")
-  Knocks { items: knock_list(all) }
+  // The reply is the whole list, for the drill and the block that were asked about.
+  claim if succeeds {
+    any access.overseen_contacts(_, _, asked_drill, asked_block) returned contacts {
+      asked_drill == drill_id
+        and asked_block == filter.block_id
+        and result.items == knock_list(contacts)
+    }
+  }
+
+  contacts = access.overseen_contacts(member, edit tx, drill_id, filter.block_id)
+  _ = drills.find(edit tx, drill_id)
+  Knocks { items: knock_list(contacts) }
 }
 
 data NewReport is Json { household_id: Int, outcome: Outcome }
@@ -75,12 +85,10 @@ data NewReport is Json { household_id: Int, outcome: Outcome }
 // The household needn't be on the list. So a leader can correct a mistaken report, or say that a
 // volunteer has gone silent since they were reached.
 fn report_knock(member: Member, edit tx: Tx, drill_id: Int, new: NewReport) -> Recorded {
-  entries = access.overseen_entries(member, drill_id)
+  access.check_is_overseer(member)
   drills.check_open(edit tx, drill_id)
-  household_id = error.found(
-    tx.one<Int>("select household_id from {entries} where household_id = {new.household_id}")
-  )
+  access.check_oversees(member, edit tx, drill_id, new.household_id)
 
-  report = Report { household_id, outcome: new.outcome, caller_id: none }
+  report = Report { household_id: new.household_id, outcome: new.outcome, caller_id: none }
   tree_store.record(edit tx, drill_id, report, member.account.id.value)
 }

@@ -29,6 +29,21 @@ claim never uses access.entries_for_tree except [
   tree_store.add_uncalled,
 ]
 
+// A report is recorded only in an open drill, and in the name of someone who may make it. That's
+// checked in the same transaction.
+claim before tree_store.record(_, drill_id, report, account_id) inside db.change {
+  drills.check_open(_, drill_id) returned _ and match report.caller_id {
+    some(caller_id) => any access.check_speaks_for(member, checked) returned _ {
+      member.account.id.value == account_id and checked == caller_id
+    }
+    none => any access.check_oversees(member, _, checked_drill, checked) returned _ {
+      member.account.id.value == account_id
+        and checked_drill == drill_id
+        and checked == report.household_id
+    }
+  }
+}
+
 fn add_routes(edit router: http.Router<Text>) {
   blocks.add_routes(edit router)
   accounts.add_routes(edit router)
