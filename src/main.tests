@@ -6,7 +6,7 @@ import tasks
 import server/access_test { Customer }
 import server/db { Db, Schema }
 import server/request_search
-import server/scenarios { anonymous, kill, start }
+import server/scenarios { TestClient, anonymous, kill, start }
 import server/test_db
 import ./scene {
   Home, add_block, add_household, add_leader, add_resident, admin, call, knock, listed, shown_tree,
@@ -286,7 +286,12 @@ test "when a drill ends, everyone who wasn't reached is left on the door-knock l
     abe = add_resident("abe", 1)
     _ = call(abe, 1, 2, "safe")
     _ = call(abe, 1, 3, "no_answer")
-    expect add_leader("north", 1).post("/drills/1/end", "").status() == 403
+    before = stored_rows()
+    for client in [add_leader("north", 1), abe] {
+      expect client.post("/drills/1/end", "").status() == 403
+    }
+
+    expect stored_rows() == before
     expect admin().post("/drills/1/end", "").contains("ended_at")
     expect listed(admin().get("/drills/1/door-knocks")) == [7, 3, 4, 5, 6, 8]
 
@@ -566,36 +571,115 @@ fn with_open_drill(steps: fn()) {
   })
 }
 
-// A block, with a leader and a volunteer who has a call to make.
-fn set_up_block(name: Str) -> Customer {
+fn private_home(name: Str, block_id: Int) -> Home {
+  Home { name, block_id, address: "{name}'s house", phone: "{name}'s phone" }
+}
+
+// A block's leader, and the account of a volunteer who can make one call.
+data Neighbors {
+  block_id: Int,
+  volunteer: Int,
+  callee: Int,
+  uncalled: Int,  // Nobody shares their language.
+  leader: TestClient,
+  resident: TestClient,
+}
+
+fn add_neighbors(name: Str) -> Neighbors {
   block_id = add_block("Block {admin().get("/blocks").int_at("items.size") + 1}")
-  volunteer = add_household(Home { name, block_id, max_calls: 1 })
-  callee = add_household(Home { name: "{name}'s neighbor", block_id })
+  volunteer = add_household(Home { ..private_home(name, block_id), max_calls: 1 })
+  callee = add_household(private_home("{name}'s neighbor", block_id))
+  uncalled = add_household(Home { ..private_home("{name}'s tenant", block_id), languages: ["vi"] })
   (leader, resident) = (add_leader(name, block_id), add_resident("{name} at home", volunteer))
-
   _ = admin().post("/accounts", json.object().put("name", name).put("role", "organizer").finish())
-  _ = knock(leader, volunteer, "safe")
-  _ = call(resident, volunteer, callee, "no_answer")
-  _ = resident.get("/drills/1/callers/{volunteer}/calls")
-  _ = leader.get("/drills/1/door-knocks")
+  Neighbors { block_id, volunteer, callee, uncalled, leader, resident }
+}
 
+fn Neighbors.as_customer(self) -> Customer {
+  Neighbors { block_id, volunteer, uncalled, leader, resident, callee: _ } = self
   Customer {
     people: [leader, resident],
     staff: [admin()],
     staff_only: [
-      "/households/*", "/accounts/*", "/drills/:drill_id/end", "/drills/:drill_id/reports",
+      "/households/*",
+      "/accounts/*",
+      "POST /blocks /drills",
+      "/drills/:drill_id/end",
+      "/drills/:drill_id/reports",
+    ],
+    refused: [(resident, "/drills/:drill_id/* except /drills/:drill_id/callers/*")],
+    never_sees: [
+      ([resident], "select address from household"),
+      ([resident], "select name, phone from household where id = {uncalled}"),
+      ([leader], "select address, phone from household where block_id <> {block_id}"),
+    ],
+    never_changes: [
+      ([leader, resident], "select * from household"),
+      (
+        [leader, resident],
+        "select id, role, household_id, block_id, token_hash::text from account",
+      ),
+      ([leader, resident], "select * from drill"),
+      ([resident], "select * from report where caller_id is distinct from {volunteer}"),
     ],
   }
 }
 
+fn set_up_block(name: Str) -> Customer {
+  block = add_neighbors(name)
+  _ = knock(block.leader, block.volunteer, "safe")
+  _ = call(block.resident, block.volunteer, block.callee, "no_answer")
+  _ = block.resident.get("/drills/1/callers/{block.volunteer}/calls")
+  _ = block.leader.get("/drills/1/door-knocks")
+  block.as_customer()
+}
+
 // This finds each route by itself, and fails if one block's people can see or change another's.
-test "each route keeps blocks apart" {
+test "each route keeps blocks apart during a drill" {
   set_time_limit(5m)
-  access_test.run(with_open_drill, set_up_block, [
-    :shared("/blocks"),
-    :shared("/drills"),
-    :untested("/drills/:drill_id/end"),  // It would end the drill for both. A scene above tests it.
-  ])
+  access_test.run(
+    with_open_drill,
+    set_up_block,
+    [
+      :shared("/blocks"),
+      :shared("/drills"),
+      // These don't work while both blocks share an open drill. The next test has them.
+      :untested("POST /drills"),
+      :untested("/drills/:drill_id/end"),
+      :untested("DELETE /households/:id"),
+    ],
+    read_rows: test_db.rows,
+  )
+}
+
+// Each block has a drill of its own, which ends before the next block's begins.
+fn set_up_past_drill(name: Str) -> Customer {
+  block = add_neighbors(name)
+  _ = admin().delete("/households/{add_household(private_home("{name}'s lodger", block.block_id))}")
+
+  new_drill = json.object().put("name", "September").put("confirmed_safe", [block.volunteer])
+  drill_id = admin().post("/drills", new_drill.finish()).int_at("id")
+  _ = admin().post("/drills/{drill_id}/end", "")
+  _ = block.leader.get("/drills/{drill_id}/door-knocks")
+  block.as_customer()
+}
+
+test "each route keeps blocks apart as drills start and end" {
+  set_time_limit(5m)
+  access_test.run(
+    with_server,
+    set_up_past_drill,
+    [
+      :shared("/blocks"),
+      :shared("/drills"),
+      // A drill is the whole neighborhood's, though each block sees only its own part.
+      :shared_input("GET /drills/:drill_id/*", "drill_id"),
+      // These need an open drill. The test above has them.
+      :untested("/drills/:drill_id/callers/*"),
+      :untested("POST /drills/:drill_id/door-knocks"),
+    ],
+    read_rows: test_db.rows,
+  )
 }
 
 test "no sequence of requests breaks a rule or gets a 500" (seed: request_search.Seed) {
