@@ -13,6 +13,10 @@ SPEC.md leaves these open. Each has the answer that the program gives today.
   as reached, it goes to the top of the door-knock list, and its branch is handed over.
 - **What if nobody can take a branch?** Its head goes on the door-knock list, and the branches below
   it are offered in turn. They get a caller again as soon as a suitable one is reached.
+- **May a leader learn anything of another block?** Only what the calls between blocks show: the id
+  of a household's caller, how many calls a household has, and whether it has a caller. So a leader
+  can sometimes tell that someone elsewhere went silent. Ids are given out in order, so their gaps
+  also hint at the register's size.
 - **What if another program damages a saved tree?** Its lists can still be read. But reports and
   ending the drill get 500, and changes to the register 409, until someone repairs the rows.
 
@@ -47,6 +51,7 @@ SPEC.md leaves these open. Each has the answer that the program gives today.
 - The door-knock list has those who asked for help first, then those registered as needing
   assistance, then the rest. In each group, a silent household is before one with no caller.
 - A caller sees a household's name, phone, languages and status, and only while the drill is open.
+  The calls still to be made are first, and then those who need assistance, so the order can show that.
 - A household that's registered during a drill joins it. A change to one counts at once, but is
   refused if it would put a caller over their limit, or leave a call with no shared language.
 - A household can be removed only between drills. Its details and accounts go, and past drills keep

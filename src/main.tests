@@ -8,6 +8,7 @@ import server/db { Db, Schema }
 import server/request_search
 import server/scenarios { TestClient, anonymous, kill, start }
 import server/test_db
+import server/two_worlds
 import ./scene {
   Home, add_block, add_household, add_leader, add_resident, admin, call, knock, listed, shown_tree,
   start_sample_drill, with_token,
@@ -558,6 +559,68 @@ test "a report and its hand-over are saved together and once, whatever fails" {
     expect call(abe, 1, 3, "no_answer").status() == 200
     expect shown_tree() == handed_over
     expect listed(admin().get("/drills/1/reports")) == [1, 3]
+  })
+}
+
+// ## Hidden households
+// These compare every reply in two worlds, so a count, an order or a refusal would show.
+
+const new_details: Str = `{"name":"Aoki","address":"9-9-9","phone":"090-1","needs_assistance":true}`
+
+const filtered_lists: List<Text> = [
+  "/drills/1/door-knocks?block_id=1",
+  "/drills/1/door-knocks?block_id=2",
+  "/drills/1/households?limit=1",
+  "/drills/1/households?limit=3",
+  "/drills/1/households?limit=5",
+]
+
+test "a block can't tell who lives in another, or what was reported of them" {
+  set_time_limit(5m)
+  two_worlds.run(with_server, worlds => {
+    start_sample_drill()
+    (north, south) = (add_leader("north", 1), add_leader("south", 2))
+    _ = worlds.secretly(owner: south, outsiders: [north, add_resident("baba", 2)], () => {
+      expect admin().patch("/households/3", new_details).status() == 200
+      expect call(admin(), 3, 5, "needs_help").status() == 200
+      expect knock(south, 8, "safe").status() == 200
+      admin().post("/households", json.encode(Home { name: "Ito", block_id: 2, languages: ["th"] }))
+    })
+
+    for id in [3, 5, 8, 9] { _ = knock(north, id, "safe") }
+    worlds.also_get(filtered_lists)
+  })
+}
+
+test "a caller can't tell anything of the neighbors that they don't call" {
+  set_time_limit(5m)
+  two_worlds.run(with_server, worlds => {
+    start_sample_drill()
+    (north, abe) = (add_leader("north", 1), add_resident("abe", 1))
+    _ = worlds.secretly(owner: north, outsiders: [abe, add_leader("south", 2)], () => {
+      expect admin().patch("/households/6", new_details).status() == 200
+      expect knock(north, 7, "needs_help").status() == 200
+      expect call(admin(), 2, 4, "no_answer").status() == 200
+      admin().post("/households", json.encode(Home { name: "Ito", languages: ["th"] }))
+    })
+
+    for id in [4, 6, 7, 9] { _ = call(abe, 1, id, "safe") }
+    worlds.also_get(filtered_lists)
+  })
+}
+
+test "a call that crosses blocks shows a leader an id or a count, and no details" {
+  with_server(() => {
+    start_sample_drill()
+    (north, south) = (add_leader("north", 1), add_leader("south", 2))
+    expect south.get("/drills/1/households").json_at("items.0")
+      == `{"household_id":3,"name":"Chiba","status":"assigned","caller_id":1,"calls":1}`
+
+    // Abe takes over the call to Endo, who lives in the south.
+    expect north.get("/drills/1/households").int_at("items.0.calls") == 2
+    _ = call(admin(), 1, 3, "no_answer")
+    expect north.get("/drills/1/households").json_at("items.0")
+      == `{"household_id":1,"name":"Abe","status":"reached","calls":3}`
   })
 }
 
