@@ -378,6 +378,143 @@ test "a household is only removed between drills, and its details go with it" {
   })
 }
 
+// ## Random drills
+// The model knows only the register and what was said. It learns who calls whom as residents do.
+
+type Few = Int where 0 <= it <= 3
+data Resident { max_calls: Few, speaks_pt: Bool, lives_south: Bool, needs_assistance: Bool }
+type Said = safe | needs_help | no_answer
+
+type Action =
+  | phone(pick: u8, said: Said)
+  | visit(pick: u8, said: Said)
+  | move_block(pick: u8)
+  | change_assistance(pick: u8)
+  | register(Resident)
+
+type Actions = List<Action> where it.size <= 8
+
+// Each is keyed by the household's id. `callers` has only the calls that are still to be made.
+data Model {
+  homes: Map<Int, Home> = Map(),
+  said: Map<Int, Said> = Map(),
+  callers: Map<Int, Int> = Map(),
+}
+
+fn Model.register(edit self, resident: Resident) {
+  home = Home {
+    name: "Sato",
+    block_id: if resident.lives_south { 2 } else { 1 },
+    languages: if resident.speaks_pt { ["pt"] } else { ["ja"] },
+    max_calls: resident.max_calls,
+    needs_assistance: resident.needs_assistance,
+  }
+
+  @homes[add_household(home)] = home
+}
+
+fn Model.hear(edit self, id: Int, said: Said) {
+  if not (said == :no_answer and @said.get(id) == :needs_help) { @said[id] = said }
+}
+
+fn Model.picked(self, pick: u8) -> Int { 1 + Int(pick) % @homes.size }
+
+fn Model.act(edit self, action: Action, leaders: [TestClient]) {
+  match action {
+    :phone(pick, said) => if not @callers.is_empty() {
+      id = @callers.keys()[Int(pick) % @callers.size]
+      expect call(admin(), @callers[id], id, said.name).status() == 200
+      @hear(id, said)
+    }
+    :visit(pick, said) => {
+      id = @picked(pick)
+      expect knock(leaders[@homes[id].block_id - 1], id, said.name).status() == 200
+      @hear(id, said)
+    }
+    :move_block(pick) => {
+      id = @picked(pick)
+      @homes[id].block_id = 3 - @homes[id].block_id
+      expect admin().patch("/households/{id}", json.encode(@homes[id])).status() == 200
+    }
+    :change_assistance(pick) => {
+      id = @picked(pick)
+      @homes[id].needs_assistance = not @homes[id].needs_assistance
+      expect admin().patch("/households/{id}", json.encode(@homes[id])).status() == 200
+    }
+    :register(resident) => @register(resident)
+  }
+}
+
+// Reads every household's list of calls, and returns who is to call whom.
+fn Model.read_callers(self) -> Map<Int, Int> {
+  var callers = Map<Int, Int>()
+  for caller_id, caller in @homes {
+    calls = admin().get("/drills/1/callers/{caller_id}/calls")
+    expect listed(calls).size <= caller.max_calls
+    for at, id in listed(calls) {
+      if calls.text_at("items.{at}.status") != "assigned" { continue }
+      expect not callers.has(id) and not @said.has(id) and @homes[id].languages == caller.languages
+      callers[id] = caller_id
+    }
+  }
+
+  callers
+}
+
+fn Model.knocks_in(self, block_id: Int) -> List<Int> {
+  @homes.keys()
+    .filter(
+      id => @homes[id].block_id == block_id and @said.get(id) != :safe and not @callers.has(id)
+    )
+    .sorted_by(
+      id => (@said.get(id) != :needs_help, not @homes[id].needs_assistance, not @said.has(id))
+    )
+}
+
+fn Model.check_lists(self, leaders: [TestClient]) {
+  for at, leader in leaders {
+    expect listed(leader.get("/drills/1/door-knocks")) == @knocks_in(at + 1)
+  }
+}
+
+test "a leader's list has all of their block who are neither safe nor waiting for a call" (
+  residents: [Resident; 6],
+  actions: Actions,
+) {
+  set_time_limit(120s)
+  with_server(() => {
+    leaders = ["north", "south"].map(name => add_leader(name, add_block(name)))
+    var model = Model {}
+    model.register(Resident {
+      max_calls: 3,
+      speaks_pt: false,
+      lives_south: false,
+      needs_assistance: false,
+    })
+
+    for resident in residents { model.register(resident) }
+    expect admin().post("/drills", `{"name":"a","confirmed_safe":[1]}`).status() == 201
+    model.said[1] = :safe
+    model.callers = model.read_callers()
+    model.check_lists(leaders)
+
+    for action in actions {
+      model.act(action, leaders)
+      callers = model.read_callers()
+      for id, caller_id in callers {
+        expect model.callers.get(id) == caller_id or model.said.get(caller_id) == :safe
+      }
+
+      model.callers = callers
+      model.check_lists(leaders)
+    }
+
+    expect admin().post("/drills/1/end", "").status() == 200
+    model.callers.clear()
+    model.check_lists(leaders)
+  })
+}
+
 // ## Writes that go round the service
 
 fn run_sql(statement: sql.Statement) -> Int {

@@ -11,14 +11,15 @@ from concurrent.futures import ThreadPoolExecutor
 
 HOUSEHOLDS = 5000
 BLOCKS = 100
+LARGE_BLOCK = 600  # More than a page of any other list holds.
 REPORTS = int(os.environ.get("REPORTS", 300))
 CALLERS_AT_ONCE = 32
 TOKEN = "the admin's token for this script"
 
 
-def send(method, path, body=None, expect=(200, 201)):
+def send(method, path, body=None, expect=(200, 201), token=TOKEN):
     connection = http.client.HTTPConnection("127.0.0.1", int(os.environ["PORT"]), timeout=60)
-    headers = {"authorization": f"Bearer {TOKEN}", "content-type": "application/json"}
+    headers = {"authorization": f"Bearer {token}", "content-type": "application/json"}
     connection.request(method, path, None if body is None else json.dumps(body), headers)
     response = connection.getresponse()
     text = response.read()
@@ -85,6 +86,24 @@ def check_rules(drill, register, said_safe):
     return tree
 
 
+def add_leader(block):
+    account = send("POST", "/accounts", {"name": "鈴木", "role": "leader", "block_id": block})
+    return send("POST", f"/accounts/{account['id']}/token")["token"]
+
+
+def check_leaders(drill, register, tree, leaders):
+    """Each leader gets all of their block's door knocks, however many there are, and no others."""
+    for block, token in leaders.items():
+        knocks = send("GET", f"{drill}/door-knocks", token=token)["items"]
+        assert sorted(item["household_id"] for item in knocks) == [
+            id
+            for id, item in tree.items()
+            if register[id]["block_id"] == block and item["status"] not in ("reached", "assigned")
+        ]
+        needs = [register[item["household_id"]]["needs_assistance"] for item in knocks]
+        assert needs == sorted(needs, reverse=True)
+
+
 def make_calls(drill, register, said_safe, rng):
     """Has the reached households make their calls, a tier at a time. One in ten meets silence."""
     made = 0
@@ -113,6 +132,9 @@ def run_drill():
     blocks = [send("POST", "/blocks", {"name": f"Block {n}"})["id"] for n in range(BLOCKS)]
     homes = [made_up_household(rng, blocks) for _ in range(HOUSEHOLDS)]
     homes[0].update(languages=["ja"], max_calls=10)
+    for home in homes[-LARGE_BLOCK:]:
+        home["block_id"] = blocks[-1]
+    leaders = {block: add_leader(block) for block in blocks}
     added = timed("register", lambda: [send("POST", "/households", home) for home in homes])
     register = {home["id"]: home for home in added}
     assert send("POST", "/households", homes[0], expect=[409])["code"] == "register_full"
@@ -122,7 +144,7 @@ def run_drill():
     drill = "/drills/%d" % timed("start", lambda: send("POST", "/drills", new_drill))["id"]
     said_safe = {top}
     made = timed("calls", lambda: make_calls(drill, register, said_safe, rng))
-    check_rules(drill, register, said_safe)
+    check_leaders(drill, register, check_rules(drill, register, said_safe), leaders)
     print(made, "calls left", send("GET", drill)["households"])
     timed("end", lambda: send("POST", f"{drill}/end"))
 
@@ -131,7 +153,7 @@ def run_drill():
     for outcome, said_safe in [("no_answer", set()), ("safe", {top})]:
         knock = {"household_id": top, "outcome": outcome}
         timed(f"top is {outcome}", lambda: send("POST", f"{drill}/door-knocks", knock))
-        check_rules(drill, register, said_safe)
+        check_leaders(drill, register, check_rules(drill, register, said_safe), leaders)
 
 
 with open("server.log", "w") as log:
