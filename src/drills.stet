@@ -75,16 +75,24 @@ fn end_drill(organizer: Organizer, edit tx: Tx, drill_id: Int) -> Drill {
 data Counts is Json { reached: Int, assigned: Int, door_knock: Int }
 data Progress is Json { drill: Drill, households: Counts }
 
-fn show_progress(member: Member, edit tx: Tx, drill_id: Int) -> Progress {
-  drill = find(edit tx, drill_id)
-  statuses = tx.all<Status>("select status from {access.overseen_entries(member, drill_id)}")
-  households = Counts {
+fn count_statuses(statuses: [Status]) -> Counts {
+  claim result.reached == statuses.count(status => status == :reached)
+  claim result.assigned == statuses.count(status => status == :assigned)
+
+  // Everyone else is counted as needing a knock.
+  claim result.reached + result.assigned + result.door_knock == statuses.size
+
+  Counts {
     reached: statuses.count(status => status == :reached),
     assigned: statuses.count(status => status == :assigned),
     door_knock: statuses.count(status => status.needs_knock),
   }
+}
 
-  Progress { drill, households }
+fn show_progress(member: Member, edit tx: Tx, drill_id: Int) -> Progress {
+  drill = find(edit tx, drill_id)
+  statuses = tx.all<Status>("select status from {access.overseen_entries(member, drill_id)}")
+  Progress { drill, households: count_statuses(statuses) }
 }
 
 fn list_households(member: Member, edit tx: Tx, drill_id: Int, paging: Paging) -> Page<Place> {

@@ -93,6 +93,27 @@ spec fn is_consistent(tree: Tree) -> Bool {
 
 pub spec fn is_sound(tree: Tree) -> Bool { is_consistent(tree) and none_stranded(tree) }
 
+// Following the callers up from this household gets to a reached one within this many steps.
+spec fn leads_to_reached(tree: Tree, id: Int, steps: Int) -> Bool {
+  decreases steps
+
+  entry = tree.entries.get(id) else return false
+  if entry.status != :assigned or steps <= 0 { return entry.status == :reached }
+  entry.caller_id is some(caller_id) and leads_to_reached(tree, caller_id, steps - 1)
+}
+
+// Nobody waits for a call that can't come.
+pub proof fn every_call_can_come(tree: Tree, id: Int, steps: Int) {
+  require is_sound(tree)
+  require tree.entries.get(id) is some(entry) and entry.status == :assigned and steps > entry.tier
+  claim leads_to_reached(tree, id, steps)
+  decreases steps
+
+  if tree.entries[id].caller_id is some(caller_id) and tree.entries[caller_id].status == :assigned {
+    every_call_can_come(tree, caller_id, steps - 1)
+  }
+}
+
 // This household has no caller, though one with one of these statuses has room and could talk to
 // it.
 spec fn is_overlooked(tree: Tree, entry: Entry, statuses: [Status]) -> Bool {
