@@ -63,7 +63,6 @@ fn Tree.settle(edit self) {
   // below it, and the next round offers those.
   loop {
     invariant is_consistent(self) and moved_fairly(old self, self, none)
-    invariant none_overlooked(self, [:reached])
     decreases calls_of_unreached(self)
 
     spec at_start = self

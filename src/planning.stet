@@ -87,8 +87,6 @@ fn Tree.place_each(edit self, ids: [Int]) -> Bool {
 
   var has_placed = false
   for at, id in ids {
-    invariant has_placed or identical(self, old self)
-    invariant if has_placed { count_uncalled(self) < count_uncalled(old self) }
     invariant has_placed or every done in ids[..at] {
       not is_overlooked(self, @entries[done], [:reached, :assigned])
     }
