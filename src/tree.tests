@@ -98,6 +98,25 @@ test "a branch that nobody can take needs knocks, until a suitable household is 
   expect tree.report(3, :safe, 1) == "reached reached 0 reached 2 3 3"
 }
 
+test "a call that a knock frees goes to the stranded branch, and not to one who had no caller" {
+  var tree = planned([home(1), home(2), home(2), home(), home(), home(), home()])
+  expect tree.shown() == "reached 0 1 1 2 2 no_caller"
+  expect tree.report(1, :no_answer, none) == "reached no_answer 0 no_caller 2 2 no_caller"
+}
+
+test "a branch below one that nobody can take gets the last call before a single household" {
+  volunteers = [home(1, "ja vi"), home(2, "ja en"), home(1, "en ko"), home(1, "ko vi")]
+  var tree = planned(volunteers + [home(0, "ko"), home()])
+  expect tree.shown() == "reached 0 1 2 3 1"
+  expect tree.report(1, :no_answer, none) == "reached no_answer no_caller 0 3 no_caller"
+}
+
+test "a stranded household that needs assistance gets a freed call before one that doesn't" {
+  var tree = planned([home(1), home(1), home(), home(needs_assistance: true)])
+  expect tree.shown() == "reached 0 no_caller 1"
+  expect tree.report(1, :no_answer, none) == "reached no_answer no_caller 0"
+}
+
 test "a call that met silence counts toward its caller's limit, and one never made doesn't" {
   var tree = planned([home(1), home(), home()])
   expect tree.report(1, :no_answer, 0) == "reached no_answer no_caller"
