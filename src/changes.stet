@@ -19,7 +19,10 @@ pub spec fn is_result_of(change: Change, before: Tree, after: Tree) -> Bool {
       and is_recorded(before, after, report)
       and moved_fairly(before, after, report.household_id)
       and none_overlooked(after, [:reached])
-    :follow_register => moved_fairly(before, after, none) and none_overlooked(after, [:reached])
+      and none_passed_over(before, after)
+    :follow_register => moved_fairly(before, after, none)
+      and none_overlooked(after, [:reached])
+      and none_passed_over(before, after)
     :end => only_released(before, after)
       and every _, entry in after.entries { entry.status != :assigned }
   }
