@@ -38,7 +38,10 @@ SPEC.md leaves these open. Each has the answer that the program gives today.
   reached volunteer stops calling, a leader reports `no_answer` at their door, which hands over the
   calls that they haven't made.
 - Volunteers get callers first, those with the highest limit before the rest, and then households
-  that need assistance. The plan is greedy, so another tree might leave fewer without a caller.
+  that need assistance. In the plan, one whose language no caller speaks yet waits for the next
+  round. The plan is greedy, so another tree might leave fewer without a caller.
+- A volunteer who loses their caller gets a new one before anyone else does, so that their branch
+  can move whole. Any other household that loses one takes its turn with those that have none.
 - Of the suitable callers, the one chosen speaks the fewest languages, then isn't down to the last of
   three or more calls, then is in the same block, then is nearest the top, then has the fewest calls.
   Among last calls, the one furthest from the top is used first.

@@ -60,6 +60,7 @@ spec fn comes_before(first: Entry, second: Entry) -> Bool {
   not heads_branch(second) and (heads_branch(first) or has_more_need(first.profile, second.profile))
 }
 
+// A volunteer counts even if they have no calls yet, since they make room for others.
 spec fn heads_branch(entry: Entry) -> Bool {
   entry.status == :assigned and entry.profile.max_calls > 0
 }
@@ -85,19 +86,33 @@ spec fn only_released(before: Tree, after: Tree) -> Bool {
 
 // Finds a reached caller, if there's a suitable one, for each household that needs one.
 fn Tree.settle(edit self) {
-  proved require is_consistent(self)
+  proved require is_consistent(self) and none_waits_on_uncalled(self)
   claim is_sound(self) and none_overlooked(self, [:reached])
   claim moved_fairly(old self, self, none)
   claim none_passed_over(old self, self)
   claim terminates
   claim never panics
 
+  @hand_over_branches()
+  spec handed_over = self
   @offer_uncalled()
+  proof callers_are_volunteers(old self)
+  proof leftovers_stay_fair(old self, handed_over, self)
+  proof leftovers_pass_nobody(old self, handed_over, self)
+}
+
+// Takes every stranded household from its caller, and offers those that head a branch. The rest
+// are left with no caller, so that none of them takes a call that a branch needs.
+fn Tree.hand_over_branches(edit self) {
+  proved require is_consistent(self)
+  claim is_sound(self) and moved_fairly(old self, self, none)
+  claim branches_went_first(old self, self)
 
   // If nobody can take a branch, its head goes on the door-knock list. That strands the branches
   // below it, and the next round offers those.
   loop {
     invariant is_consistent(self) and moved_fairly(old self, self, none)
+    invariant branches_went_first(old self, self)
     decreases calls_of_unreached(self)
 
     spec at_start = self
@@ -106,18 +121,19 @@ fn Tree.settle(edit self) {
     prove stranded.has(stranded[0])
     for at, id in stranded {
       invariant is_consistent(self) and moved_fairly(old self, self, none)
-      invariant none_overlooked(self, [:reached])
+      invariant branches_went_first(old self, self)
       invariant if at == 0 {
         identical(self, at_start)
       } else {
         calls_of_unreached(self) < calls_of_unreached(at_start)
       }
 
+      prove stranded.has(id) and at_start.entries.has(id) and @entries.has(id)
       if @has_lost_caller(@entries[id]) {
         // Only the head of a branch changes callers. Those below it keep theirs.
         spec before = self
         @release(id)
-        @offer(id)
+        if @entries[id].profile.max_calls > 0 { @offer(id) }
         proof stays_fair(old self, before, self, id)
         proof makes_no_room(before, self, id)
       }
@@ -129,18 +145,24 @@ fn Tree.offer_uncalled(edit self) {
   proved require is_consistent(self)
   claim is_consistent(self) and none_overlooked(self, [:reached])
   claim only_uncalled_moved(old self, self)
+  claim none_passed_over(old self, self)
+  claim only_used_free_calls(old self, self)
 
   uncalled = @callable([:reached])
   for at, id in uncalled {
     invariant is_consistent(self) and only_uncalled_moved(old self, self)
+    invariant none_passed_over(old self, self) and only_used_free_calls(old self, self)
     invariant every other, entry in @entries {
       uncalled[at..].has(other) or not is_overlooked(self, entry, [:reached])
     }
 
     if @entries[id].status != :no_caller { continue }
     spec before = self
+    prove is_neediest(before, id) by { first_is_neediest(old self, before, uncalled, at) }
     @offer(id)
     proof makes_no_room(before, self, id)
+    proof uses_a_free_call(old self, before, self, id)
+    proof passes_nobody(old self, before, self, id)
   }
 }
 
@@ -158,6 +180,7 @@ fn Tree.offer(edit self, id: Int) {
   claim is_consistent(self) and found_caller_or_none(old self, self, id)
   claim not is_overlooked(self, @entries[id], [:reached])
   claim calls_of_unreached(self) == calls_of_unreached(old self)
+  claim only_used_free_calls(old self, self)
 
   if @best_caller(@entries[id], [:reached]) is some(caller_id) { @assign(id, caller_id) }
 }
@@ -209,6 +232,57 @@ spec fn calls_of_unreached(tree: Tree) -> Int {
   tree.entries.values().sum(entry => if entry.status == :reached { 0 } else { entry.calls })
 }
 
+// No branch is halfway through being broken up.
+spec fn none_waits_on_uncalled(tree: Tree) -> Bool {
+  every _, entry in tree.entries {
+    if entry.status == :assigned and entry.caller_id is some(caller_id) {
+      tree.entries.get(caller_id)?.status != :no_caller
+    }
+  }
+}
+
+spec fn callers_volunteered(tree: Tree) -> Bool {
+  every _, entry in tree.entries {
+    if entry.caller_id is some(caller_id) and tree.entries.get(caller_id) is some(caller) {
+      caller.profile.max_calls > 0
+    }
+  }
+}
+
+// Only heads of branches have new callers, and any that has none couldn't be taken.
+spec fn branches_went_first(before: Tree, after: Tree) -> Bool {
+  every id, was in before.entries {
+    after.entries.get(id) is some(now)
+      and if heads_branch(was) {
+        not is_overlooked(after, now, [:reached])
+      } else {
+        now.caller_id is none or now.caller_id == was.caller_id
+      }
+  }
+}
+
+// Each new caller had been reached, and had room.
+spec fn only_used_free_calls(before: Tree, after: Tree) -> Bool {
+  every id, was in before.entries {
+    after.entries.get(id) is some(now)
+      and now.calls >= was.calls
+      and if now.caller_id is some(caller_id) and now.caller_id != was.caller_id {
+        before.entries.get(caller_id) is some(caller)
+          and caller.status == :reached
+          and caller.has_room()
+      } else {
+        true
+      }
+  }
+}
+
+// No household that could get a caller has more need of one.
+spec fn is_neediest(tree: Tree, id: Int) -> Bool {
+  tree.entries.get(id) is some(entry) and every _, other in tree.entries {
+    not (is_overlooked(tree, other, [:reached]) and has_more_need(other.profile, entry.profile))
+  }
+}
+
 spec fn only_uncalled_moved(before: Tree, after: Tree) -> Bool {
   (every id, _ in after.entries { before.entries.has(id) }) and every id, was in before.entries {
     after.entries.get(id) is some(now)
@@ -248,4 +322,49 @@ proof fn makes_no_room(before: Tree, after: Tree, id: Int) {
       or is_overlooked(before, before.entries[other], [:reached])
       or not is_overlooked(after, now, [:reached])
   }
+}
+
+proof fn callers_are_volunteers(tree: Tree) {
+  require loads_fit(tree)
+  claim callers_volunteered(tree)
+}
+
+proof fn leftovers_stay_fair(first: Tree, before: Tree, after: Tree) {
+  require none_waits_on_uncalled(first) and callers_volunteered(first)
+  require moved_fairly(first, before, none) and branches_went_first(first, before)
+  require only_uncalled_moved(before, after) and only_used_free_calls(before, after)
+  require callers_fit(first) and callers_fit(before) and callers_fit(after)
+  claim moved_fairly(first, after, none)
+}
+
+proof fn leftovers_pass_nobody(first: Tree, before: Tree, after: Tree) {
+  require moved_fairly(first, before, none) and branches_went_first(first, before)
+  require only_uncalled_moved(before, after) and only_used_free_calls(before, after)
+  require callers_fit(before) and callers_fit(after)
+  require none_passed_over(before, after)
+  claim none_passed_over(first, after)
+}
+
+proof fn first_is_neediest(first: Tree, now: Tree, ids: [Int], at: Int) {
+  require 0 <= at < ids.size and now.entries.has(ids[at])
+  require is_in_order_of_need(first, ids) and only_uncalled_moved(first, now)
+  require every other, entry in now.entries {
+    ids[at..].has(other) or not is_overlooked(now, entry, [:reached])
+  }
+
+  claim is_neediest(now, ids[at])
+}
+
+proof fn uses_a_free_call(first: Tree, before: Tree, after: Tree, id: Int) {
+  require only_uncalled_moved(first, before) and only_used_free_calls(first, before)
+  require found_caller_or_none(before, after, id) and only_used_free_calls(before, after)
+  claim only_used_free_calls(first, after)
+}
+
+proof fn passes_nobody(first: Tree, before: Tree, after: Tree, id: Int) {
+  require only_uncalled_moved(first, before) and none_passed_over(first, before)
+  require found_caller_or_none(before, after, id) and only_used_free_calls(before, after)
+  require before.entries.get(id)?.status == :no_caller and is_neediest(before, id)
+  require callers_fit(before) and callers_fit(after)
+  claim none_passed_over(first, after)
 }

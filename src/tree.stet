@@ -180,12 +180,24 @@ fn Tree.best_caller(self, callee: Entry, statuses: [Status]) -> Int? {
   best.map(found => found.1)
 }
 
+spec fn is_in_order_of_need(tree: Tree, ids: [Int]) -> Bool {
+  every later in 0..ids.size {
+    every earlier in 0..later {
+      tree.entries.get(ids[earlier]) is some(first)
+        and tree.entries.get(ids[later]) is some(second)
+        and not has_more_need(second.profile, first.profile)
+    }
+  }
+}
+
 // Returns the households that pass `test`, in the order that they get callers. Volunteers are
 // first, since each makes room for others, and then those who need assistance.
 fn Tree.in_order_of_need(self, test: pure fn(Entry) -> Bool) -> List<Int> {
   claim every id: Int {
     result.has(id) == (@entries.get(id) is some(entry) and test(entry))
   }
+
+  claim is_in_order_of_need(self, result)
 
   @entries.keys().filter(id => test(@entries[id])).sorted_by(id => {
     profile = @entries[id].profile
@@ -202,6 +214,8 @@ fn Tree.callable(self, statuses: [Status], min_calls: Int = 0) -> List<Int> {
       result.has(id)
     }
   }
+
+  claim is_in_order_of_need(self, result)
 
   on_offer = @languages_on_offer(statuses)
   @in_order_of_need(entry => {
