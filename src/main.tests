@@ -10,8 +10,8 @@ import server/scenarios { TestClient, anonymous, kill, start }
 import server/test_db
 import server/two_worlds
 import ./scene {
-  Home, add_block, add_household, add_leader, add_resident, admin, call, knock, listed, shown_tree,
-  start_sample_drill, with_token,
+  Home, add_block, add_household, add_leader, add_organizer, add_resident, admin, call, knock,
+  listed, shown_tree, start_sample_drill, with_token,
 }
 
 with scenarios
@@ -110,6 +110,33 @@ test "a token ends when it's replaced, or its account or household is removed" {
 
     expect admin().delete("/accounts/1").status() == 404
     expect admin().post("/accounts/1/token", "").status() == 404
+  })
+}
+
+// Sends a request slowly, and has the admin send another before all of it has arrived.
+fn overtaken(client: TestClient, request: (Str, Str), by_admin: (Str, Str)) -> Int {
+  (status, _) = tasks.all(
+    () => client.with_slow_body(1s).call(request.0, request.1, `{      }`).status(),
+    () => {
+      _ = tasks.sleep(500ms)
+      expect admin().call(by_admin.0, by_admin.1, "").status() is 201 | 204
+    },
+  )
+  status
+}
+
+test "an organizer who's removed can't get another's token by a request that they had begun" {
+  with_server(() => {
+    (leaver, chair) = (add_organizer("leaver"), add_organizer("chair"))
+    expect overtaken(leaver, ("POST", "/accounts/3/token"), ("DELETE", "/accounts/2")) == 401
+    expect chair.get("/me").status() == 200
+  })
+}
+
+test "a token that's replaced can't get the next one by a request that it had begun" {
+  with_server(() => {
+    renew = ("POST", "/accounts/2/token")
+    expect overtaken(add_organizer("thief"), renew, renew) == 401
   })
 }
 

@@ -43,6 +43,10 @@ pub fn add_resident(name: Str, household_id: Int) -> TestClient {
   add_account(name, json.object().put("role", "resident").put("household_id", household_id))
 }
 
+pub fn add_organizer(name: Str) -> TestClient {
+  add_account(name, json.object().put("role", "organizer"))
+}
+
 pub fn add_leader(name: Str, block_id: Int) -> TestClient {
   add_account(name, json.object().put("role", "leader").put("block_id", block_id))
 }
