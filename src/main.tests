@@ -861,6 +861,27 @@ fn set_up_block(name: Str) -> Customer {
   block.as_customer()
 }
 
+// This finds each route by itself. An organizer may use them all, so only the token is at fault.
+test "no route takes a write whose token was revoked while it was arriving" {
+  (method, suffix) = each(("DELETE", ""), ("POST", "/token"))
+  with_open_drill(() => {
+    writes = scenarios.served_routes().filter(route => route.0 != "GET")
+    expect not writes.is_empty()
+
+    var let_in = List<Text>()
+    for (verb, pattern) in writes {
+      organizer = add_organizer("organizer")
+      revoke = "/accounts/{organizer.get("/me").int_at("id")}{suffix}"
+      path = scenarios.fill_in_path(pattern, ["1"])[0]
+      if overtaken(organizer, (verb, path), (method, revoke)) != 401 {
+        let_in.push("{verb} {pattern}")
+      }
+    }
+
+    expect let_in == []
+  })
+}
+
 // This finds each route by itself, and fails if one block's people can see or change another's.
 test "each route keeps blocks apart during a drill" {
   set_time_limit(5m)
