@@ -63,4 +63,6 @@ SPEC.md leaves these open. Each has the answer that the program gives today.
   no more reports.
 - The register holds 5,000 households. Each has 1 to 10 languages, as lower-case codes of two or
   three letters, and a limit of 0 to 100 calls.
+- Removing an account or replacing its token also stops its writes that are still arriving or
+  waiting. One whose transaction has begun may finish.
 - The admin's account isn't listed, can't be removed, and has no token but `ADMIN_TOKEN`.

@@ -20,20 +20,35 @@ pub type Role = resident | leader | organizer
 pub Role is Json
 pub Role is Row
 
-pub type Organizer = Staff<Text>
+// Who a request's token belongs to. The admin's token is a setting, so it has no stored hash.
+pub type Bearer { account_id: Int, token_hash: [u8; 32]? }
 
-pub fn account_id(organizer: Organizer) -> Int {
-  organizer.id.to_int() else panic("sign_in names a caller by their account's id")
+// A token is looked up before its request's body has arrived, and may be revoked in between. So
+// each of the callers below looks it up again, in the handler's transaction.
+fn current_account(by: SignedIn<Bearer>, edit tx: Tx) -> Account {
+  account = tx.one<Account>("""
+    select * from {Accounts.readable(by.owner())}
+    where token_hash is not distinct from {by.id.token_hash}
+    """)
+  account else fail error.new(401, "That token has been revoked.")
 }
 
 // Anyone with an account. They make the calls of `household_id`, and lead `block_id`.
 pub check Member { pub account: Account }
 
-pub Member is verbs.Caller<Text> {
+pub Member is verbs.Caller<Bearer> {
   checks = ["account"]
-  fn admit(take by: SignedIn<Text>, _given: (), edit tx: Tx) -> Member {
-    account = tx.one<Account>("select * from {Accounts.readable(by.owner())}")
-    Member { account: account else fail error.new(401, "That account has been removed.") }
+  fn admit(take by: SignedIn<Bearer>, _given: (), edit tx: Tx) -> Member {
+    Member { account: current_account(by, edit tx) }
+  }
+}
+
+pub check Organizer { pub account: Account, staff: Staff<Bearer> }
+
+pub Organizer is verbs.Caller<Bearer> {
+  checks = ["account"]
+  fn admit(take staff: Staff<Bearer>, _given: (), edit tx: Tx) -> Organizer {
+    Organizer { account: current_account(http.caller_of_staff(staff), edit tx), staff }
   }
 }
 
@@ -42,21 +57,25 @@ const admin_id = 1
 
 data TokenOwner is Row { id: Int, role: Role }
 
-// The admin's token is a setting. Every other is stored, as its hash.
-pub fn sign_in(request: http.SignInRequest, admin_token: keys.Key) -> auth.SignIn<Text> {
+pub fn sign_in(request: http.SignInRequest, admin_token: keys.Key) -> auth.SignIn<Bearer> {
   proof = auth.verify_key("ADMIN_TOKEN", request.bearer(), admin_token) catch e {
     return auth.key_unavailable(e)
   }
 
   if proof is not none {
-    return auth.by_proof_lookup(proof, _ => :found("{admin_id}", Int(Role.organizer)))
+    admin = Bearer { account_id: admin_id, token_hash: none }
+    return auth.by_proof_lookup_with_id(proof, _ => :found(admin, Int(Role.organizer)), name_of)
   }
 
-  auth.by_hash(request.bearer(), hash => {
-    owner = Accounts.whole().find_by_token<TokenOwner>("token_hash", hash) else return :unknown
-    :found("{owner.id}", Int(owner.role))
-  })
+  auth.by_hash_with_id(request.bearer(), find_bearer, name_of)
 }
+
+fn find_bearer(take hash: [u8; 32]) -> auth.LookupResult<Bearer> {
+  owner = Accounts.whole().find_by_token<TokenOwner>("token_hash", hash) else return :unknown
+  :found(Bearer { account_id: owner.id, token_hash: hash }, Int(owner.role))
+}
+
+fn name_of(bearer: Bearer) -> Text { "{bearer.account_id}" }
 
 // ## Who may see what
 
@@ -110,7 +129,7 @@ pub Blocks is row_ids.Table {
 pub fn blocks() -> sql.Rows<Block> { Blocks.readable() }
 
 pub fn blocks_to_edit(organizer: Organizer) -> sql.Writable<Blocks, sql.Everyone> {
-  Blocks.whole().for_staff(organizer)
+  Blocks.whole().for_staff(organizer.staff)
 }
 
 pub type Households {}
@@ -122,7 +141,7 @@ pub Households is row_ids.Table {
 }
 
 pub fn households_to_edit(organizer: Organizer) -> sql.Writable<Households, sql.Everyone> {
-  Households.whole().for_staff(organizer)
+  Households.whole().for_staff(organizer.staff)
 }
 
 pub type Accounts {}
@@ -147,7 +166,7 @@ pub Accounts is row_ids.Table {
 
 // The admin's is left out, so that it can't be removed, or get a token that outlasts ADMIN_TOKEN.
 pub fn accounts_to_edit(organizer: Organizer) -> sql.Writable<Accounts, sql.Everyone> {
-  Accounts.whole().for_staff(organizer).where("id <> {admin_id}")
+  Accounts.whole().for_staff(organizer.staff).where("id <> {admin_id}")
 }
 
 pub type Drills {}
@@ -161,7 +180,7 @@ pub Drills is row_ids.Table {
 pub fn drills() -> sql.Rows<Drills> { Drills.rows().read_only() }
 
 pub fn drills_to_edit(organizer: Organizer) -> sql.Writable<Drills, sql.Everyone> {
-  Drills.whole().for_staff(organizer)
+  Drills.whole().for_staff(organizer.staff)
 }
 
 pub type Entries {}
@@ -298,7 +317,7 @@ pub type Reports {}
 Reports is tables.Shared { name = "report" }
 
 pub fn reports(organizer: Organizer, drill_id: Int) -> sql.Rows<Reports> {
-  Reports.whole().for_staff(organizer).where("drill_id = {drill_id}").read_only()
+  Reports.whole().for_staff(organizer.staff).where("drill_id = {drill_id}").read_only()
 }
 
 // ## For the tree

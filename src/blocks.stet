@@ -4,15 +4,15 @@ import json { Json }
 import server/db { Page, Tx }
 import server/http { Created, SignedIn }
 import server/verbs { Verbs }
-import ./access { Block, Organizer }
+import ./access { Bearer, Block, Organizer }
 import ./fields { Name, Paging }
 
-pub fn add_routes(edit router: http.Router<Text>) {
+pub fn add_routes(edit router: http.Router<Bearer>) {
   router.read("GET /blocks", list_blocks)
   router.change("POST /blocks", add_block)
 }
 
-fn list_blocks(_: SignedIn<Text>, paging: Paging) -> Page<Block> {
+fn list_blocks(_: SignedIn<Bearer>, paging: Paging) -> Page<Block> {
   db.page<Block>(access.blocks(), "id", paging.page())
 }
 

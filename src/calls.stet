@@ -3,12 +3,12 @@ import json { Json }
 import server/db { Tx }
 import server/http
 import server/verbs { Verbs }
-import ./access { Call, Member }
+import ./access { Bearer, Call, Member }
 import ./drills
 import ./tree { Outcome, Report }
 import ./tree_store { Recorded }
 
-pub fn add_routes(edit router: http.Router<Text>) {
+pub fn add_routes(edit router: http.Router<Bearer>) {
   router.query("GET /drills/:drill_id/callers/:caller_id/calls", list_calls)
   router.change("POST /drills/:drill_id/callers/:caller_id/calls", report_call)
 }

@@ -3,12 +3,12 @@ import json { Json }
 import server/db { Tx }
 import server/http
 import server/verbs { Verbs }
-import ./access { Contact, Member }
+import ./access { Bearer, Contact, Member }
 import ./drills
 import ./tree { Outcome, Report }
 import ./tree_store { Recorded }
 
-pub fn add_routes(edit router: http.Router<Text>) {
+pub fn add_routes(edit router: http.Router<Bearer>) {
   router.query("GET /drills/:drill_id/door-knocks", list_knocks)
   router.change("POST /drills/:drill_id/door-knocks", report_knock)
 }

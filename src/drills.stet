@@ -7,12 +7,12 @@ import server/http { Created, SignedIn }
 import server/row
 import server/row_ids { Id }
 import server/verbs { Verbs }
-import ./access { Drills, Member, Organizer, Place }
+import ./access { Bearer, Drills, Member, Organizer, Place }
 import ./fields { Name, Paging }
 import ./tree { Outcome, Status }
 import ./tree_store
 
-pub fn add_routes(edit router: http.Router<Text>) {
+pub fn add_routes(edit router: http.Router<Bearer>) {
   router.read("GET /drills", list_drills)
   router.query("GET /drills/:drill_id", show_progress)
   router.query("GET /drills/:drill_id/households", list_households)
@@ -37,7 +37,7 @@ pub fn open_drill_id(edit tx: Tx) -> Int? {
   tx.one<Int>("select id from {access.drills()} where ended_at is null")
 }
 
-fn list_drills(_: SignedIn<Text>, paging: Paging) -> Page<Drill> {
+fn list_drills(_: SignedIn<Bearer>, paging: Paging) -> Page<Drill> {
   db.page<Drill>(access.drills(), "id desc", paging.page())
 }
 
@@ -54,12 +54,7 @@ fn start_drill(organizer: Organizer, edit tx: Tx, new: NewDrill) -> Created<Dril
       "insert into {access.drills_to_edit(organizer)} (name) values ({new.name}) returning *"
     )
   )
-  tree_store.start(
-    edit tx,
-    drill.id.value,
-    Set.of(new.confirmed_safe),
-    access.account_id(organizer),
-  )
+  tree_store.start(edit tx, drill.id.value, Set.of(new.confirmed_safe), organizer.account.id.value)
   Created(drill)
 }
 

@@ -7,13 +7,13 @@ import server/http { Created }
 import server/row
 import server/row_ids { Id }
 import server/verbs { Verbs }
-import ./access { Block, Households, Organizer }
+import ./access { Bearer, Block, Households, Organizer }
 import ./blocks
 import ./drills
 import ./fields { Address, Languages, MaxCalls, Name, Paging, Phone }
 import ./tree_store
 
-pub fn add_routes(edit router: http.Router<Text>) {
+pub fn add_routes(edit router: http.Router<Bearer>) {
   router.read("GET /households", list_households)
   router.read("GET /households/:id", show_household)
   router.change("POST /households", add_household)

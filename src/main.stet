@@ -9,7 +9,7 @@ import system
 import server/config
 import server/db { Db, Tx }
 import server/http
-import ./access { Role }
+import ./access { Bearer, Role }
 import ./blocks
 import ./database
 import ./door_knocks
@@ -44,7 +44,7 @@ claim before tree_store.record(_, drill_id, report, account_id) inside db.change
   }
 }
 
-fn add_routes(edit router: http.Router<Text>) {
+fn add_routes(edit router: http.Router<Bearer>) {
   blocks.add_routes(edit router)
   accounts.add_routes(edit router)
 
