@@ -71,6 +71,28 @@ test "a household needs a real block, a language and a sensible limit" {
   })
 }
 
+test "a language that's listed twice counts once" {
+  is_patched = each(false, true)
+  with_server(() => {
+    _ = add_block("North")
+    _ = add_household(Home { name: "Silva", languages: ["ja", "pt"], max_calls: 1 })
+    sato = Home { name: "Sato", languages: ["ja", "ja"], max_calls: 1 }
+    _ = add_household(if is_patched { Home { name: "Sato" } } else { sato })
+    if is_patched {
+      expect admin().patch("/households/2", json.encode(sato)).status() == 200
+    }
+
+    for language in ["ja", "pt"] {
+      _ = add_household(Home { name: "Ito", languages: [language] })
+    }
+
+    // Silva is saved for the household that speaks only Portuguese.
+    _ = admin().post("/drills", `{"name":"September","confirmed_safe":[1,2]}`)
+    expect shown_tree() == "reached reached 2 1"
+    expect admin().get("/households/2").json_at("languages") == `["ja"]`
+  })
+}
+
 // ## Accounts
 
 test "only organizers keep the register and hand out tokens" {
