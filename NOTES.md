@@ -62,7 +62,7 @@ SPEC.md leaves these open. Each has the answer that the program gives today.
 - Ending a drill puts everyone who's still assigned on its door-knock list, as `no_caller`. It takes
   no more reports.
 - The register holds 5,000 households. Each has 1 to 10 languages, as lower-case codes of two or
-  three letters, and a limit of 0 to 100 calls.
+  three letters, and a limit of 0 to 100 calls. A language that's listed twice is stored once.
 - Removing an account or replacing its token also stops its writes that are still arriving or
   waiting. One whose transaction has begun may finish.
 - The admin's account isn't listed, can't be removed, and has no token but `ADMIN_TOKEN`.

@@ -35,6 +35,11 @@ data Details is Json, Row {
   needs_assistance: Bool = false,
 }
 
+// Callers are chosen by how many languages they speak, so each is stored once.
+fn Details.without_repeats(self) -> Details {
+  Details { ..self, languages: Set.of(@languages).keys() }
+}
+
 data Household is Json, Row {
   id: Id<Households>,
   name: Text,
@@ -58,7 +63,8 @@ fn show_household(organizer: Organizer, id: Int) -> Household {
   error.found(db.find<Household>(access.households_to_edit(organizer), id))
 }
 
-fn add_household(organizer: Organizer, edit tx: Tx, new: Details) -> Created<Household> {
+fn add_household(organizer: Organizer, edit tx: Tx, given: Details) -> Created<Household> {
+  new = given.without_repeats()
   rows = access.households_to_edit(organizer)
   blocks.check_exists(edit tx, new.block_id)
   if row.required(tx.one<Int>("select count(*) from {rows}")) >= max_households {
@@ -89,7 +95,7 @@ fn edit_household(
 ) -> Household {
   rows = access.households_to_edit(organizer)
   stored = error.found(tx.find<Editable>(rows, id))
-  details = patch.applied_to(stored.details)
+  details = patch.applied_to(stored.details).without_repeats()
   blocks.check_exists(edit tx, details.block_id)
 
   tx.save(rows, stored, Editable { id, details })
