@@ -117,6 +117,12 @@ test "a stranded household that needs assistance gets a freed call before one th
   expect tree.report(1, :no_answer, none) == "reached no_answer no_caller 0"
 }
 
+test "of two stranded branches, the one whose head has the higher limit gets the last call" {
+  var tree = planned([home(1), home(3, "ja en"), home(1, "ja pt vi"), home(2, "ja ko th")])
+  expect tree.shown() == "reached 0 1 1"
+  expect tree.report(1, :no_answer, none) == "reached no_answer no_caller 0"
+}
+
 test "a call that met silence counts toward its caller's limit, and one never made doesn't" {
   var tree = planned([home(1), home(), home()])
   expect tree.report(1, :no_answer, 0) == "reached no_answer no_caller"
