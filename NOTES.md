@@ -12,7 +12,19 @@ SPEC.md leaves these open. Each has the answer that the program gives today.
 - **What if a household answers, but isn't safe?** It's reported as `needs_help`. It doesn't count
   as reached, it goes to the top of the door-knock list, and its branch is handed over.
 - **What if nobody can take a branch?** Its head goes on the door-knock list, and the branches below
-  it are offered in turn. They get a caller again as soon as a suitable one is reached.
+  it are offered in turn. They get a caller again as soon as a suitable one is reached. So a
+  silence near the top, reported before others there have been reached, can put half the register
+  on the list for a while. The alternative is to keep the branch together under its waiting head.
+- **May a caller report a call that has been taken from them?** No, not even `needs_help`. They get
+  409, and have to tell a leader or an organizer, who can record it as a knock. The alternative is
+  to take a request for help from a former caller.
+- **Does a knock outrank a call?** Only for `needs_help`. A caller's late or repeated `safe` takes a
+  household off the list, even after a leader has met silence at its door.
+- **May the register be corrected against a call?** Not during the drill, even once the call is
+  made. So a silent household's language can't be changed to one that its caller doesn't speak, and
+  a volunteer can't lower their limit to give calls back.
+- **How many reports may come at once?** Each reads the whole tree, so on a full register a burst of
+  more than about 1,200 gets some 503s, which have to be sent again. No account has a rate limit.
 - **May a leader learn anything of another block?** Only what the calls between blocks show: the id
   of a household's caller, how many calls a household has, and whether it has a caller. So a leader
   can sometimes tell that someone elsewhere went silent. Ids are given out in order, so their gaps
