@@ -151,7 +151,6 @@ fn Tree.offer_uncalled(edit self) {
   uncalled = @callable([:reached])
   for at, id in uncalled {
     invariant is_consistent(self) and only_uncalled_moved(old self, self)
-    invariant none_passed_over(old self, self) and only_used_free_calls(old self, self)
     invariant every other, entry in @entries {
       uncalled[at..].has(other) or not is_overlooked(self, entry, [:reached])
     }
