@@ -11,7 +11,7 @@ import server/test_db
 import server/two_worlds
 import ./scene {
   Home, add_block, add_household, add_leader, add_organizer, add_resident, admin, call, knock,
-  listed, shown_tree, start_sample_drill, with_token,
+  listed, loads, shown_tree, start_sample_drill, start_small_drill, with_token,
 }
 
 with scenarios
@@ -272,6 +272,69 @@ test "the database refuses to mark a household as reached with no report that it
       expect db.execute("update report set outcome = 'safe'") fails error.Error { status: 500, .. }
       expect db.execute("update entry set tier = tier where household_id = 2") == 1
     }
+  })
+}
+
+// ## Former callers
+
+test "a caller whose call was handed over can still ask for help" {
+  with_server(() => {
+    start_small_drill()
+    baba = add_resident("baba", 2)
+    _ = call(admin(), 1, 2, "no_answer")
+    expect shown_tree() == "reached no_answer 1 1"
+
+    expect call(baba, 2, 4, "needs_help").status() == 200
+    expect admin().get("/drills/1/households").json_at("items.3")
+      == `{"household_id":4,"name":"Doi","status":"needs_help","calls":0}`
+    expect loads() == [2, 0, 0, 0]
+    expect listed(baba.get("/drills/1/callers/2/calls")).is_empty()
+    expect listed(admin().get("/drills/1/door-knocks")) == [4, 2]
+
+    reports = admin().get("/drills/1/reports")
+    expect listed(reports) == [1, 2, 4] and reports.int_at("items.2.caller_id") == 2
+  })
+}
+
+test "a former caller can only ask for help, and that outranks the new caller's report" {
+  with_server(() => {
+    start_small_drill()
+    _ = call(admin(), 1, 2, "no_answer")
+    for (caller_id, outcome) in [(2, "safe"), (2, "no_answer"), (3, "needs_help")] {
+      refused = call(admin(), caller_id, 4, outcome)
+      expect refused.status() == 409 and refused.text_at("code") == "not_your_call"
+    }
+
+    expect call(admin(), 1, 4, "safe").status() == 200
+    expect call(admin(), 2, 4, "needs_help").status() == 200
+    expect admin().get("/drills/1/households").json_at("items.3")
+      == `{"household_id":4,"name":"Doi","status":"needs_help","caller_id":1,"calls":0}`
+    expect loads() == [3, 0, 0, 0]
+    expect call(admin(), 1, 4, "safe").text_at("code") == "needs_a_visit"
+    expect call(admin(), 2, 4, "safe").text_at("code") == "not_your_call"
+  })
+}
+
+test "a caller whose call a knock took away can still ask for help" {
+  with_server(() => {
+    start_small_drill()
+    _ = knock(add_leader("north", 1), 4, "no_answer")
+    expect call(admin(), 2, 4, "needs_help").status() == 200
+    expect shown_tree() == "reached 1 1 needs_help"
+    expect loads() == [2, 0, 0, 0]
+  })
+}
+
+test "having had a call counts only in that drill, while it's open" {
+  with_server(() => {
+    start_small_drill()
+    _ = call(admin(), 1, 2, "no_answer")
+    _ = admin().post("/drills/1/end", "")
+    expect call(admin(), 1, 4, "needs_help").text_at("code") == "drill_ended"
+
+    _ = admin().post("/drills", `{"name":"March","confirmed_safe":[1]}`)
+    reply = admin().post("/drills/2/callers/1/calls", `{"household_id":4,"outcome":"needs_help"}`)
+    expect reply.text_at("code") == "not_your_call"
   })
 }
 

@@ -73,6 +73,24 @@ pub fn start_sample_drill() {
   expect admin().post("/drills", `{"name":"September","confirmed_safe":[1]}`).int_at("id") == 1
 }
 
+// Registers one block, where all speak Japanese and Chiba Portuguese too, and starts drill 1.
+//
+//     1 Abe ─┬─ 2 Baba ─── 4 Doi
+//            └─ 3 Chiba
+pub fn start_small_drill() {
+  _ = add_block("North")
+  homes = [
+    Home { name: "Abe", max_calls: 3 },
+    Home { name: "Baba", max_calls: 2 },
+    Home { name: "Chiba", max_calls: 2, languages: ["ja", "pt"] },
+    Home { name: "Doi" },
+  ]
+
+  for home in homes { _ = add_household(home) }
+  expect admin().post("/drills", `{"name":"September","confirmed_safe":[1]}`).int_at("id") == 1
+  expect shown_tree() == "reached 1 1 2"
+}
+
 fn report_body(household_id: Int, outcome: Str) -> Text {
   json.object().put("household_id", household_id).put("outcome", outcome).finish()
 }
@@ -88,6 +106,12 @@ pub fn knock(client: TestClient, household_id: Int, outcome: Str) -> Reply {
 // Returns the `household_id` of each of a list's items.
 pub fn listed(reply: Reply) -> List<Int> {
   List.filled_by(reply.int_at("items.size"), at => reply.int_at("items.{at}.household_id"))
+}
+
+// Returns how many calls each household has in drill 1, made or not.
+pub fn loads() -> List<Int> {
+  reply = admin().get("/drills/1/households")
+  List.filled_by(reply.int_at("items.size"), at => reply.int_at("items.{at}.calls"))
 }
 
 // Shows each household's caller if it's assigned, and otherwise its status.
