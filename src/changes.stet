@@ -33,6 +33,7 @@ pub spec fn does_no_harm(change: Change, before: Tree, after: Tree) -> Bool {
   has_same_households(before, after)
     and replacements_are_reached(before, after)
     and reports_stand(change, before, after)
+    and callers_are_still_heard(before, after)
 }
 
 // Once a tree is planned, nobody is dropped from it or slipped into it. The profiles come from the
@@ -65,6 +66,21 @@ spec fn reports_stand(change: Change, before: Tree, after: Tree) -> Bool {
         and (was.status != :needs_help or report.outcome == :safe and report.caller_id is none)
     }
   }
+}
+
+// Those who can ask for help for a household are whoever could before, and its caller. So they're
+// just those who have had the call, however often it has moved.
+spec fn callers_are_still_heard(before: Tree, after: Tree) -> Bool {
+  every id, now in after.entries {
+    every caller_id: Int {
+      may_ask_for_help(after, id, caller_id)
+        == (may_ask_for_help(before, id, caller_id) or now.caller_id == caller_id)
+    }
+  }
+}
+
+spec fn may_ask_for_help(tree: Tree, household_id: Int, caller_id: Int) -> Bool {
+  may_report(tree, Report { household_id, outcome: :needs_help, caller_id })
 }
 
 // ## Making a change
