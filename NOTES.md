@@ -15,6 +15,8 @@ None.
 6. A block leader sees everyone in the block who needs a knock, with those needing assistance first.
 7. A household's details are seen only by organizers, its block's leaders and its caller.
 8. A correction to the register never changes what was reported, or makes anyone reached.
+9. While a drill is open, a request for help from anyone who has had that call in it puts the
+   household on the door-knock list, until it's found safe at the door.
 
 ## Other rules
 - Only one drill is open at a time, and the service is for one association.
@@ -44,6 +46,9 @@ None.
 - A caller may report again on a household that they called, as when it rings back. The last report
   stands, except that only `safe` at the door clears `needs_help`. So a caller's later `safe`
   outranks silence at the door, since people who are out answer their phones.
+- A former caller may report only `needs_help`. It has the effect of one at the door, but names them,
+  and adds nothing to their list or their count. One who gets the call back is its caller again.
+  Calls that were taken away by a build that didn't store former callers aren't known.
 - A silent household isn't given to another caller. It stays on the door-knock list until it's
   reported safe.
 - A leader may report on any household in their block, whatever its status.

@@ -138,5 +138,9 @@ pub Migrations is db.Schema {
       "household",
       "not exists (select 1 from drill where ended_at is null)",
     ),
+    db.step(
+      "add_entry_former_callers",
+      "alter table entry add column former_callers bigint[] not null default array[]::bigint[]",
+    ),
   ]
 }

@@ -5,7 +5,7 @@ part of tree
 
 // What may happen to a household that no report was about.
 spec fn is_fair_move(was: Entry, now: Entry, after: Tree) -> Bool {
-  now.profile == was.profile and match was.status {
+  now.profile == was.profile and remembers_callers(was, now) and match was.status {
     // What was reported stands.
     :reached | :no_answer | :needs_help =>
       now.status == was.status and now.caller_id == was.caller_id
@@ -13,6 +13,12 @@ spec fn is_fair_move(was: Entry, now: Entry, after: Tree) -> Bool {
     // It stays with its caller unless they're on the door-knock list. So a branch moves whole.
     :assigned => now.status == :assigned and now.caller_id == was.caller_id
       or is_stranded(was, after) and (now.status == :no_caller or has_reached_caller(now, after))
+  }
+}
+
+spec fn remembers_callers(was: Entry, now: Entry) -> Bool {
+  every caller_id: Int {
+    has_had_call(now, caller_id) == (has_had_call(was, caller_id) or now.caller_id == caller_id)
   }
 }
 
@@ -77,6 +83,7 @@ spec fn only_released(before: Tree, after: Tree) -> Bool {
   (every id, _ in after.entries { before.entries.has(id) }) and every id, was in before.entries {
     after.entries.get(id) is some(now)
       and now.profile == was.profile
+      and remembers_callers(was, now)
       and (now.status == was.status and now.caller_id == was.caller_id
         or was.status == :assigned and now.status == :no_caller)
   }
@@ -205,7 +212,15 @@ fn Tree.stop_calling(edit self) {
 fn Tree.release(edit self, id: Int) {
   proved require is_consistent(self) and @entries.get(id)?.status == :assigned
   claim is_consistent(self)
-  claim @entries.get(id) == Entry { ..(old @entries)[id], status: :no_caller, caller_id: none }
+  claim @entries.get(id) is some(now)
+    and remembers_callers((old @entries)[id], now)
+    and now == Entry {
+      ..(old @entries)[id],
+      status: :no_caller,
+      caller_id: none,
+      former_callers: now.former_callers,
+    }
+
   claim every other: Int {
     other == id
       or @entries.get(other) == match (old @entries).get(other) {
@@ -221,6 +236,7 @@ fn Tree.release(edit self, id: Int) {
   caller_id = @entries[id].caller_id else panic("an assigned household has a caller")
   @entries[id].status = :no_caller
   @entries[id].caller_id = none
+  @entries[id].former_callers.push_unique(caller_id)
   @entries[caller_id].calls -= 1
 }
 
@@ -286,6 +302,7 @@ spec fn only_uncalled_moved(before: Tree, after: Tree) -> Bool {
   (every id, _ in after.entries { before.entries.has(id) }) and every id, was in before.entries {
     after.entries.get(id) is some(now)
       and now.profile == was.profile
+      and now.former_callers == was.former_callers
       and (now.status == was.status and now.caller_id == was.caller_id
         or was.status == :no_caller
           and (now.status == :no_caller or has_reached_caller(now, after)))
@@ -299,9 +316,11 @@ spec fn found_caller_or_none(before: Tree, after: Tree, id: Int) -> Bool {
       after.entries.get(other) is some(now)
         and now.profile == was.profile
         and if other == id {
-          now.status == :no_caller or has_reached_caller(now, after)
+          remembers_callers(was, now)
+            and (now.status == :no_caller or has_reached_caller(now, after))
         } else {
           now.status == was.status
+            and now.former_callers == was.former_callers
             and now.caller_id == was.caller_id
             and (was.status != :reached or now.calls >= was.calls)
         }

@@ -338,6 +338,30 @@ test "having had a call counts only in that drill, while it's open" {
   })
 }
 
+// Abe is to call Baba, who is to call Doi.
+const drill_before_former_callers: Sql = """
+  insert into block (name) values ('North');
+  insert into household (name, max_calls, block_id, address, phone, languages, needs_assistance)
+  select name, max_calls, 1, '1-2-3', '03', array['ja'], false
+  from (values ('Abe', 2), ('Baba', 1), ('Doi', 0)) home (name, max_calls);
+  with started as (insert into drill (name) values ('September')), planned as (
+    insert into entry (drill_id, household_id, status, caller_id, calls, tier)
+    values (1, 1, 'reached', null, 1, 0), (1, 2, 'assigned', 1, 1, 1), (1, 3, 'assigned', 2, 0, 2))
+  insert into report (drill_id, household_id, outcome, account_id) values (1, 1, 'safe', 1)
+  """
+
+test "a drill that began before former callers were stored has them from then on" {
+  earlier_steps = database.Migrations.steps[..15]
+  test_db.run(main, earlier_steps, inserts: [drill_before_former_callers], () => {
+    expect call(admin(), 1, 2, "no_answer").status() == 200
+    expect shown_tree() == "reached no_answer 1"
+
+    kill()
+    start([])
+    expect call(admin(), 2, 3, "needs_help").text_at("status") == "needs_help"
+  })
+}
+
 // ## Door knocks
 
 test "a leader sees who needs a knock in their block, with those needing assistance first" {

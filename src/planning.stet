@@ -5,6 +5,7 @@ part of tree
 spec fn is_plan_for(tree: Tree, register: Map<Int, Profile>, confirmed_safe: Set<Int>) -> Bool {
   (every id, _ in register { tree.entries.has(id) }) and every id, entry in tree.entries {
     register.get(id) == entry.profile
+      and entry.former_callers.is_empty()
       and if confirmed_safe.has(id) {
         entry.status == :reached
       } else {
@@ -18,6 +19,7 @@ spec fn only_placed(before: Tree, after: Tree) -> Bool {
   (every id, _ in after.entries { before.entries.has(id) }) and every id, was in before.entries {
     after.entries.get(id) is some(now)
       and now.profile == was.profile
+      and now.former_callers == was.former_callers
       and (now.status == was.status or was.status == :no_caller and now.status == :assigned)
   }
 }

@@ -13,13 +13,21 @@ pub type Refusal = unknown_household | not_your_call | needs_a_visit | already_s
 
 // ## The rules
 
-// Any household's door may be knocked on. A call is reported only by the household's own caller,
-// who can't clear a request for help.
+// Any household's door may be knocked on. A call is reported by the household's own caller, who
+// can't clear a request for help. A former caller can only make one.
 spec fn may_report(tree: Tree, report: Report) -> Bool {
-  tree.entries.get(report.household_id) is some(entry)
-    and (report.caller_id is none
-      or entry.caller_id == report.caller_id
-        and not (entry.status == :needs_help and report.outcome == :safe))
+  tree.entries.get(report.household_id) is some(entry) and match report.caller_id {
+    none => true
+    some(caller_id) => match report.outcome {
+      :safe => entry.caller_id == caller_id and entry.status != :needs_help
+      :no_answer => entry.caller_id == caller_id
+      :needs_help => has_had_call(entry, caller_id)
+    }
+  }
+}
+
+spec fn has_had_call(entry: Entry, caller_id: Int) -> Bool {
+  entry.caller_id == caller_id or entry.former_callers.has(caller_id)
 }
 
 // What a report does to the household that it's about.
@@ -27,14 +35,18 @@ spec fn is_recorded(before: Tree, after: Tree, report: Report) -> Bool {
   before.entries.get(report.household_id) is some(was)
     and after.entries.get(report.household_id) is some(now)
     and now.profile == was.profile
+    and remembers_callers(was, now)
     and match report.outcome {
       :safe => now.status == :reached
       :needs_help => now.status == :needs_help
       :no_answer => now.status == if was.status == :needs_help { :needs_help } else { :no_answer }
     }
     // A call that has been made goes on counting toward its caller's limit.
-    and now.caller_id
-      == if report.caller_id is none and was.status == :assigned { none } else { was.caller_id }
+    and if was.status == :assigned and report.caller_id != was.caller_id {
+      now.caller_id is none
+    } else {
+      now.caller_id == was.caller_id
+    }
 }
 
 // ## Recording
@@ -82,10 +94,15 @@ fn Tree.record(edit self, report: Report) {
   id = report.household_id
   status = status_after(report.outcome, @entries[id].status)
 
-  // A knock takes the place of the call, so the caller has room for another.
-  if report.caller_id is none and @entries[id].status == :assigned { @release(id) }
+  // Anyone else's report takes the place of the call, so the caller has room for another.
+  if @entries[id].status == :assigned and @entries[id].caller_id != report.caller_id {
+    @release(id)
+  }
+
   @set_reported(id, status)
+  spec reported = self
   @settle()
+  proof others_move_fairly(old self, reported, self, id)
 }
 
 fn Tree.refusal(self, report: Report) -> Refusal? {
@@ -93,8 +110,10 @@ fn Tree.refusal(self, report: Report) -> Refusal? {
 
   entry = @entries.get(report.household_id)
   caller_id = report.caller_id else return if entry is none { :unknown_household } else { none }
-  if not (entry is some(callee) and callee.caller_id == caller_id) { return :not_your_call }
-  if report.outcome == :safe and entry?.status == :needs_help { return :needs_a_visit }
+  callee = entry else return :not_your_call
+  if report.outcome == :needs_help and callee.former_callers.has(caller_id) { return none }
+  if callee.caller_id != caller_id { return :not_your_call }
+  if report.outcome == :safe and callee.status == :needs_help { return :needs_a_visit }
   none
 }
 
@@ -116,4 +135,17 @@ fn Tree.set_reported(edit self, id: Int, status: Status) {
   }
 
   @entries[id].status = status
+}
+
+// ## For the proofs
+
+proof fn others_move_fairly(first: Tree, reported: Tree, after: Tree, id: Int) {
+  require every other, _ in reported.entries { first.entries.has(other) }
+  require every other, was in first.entries {
+    reported.entries.get(other) is some(now)
+      and (other == id or now == Entry { ..was, calls: now.calls })
+  }
+
+  require moved_fairly(reported, after, none)
+  claim moved_fairly(first, after, id)
 }

@@ -28,6 +28,9 @@ pub data Entry {
   caller_id: Int? = none,  // Who is to call it. That stays once they've called.
   calls: Size = 0,         // How many calls it has been given, whether or not it has made them.
   tier: Size = 0,          // How many calls from the top it was in the plan.
+
+  // Those from whom the call to it has been taken away. They may still report that it needs help.
+  former_callers: List<Int> = [],
 }
 
 pub Entry is Row

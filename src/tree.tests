@@ -154,6 +154,31 @@ test "only a visit clears a request for help" {
   expect tree.report(4, :safe, none) == "reached 0 0 1 reached 3 3"
 }
 
+test "each caller that a household has had may ask for help for it" {
+  var tree = planned([home(3), home(2), home(2), home()])
+  expect tree.report(2, :safe, 0) == "reached 0 reached 1"
+  expect tree.report(1, :no_answer, 0) == "reached no_answer reached 2"
+  expect tree.report(2, :no_answer, none) == "reached no_answer no_answer 0"
+  expect tree.report(3, :needs_help, each(0, 1, 2)) == "reached no_answer no_answer needs_help"
+}
+
+test "a former caller's request for help hands over the branch, as one at the door does" {
+  var tree = planned([home(3), home(3), home(3), home(2, "ja ko"), home(0, "ko")])
+  expect tree.report(1, :no_answer, 0) == "reached no_answer 0 0 3"
+  var knocked = copy tree
+  expect knocked.report(3, :needs_help, none) == "reached no_answer 0 needs_help no_caller"
+  _ = tree.report(3, :needs_help, 1)
+  expect tree == knocked
+}
+
+test "a former caller who gets the call back makes it as their own" {
+  var tree = planned([home(1), home(1), home()])
+  expect tree.report(1, :no_answer, 0) == "reached no_answer no_caller"
+  expect tree.report(1, :safe, 0) == "reached reached 1"
+  expect tree.report(2, :needs_help, 1) == "reached reached needs_help"
+  expect tree.entries[2].caller_id == 1 and tree.entries[1].calls == 1
+}
+
 test "a tree that has been planned can't be planned again" {
   var tree = sample()
   expect tree.apply(:start(Map(), Set())) fails :already_started

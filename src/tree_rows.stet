@@ -14,14 +14,19 @@ pub data EntryRow {
   caller_id: Int?,
   calls: Int,
   tier: Int,
+  former_callers: List<Int>,
 }
 
 pub EntryRow is Row
 
 spec fn matches(row: EntryRow, entry: Entry) -> Bool {
   // A field that's added to Entry won't compile here until it's been given a column.
-  Entry { status, caller_id, calls, tier, profile: _ } = entry
-  row.status == status and row.caller_id == caller_id and row.calls == calls and row.tier == tier
+  Entry { status, caller_id, calls, tier, former_callers, profile: _ } = entry
+  row.status == status
+    and row.caller_id == caller_id
+    and row.calls == calls
+    and row.tier == tier
+    and row.former_callers == former_callers
 }
 
 pub fn tree_of(rows: [Loaded]) -> Tree {
@@ -48,8 +53,8 @@ pub fn rows_to_write(drill_id: Int, stored: Tree, changed: Tree) -> List<EntryRo
   var rows = List<EntryRow>()
   for household_id, entry in changed.entries {
     if stored.entries.get(household_id) == entry { continue }
-    Entry { status, caller_id, calls, tier, profile: _ } = entry
-    rows.push(EntryRow { drill_id, household_id, status, caller_id, calls, tier })
+    Entry { status, caller_id, calls, tier, former_callers, profile: _ } = entry
+    rows.push(EntryRow { drill_id, household_id, status, caller_id, calls, tier, former_callers })
   }
 
   rows
