@@ -36,11 +36,11 @@ fn Tree.count_calls(self) -> Map<Int, Int> {
 fn Tree.has_valid_caller(self, id: Int, entry: Entry) -> Bool {
   caller_id = entry.caller_id else return entry.status != :assigned
   caller = @entries.get(caller_id) else return false
-  if caller_id == id or not share_language(caller.profile, entry.profile) { return false }
+  if caller_id == id { return false }
 
   match entry.status {
-    :assigned =>
-      caller.status == :reached or caller.status == :assigned and caller.tier < entry.tier
+    :assigned => share_language(caller.profile, entry.profile)
+      and (caller.status == :reached or caller.status == :assigned and caller.tier < entry.tier)
     :no_caller => false
     :reached | :no_answer | :needs_help => true
   }

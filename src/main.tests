@@ -501,6 +501,26 @@ test "a change to a household counts at once, unless it would undo a call" {
   })
 }
 
+fn correct(id: Int, body: Str) {
+  expect admin().patch("/households/{id}", body).status() == 200
+}
+
+test "a call that has been made stays and counts, whatever the languages become" {
+  with_server(() => {
+    start_small_drill()
+    _ = call(admin(), 2, 4, "no_answer")
+    correct(4, `{"languages":["pt"]}`)
+    expect admin().get("/drills/1/households").json_at("items.3")
+      == `{"household_id":4,"name":"Doi","status":"no_answer","caller_id":2,"calls":0}`
+    expect admin().get("/drills/1/door-knocks").json_at("items.0.languages") == `["pt"]`
+
+    refused = admin().patch("/households/2", `{"name":"Banba","max_calls":0}`)
+    expect refused.status() == 409 and refused.text_at("code") == "drill_open"
+    expect admin().get("/households/2").text_at("name") == "Baba"
+    expect call(admin(), 2, 4, "safe").text_at("status") == "reached"
+  })
+}
+
 test "a household is only removed between drills, and its details go with it" {
   with_server(() => {
     start_sample_drill()

@@ -44,14 +44,15 @@ spec fn can_talk(a: Profile, b: Profile) -> Bool {
   any language in a.languages { b.languages.has(language) }
 }
 
-// An assigned household has one caller, who is another household with a language in common.
+// An assigned household has one caller, who is another household with a language in common. A call
+// that has been made stays, whatever their languages become.
 spec fn callers_fit(tree: Tree) -> Bool {
   every id, entry in tree.entries {
     match entry.caller_id {
       some(caller_id) => entry.status != :no_caller
         and caller_id != id
         and tree.entries.get(caller_id) is some(caller)
-        and can_talk(caller.profile, entry.profile)
+        and (entry.status != :assigned or can_talk(caller.profile, entry.profile))
       none => entry.status != :assigned
     }
   }
