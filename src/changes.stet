@@ -5,7 +5,13 @@ pub type Change =
   | start(register: Map<Int, Profile>, confirmed_safe: Set<Int>)
   | report(Report)
   | follow_register
+  | correct(household_id: Int)
   | end
+
+// The household whose calls needn't fit the register before this change.
+pub fn Change.corrected(self) -> Int? {
+  if self is :correct(household_id) { household_id } else { none }
+}
 
 // ## The rules
 
@@ -23,6 +29,7 @@ pub spec fn is_result_of(change: Change, before: Tree, after: Tree) -> Bool {
     :follow_register => moved_fairly(before, after, none)
       and none_overlooked(after, [:reached])
       and none_passed_over(before, after)
+    :correct(_) => none_overlooked(after, [:reached]) and none_passed_over(before, after)
     :end => only_released(before, after)
       and every _, entry in after.entries { entry.status != :assigned }
   }
@@ -91,7 +98,7 @@ pub fn Tree.apply(edit self, change: Change) {
   claim succeeds == match change {
     :start(_, _) => (old @entries).is_empty()
     :report(report) => may_report(old self, report)
-    :follow_register | :end => true
+    :follow_register | :correct(_) | :end => true
   }
 
   claim if succeeds { is_result_of(change, old self, self) }
@@ -106,6 +113,7 @@ pub fn Tree.apply(edit self, change: Change) {
     }
     :report(report) => @record(report)
     :follow_register => @settle()
+    :correct(_) => @correct()
     :end => @stop_calling()
   }
 }

@@ -1,7 +1,8 @@
 // Testing a tree that comes from the database. The proofs start from a sound one.
 part of tree
 
-pub fn Tree.is_valid(self) -> Bool {
+// If a household has just been corrected, its calls needn't fit its profile.
+pub fn Tree.is_valid(self, corrected: Int?) -> Bool {
   claim result == is_sound(self)
   claim terminates
   claim never panics
@@ -11,7 +12,13 @@ pub fn Tree.is_valid(self) -> Bool {
     entry.calls == (calls_given.get(id) else 0)
       and entry.calls <= entry.profile.max_calls
       and @has_valid_caller(id, entry)
+      and (is_call_with(corrected, id, entry) or not @has_lost_language(entry))
   })
+}
+
+// Returns whether this household is at either end of the call to `callee`.
+fn is_call_with(household: Int?, callee_id: Int, callee: Entry) -> Bool {
+  household is some(id) and (callee_id == id or callee.caller_id == id)
 }
 
 // Returns how many calls each caller has been given.
@@ -39,8 +46,8 @@ fn Tree.has_valid_caller(self, id: Int, entry: Entry) -> Bool {
   if caller_id == id { return false }
 
   match entry.status {
-    :assigned => share_language(caller.profile, entry.profile)
-      and (caller.status == :reached or caller.status == :assigned and caller.tier < entry.tier)
+    :assigned =>
+      caller.status == :reached or caller.status == :assigned and caller.tier < entry.tier
     :no_caller => false
     :reached | :no_answer | :needs_help => true
   }

@@ -100,7 +100,12 @@ fn edit_household(
 
   tx.save(rows, stored, Editable { id, details })
   if drills.open_drill_id(edit tx) is some(drill_id) {
-    tree_store.follow_register(edit tx, drill_id)
+    was = stored.details
+    if details.languages != was.languages or details.max_calls != was.max_calls {
+      tree_store.correct(edit tx, drill_id, id)
+    } else {
+      tree_store.follow_register(edit tx, drill_id)
+    }
   }
 
   row.required(tx.find<Household>(rows, id))

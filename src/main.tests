@@ -488,10 +488,11 @@ test "a change to a household counts at once, unless it would undo a call" {
     expect admin().patch("/households/1", `{"languages":["ja","vi"]}`).status() == 200
     expect shown_tree() == "reached 1 1 2 3 4 4 1"
 
-    for body in [`{"max_calls":2}`, `{"languages":["ja"]}`] {
-      expect admin().patch("/households/1", body).text_at("code") == "drill_open"
-    }
+    correct(1, `{"languages":["ja"]}`)
+    expect shown_tree() == "reached 1 1 2 3 4 4 no_caller"
+    correct(1, `{"languages":["ja","vi"]}`)
 
+    expect admin().patch("/households/1", `{"max_calls":2}`).text_at("code") == "drill_open"
     expect admin().get("/households/1").int_at("max_calls") == 3
 
     _ = call(admin(), 1, 8, "no_answer")
@@ -503,6 +504,31 @@ test "a change to a household counts at once, unless it would undo a call" {
 
 fn correct(id: Int, body: Str) {
   expect admin().patch("/households/{id}", body).status() == 200
+}
+
+test "a household whose language is corrected waits for a caller that it can talk to" {
+  with_server(() => {
+    start_small_drill()
+    correct(4, `{"languages":["pt"]}`)
+    expect shown_tree() == "reached 1 1 no_caller" and loads() == [2, 0, 0, 0]
+    _ = call(admin(), 1, 3, "safe")
+    expect shown_tree() == "reached 1 reached 3"
+    _ = knock(add_leader("north", 1), 3, "no_answer")
+    expect shown_tree() == "reached 1 no_answer no_caller"
+
+    expect call(admin(), 2, 4, "needs_help").status() == 200
+    expect listed(admin().get("/drills/1/door-knocks")) == [4, 3]
+  })
+}
+
+test "a caller whose language is corrected hands over a whole branch" {
+  with_server(() => {
+    start_small_drill()
+    _ = call(admin(), 1, 3, "safe")
+    correct(1, `{"languages":["pt"]}`)
+    expect shown_tree() == "reached 3 reached 2" and loads() == [1, 1, 1, 0]
+    expect listed(admin().get("/drills/1/door-knocks")).is_empty()
+  })
 }
 
 test "a call that has been made stays and counts, whatever the languages become" {
@@ -764,6 +790,7 @@ test "a damaged tree takes no report or change, and its door-knock list can stil
     expect admin().post("/drills/1/end", "").status() == 500
     expect admin().post("/households", json.encode(Home { name: "Ito" })).status() == 409
     expect admin().patch("/households/8", `{"languages":["ja"]}`).status() == 409
+    expect admin().patch("/households/4", `{"name":"Dohi"}`).status() == 409
     expect stored_rows() == damaged
     expect listed(admin().get("/drills/1/door-knocks")).has(8)
   })

@@ -1,5 +1,5 @@
 // One drill's calling tree, as a plain value. Nothing here reads the database or the clock.
-part changes, checking, handover, planning, reporting
+part changes, checking, correcting, handover, planning, reporting
 
 import json { Json }
 import sql { Row }

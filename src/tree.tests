@@ -184,6 +184,40 @@ test "a tree that has been planned can't be planned again" {
   expect tree.apply(:start(Map(), Set())) fails :already_started
 }
 
+// ## Corrections
+
+fn Tree.corrected(edit self, id: Int, profile: Profile) -> Text {
+  @entries[id].profile = profile
+  expect @is_valid(id)
+  @apply(:correct(id))
+  @shown()
+}
+
+test "a volunteer whose call is taken away goes before one who had no caller" {
+  var tree = planned([home(1), home(1), home(1, "ja pt"), home(0, "pt"), home(3, "vi")])
+  expect tree.shown() == "reached 0 1 2 no_caller"
+  _ = tree.corrected(0, home(1, "ja vi"))
+
+  // Household 4 has a higher limit than household 2, and could have the call that this frees.
+  expect tree.corrected(1, home(1, "ko")) == "reached no_caller 0 2 no_caller"
+}
+
+test "every call is taken away before any is handed over" {
+  var tree = planned([home(1), home(1, "ja pt"), home(2, "pt"), home(0, "pt")])
+  expect tree.shown() == "reached 0 1 2"
+  _ = tree.corrected(0, home(1, "ja pt"))
+
+  // Household 2 is offered first, and needs the call that was to household 1.
+  expect tree.corrected(1, home(1, "ko")) == "reached no_caller 0 2"
+}
+
+test "a call that a correction takes away is handed over before the branches that it strands" {
+  var tree = planned([home(1), home(2, "ja en"), home(2, "en ko"), home(1)])
+  expect tree.shown() == "reached 0 1 1"
+  _ = tree.corrected(0, home(1, "ja ko"))
+  expect tree.corrected(1, home(2, "en")) == "reached no_caller no_caller 0"
+}
+
 // ## Random drills
 // These work from the spec's words, and follow the callers by hand.
 

@@ -55,10 +55,14 @@ fn add_uncalled(edit tx: Tx, drill_id: Int, household_id: Int) {
   })
 }
 
-// Call this after a change to the register. A new language or a higher limit may let someone be
-// called, and a change that doesn't fit the calls already given out is refused.
+// Call this after a change to the register that alters nobody's languages or limit.
 pub fn follow_register(edit tx: Tx, drill_id: Int) {
   _ = update(edit tx, drill_id, :follow_register)
+}
+
+// Call this after a change to a household's languages or limit, which may move calls.
+pub fn correct(edit tx: Tx, drill_id: Int, household_id: Int) {
+  _ = update(edit tx, drill_id, :correct(household_id))
 }
 
 pub fn stop_calling(edit tx: Tx, drill_id: Int) { _ = update(edit tx, drill_id, :end) }
@@ -73,8 +77,8 @@ fn update(edit tx: Tx, drill_id: Int, change: Change) -> Tree {
   claim if succeeds { save returned _ }
 
   stored = load(edit tx, drill_id)
-  if not stored.is_valid() {
-    if change is :follow_register {
+  if not stored.is_valid(change.corrected()) {
+    if change is :follow_register | :correct(_) {
       fail error.conflict("That doesn't fit the calls in the open drill.", code: "drill_open")
     }
 
