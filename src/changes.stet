@@ -98,7 +98,9 @@ pub fn Tree.apply(edit self, change: Change) {
   claim succeeds == match change {
     :start(_, _) => (old @entries).is_empty()
     :report(report) => may_report(old self, report)
-    :follow_register | :correct(_) | :end => true
+    :correct(id) => (old @entries).get(id) is some(entry)
+      and (old self).calls_made_by(id) <= entry.profile.max_calls
+    :follow_register | :end => true
   }
 
   claim if succeeds { is_result_of(change, old self, self) }
@@ -113,7 +115,7 @@ pub fn Tree.apply(edit self, change: Change) {
     }
     :report(report) => @record(report)
     :follow_register => @settle()
-    :correct(_) => @correct()
+    :correct(id) => @correct(id)
     :end => @stop_calling()
   }
 }

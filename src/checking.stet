@@ -10,7 +10,7 @@ pub fn Tree.is_valid(self, corrected: Int?) -> Bool {
   calls_given = @count_calls()
   @entries.all((id, entry) => {
     entry.calls == (calls_given.get(id) else 0)
-      and entry.calls <= entry.profile.max_calls
+      and (id == corrected or entry.calls <= entry.profile.max_calls)
       and @has_valid_caller(id, entry)
       and (is_call_with(corrected, id, entry) or not @has_lost_language(entry))
   })

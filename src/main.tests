@@ -482,17 +482,18 @@ test "a household that's registered during a drill joins it" {
   })
 }
 
-test "a change to a household counts at once, unless it would undo a call" {
+test "a change to a household counts at once" {
   with_server(() => {
     start_sample_drill()
     expect admin().patch("/households/1", `{"languages":["ja","vi"]}`).status() == 200
     expect shown_tree() == "reached 1 1 2 3 4 4 1"
 
-    correct(1, `{"languages":["ja"]}`)
-    expect shown_tree() == "reached 1 1 2 3 4 4 no_caller"
-    correct(1, `{"languages":["ja","vi"]}`)
+    for body in [`{"max_calls":2}`, `{"languages":["ja"]}`] {
+      correct(1, body)
+      expect shown_tree() == "reached 1 1 2 3 4 4 no_caller"
+      correct(1, `{"max_calls":3,"languages":["ja","vi"]}`)
+    }
 
-    expect admin().patch("/households/1", `{"max_calls":2}`).text_at("code") == "drill_open"
     expect admin().get("/households/1").int_at("max_calls") == 3
 
     _ = call(admin(), 1, 8, "no_answer")
@@ -544,6 +545,27 @@ test "a call that has been made stays and counts, whatever the languages become"
     expect refused.status() == 409 and refused.text_at("code") == "drill_open"
     expect admin().get("/households/2").text_at("name") == "Baba"
     expect call(admin(), 2, 4, "safe").text_at("status") == "reached"
+  })
+}
+
+test "a lower limit sheds a call, which waits for a reached caller with room" {
+  with_server(() => {
+    start_small_drill()
+    correct(1, `{"max_calls":1}`)
+    expect shown_tree() == "reached 1 no_caller 2"
+    _ = call(admin(), 1, 2, "safe")
+    expect shown_tree() == "reached reached 2 2"
+    expect call(admin(), 1, 3, "needs_help").status() == 200
+    expect loads() == [1, 1, 0, 0]
+  })
+}
+
+test "a volunteer whose limit is lowered keeps the household that needs assistance" {
+  with_server(() => {
+    start_small_drill()
+    correct(3, `{"needs_assistance":true}`)
+    correct(1, `{"max_calls":1}`)
+    expect shown_tree() == "reached no_caller 1 no_caller"
   })
 }
 
@@ -843,6 +865,42 @@ test "if a request for help races a knock that finds them safe, the last in the 
     expect statuses == [200, 200]
     is_safe = admin().get("/drills/1/reports").text_at("items.3.outcome") == "safe"
     expect shown_tree() == if is_safe { "reached reached" } else { "reached needs_help" }
+  })
+}
+
+test "if a lower limit races the call that it would shed, just one of them is taken" {
+  with_server(() => {
+    start_small_drill()
+    statuses = simulate(only: [], () => {
+      tasks.all(
+        () => admin().patch("/households/2", `{"max_calls":0}`).status(),
+        () => call(admin(), 2, 4, "safe").status(),
+      )
+    })
+
+    is_shed = admin().get("/households/2").int_at("max_calls") == 0
+    expect statuses == if is_shed { (200, 409) } else { (409, 200) }
+    expect shown_tree() == if is_shed { "reached 1 1 1" } else { "reached 1 1 reached" }
+  })
+}
+
+test "a request for help gets through as its call is being taken away" {
+  (method, path, body) = each(
+    ("PATCH", "/households/4", `{"languages":["pt"]}`),
+    ("POST", "/drills/1/callers/1/calls", `{"household_id":2,"outcome":"no_answer"}`),
+  )
+  with_server(() => {
+    start_small_drill()
+    statuses = simulate(only: [], () => {
+      tasks.all(
+        () => admin().call(method, path, body).status(),
+        () => call(admin(), 2, 4, "needs_help").status(),
+      )
+    })
+
+    expect statuses == (200, 200)
+    knocks = admin().get("/drills/1/door-knocks")
+    expect listed(knocks)[0] == 4 and knocks.text_at("items.0.status") == "needs_help"
   })
 }
 

@@ -9,7 +9,12 @@ pub Outcome is Row
 pub data Report { household_id: Int, outcome: Outcome, caller_id: Int? }
 pub Report is Row
 
-pub type Refusal = unknown_household | not_your_call | needs_a_visit | already_started
+pub type Refusal =
+  | unknown_household
+  | not_your_call
+  | needs_a_visit
+  | already_started
+  | calls_already_made
 
 // ## The rules
 

@@ -218,6 +218,23 @@ test "a call that a correction takes away is handed over before the branches tha
   expect tree.corrected(1, home(2, "en")) == "reached no_caller no_caller 0"
 }
 
+test "a lower limit keeps the highest limits, then those needing assistance, then the lowest ids" {
+  var tree = planned([home(4), home(), home(), home(needs_assistance: true), home()])
+  expect tree.corrected(4, home(1)) == "reached 0 0 0 0"
+  expect tree.corrected(0, home(3)) == "reached 0 no_caller 0 0"
+  expect tree.corrected(0, home(2)) == "reached no_caller no_caller 0 0"
+  expect tree.corrected(0, home(1)) == "reached no_caller no_caller no_caller 0"
+  expect tree.corrected(0, home(0)) == "reached" + " no_caller".repeat(4)
+}
+
+test "languages are dealt with before the limit, and a call that was made is never shed" {
+  var tree = planned([home(4, "ja pt"), home(0, "pt"), home(), home(), home()])
+  expect tree.report(4, :no_answer, 0) == "reached 0 0 0 no_answer"
+  expect tree.corrected(0, home(2)) == "reached no_caller 0 no_caller no_answer"
+  expect tree.corrected(0, home(1)) == "reached no_caller no_caller no_caller no_answer"
+  expect tree.corrected(0, home(0)) fails :calls_already_made
+}
+
 // ## Random drills
 // These work from the spec's words, and follow the callers by hand.
 

@@ -78,10 +78,7 @@ fn update(edit tx: Tx, drill_id: Int, change: Change) -> Tree {
 
   stored = load(edit tx, drill_id)
   if not stored.is_valid(change.corrected()) {
-    if change is :follow_register | :correct(_) {
-      fail error.conflict("That doesn't fit the calls in the open drill.", code: "drill_open")
-    }
-
+    if change is :follow_register | :correct(_) { fail does_not_fit() }
     fail error.other("the tree of drill {drill_id} is damaged")
   }
 
@@ -100,8 +97,13 @@ fn explain(reason: Refusal) -> error.Error {
       "They asked for help, so someone has to go to the door.",
       code: "needs_a_visit",
     )
+    :calls_already_made => does_not_fit()
     :already_started => error.other("a new drill already has a tree")
   }
+}
+
+fn does_not_fit() -> error.Error {
+  error.conflict("That doesn't fit the calls in the open drill.", code: "drill_open")
 }
 
 // Every change reads the whole tree, so two that overlap conflict, and one of them runs again.
