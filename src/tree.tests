@@ -288,3 +288,105 @@ test "in a random drill, nobody is forgotten, overworked or wrongly called safe"
     }
   }
 }
+
+// ## Random corrections
+
+type Event =
+  | report(pick: u8, outcome: Outcome, by: u8?)
+  | make_call(pick: u8, outcome: Outcome)
+  | correct(pick: u8, resident: Resident, needs_assistance: Bool)
+
+fn have_language_in_common(a: Profile, b: Profile) -> Bool {
+  Set.of(a.languages).has_any(Set.of(b.languages))
+}
+
+// Returns the unmade calls that a caller is to keep under a new profile, or none if it's refused.
+fn Tree.calls_to_keep(self, caller_id: Int, profile: Profile) -> List<Int>? {
+  calls = @entries.keys().filter(id => @entries[id].caller_id == caller_id)
+  room = try Size.of(profile.max_calls - calls.count(id => @entries[id].status != :assigned))
+  var kept = calls.filter(id => {
+    @entries[id].status == :assigned and have_language_in_common(profile, @entries[id].profile)
+  })
+
+  kept.sort_by(
+    id => (-@entries[id].profile.max_calls, not @entries[id].profile.needs_assistance, id)
+  )
+  kept.truncate(room)
+  kept
+}
+
+fn Tree.try_correction(edit self, corrected: Int, profile: Profile) {
+  var after = copy self
+  kept = @calls_to_keep(corrected, profile) else {
+    expect after.corrected(corrected, profile) fails :calls_already_made
+    return
+  }
+
+  _ = after.corrected(corrected, profile)
+  for id, was in @entries {
+    now = after.entries[id]
+    if was.status is not :assigned | :no_caller {
+      expect now.status == was.status and now.caller_id == was.caller_id
+      continue
+    }
+
+    expect now.status is :assigned | :no_caller
+    if was.caller_id is some(caller_id) {
+      caller = after.entries[caller_id]
+      fits = if caller_id == corrected {
+        kept.has(id)
+      } else {
+        have_language_in_common(caller.profile, now.profile)
+      }
+
+      expect (now.caller_id == caller_id) == (fits and not caller.status.needs_knock)
+    }
+
+    if now.caller_id is some(caller_id) {
+      caller = after.entries[caller_id]
+      expect have_language_in_common(caller.profile, now.profile)
+      expect after.entries.count((_, other) => other.caller_id == caller_id)
+        <= caller.profile.max_calls
+      expect was.caller_id == caller_id or caller.status == :reached
+    }
+  }
+
+  self = after
+}
+
+test "a correction moves just the calls that it must, and whoever had a call can ask for help" (
+  residents: Residents,
+  events: List<Event>,
+) {
+  var tree = planned(residents.map(resident => resident.profile()))
+  var calls_given = Set<(Int, Int)>()
+  for event in events {
+    for id, entry in tree.entries {
+      if entry.caller_id is some(caller_id) { calls_given.add((caller_id, id)) }
+    }
+
+    size = residents.size
+    match event {
+      :report(pick, outcome, by) => {
+        _ = tree.report(Int(pick) % size, outcome, by.map(caller => Int(caller) % size)) catch _ {}
+      }
+      :make_call(pick, outcome) => {
+        id = Int(pick) % size
+        _ = tree.report(id, outcome, tree.entries[id].caller_id) catch reason {
+          expect reason == :needs_a_visit
+        }
+      }
+      :correct(pick, resident, needs_assistance) =>
+        tree.try_correction(Int(pick) % size, Profile { ..resident.profile(), needs_assistance })
+    }
+
+    expect tree.is_valid(none)
+    for id, entry in tree.entries {
+      for caller_id in 0..size {
+        has_had_it = entry.caller_id == caller_id or calls_given.has((caller_id, id))
+        refusal = tree.refusal(Report { household_id: id, outcome: :needs_help, caller_id })
+        expect refusal == if has_had_it { none } else { :not_your_call }
+      }
+    }
+  }
+}

@@ -155,6 +155,21 @@ def run_drill():
         timed(f"top is {outcome}", lambda: send("POST", f"{drill}/door-knocks", knock))
         check_leaders(drill, register, check_rules(drill, register, said_safe), leaders)
 
+    # The largest correction: the top can no longer make any call, which strands everyone too.
+    for correction in [{"languages": ["th"]}, {"max_calls": 0}]:
+        send("POST", f"{drill}/end")
+        drill = "/drills/%d" % send("POST", "/drills", new_drill)["id"]
+        planned = read_tree(drill)
+        for label, change, waiting in [(correction, correction, 0), ("put back", homes[0], 10)]:
+            register[top] = timed(label, lambda: send("PATCH", f"/households/{top}", change))
+            tree = check_rules(drill, register, {top})
+            assert sum(item["status"] == "assigned" for item in tree.values()) == waiting
+
+    id = max(id for id in tree if "caller_id" in planned[id] and "caller_id" not in tree[id])
+    request = {"household_id": id, "outcome": "needs_help"}
+    timed("former caller", lambda: send("POST", f"{drill}/callers/{planned[id]['caller_id']}/calls", request))
+    assert send("GET", f"{drill}/door-knocks")["items"][0]["household_id"] == id
+
 
 with open("server.log", "w") as log:
     server = subprocess.Popen([os.environ["PROGRAM"]], env={**os.environ, "ADMIN_TOKEN": TOKEN}, stderr=log)
