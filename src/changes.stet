@@ -29,7 +29,11 @@ pub spec fn is_result_of(change: Change, before: Tree, after: Tree) -> Bool {
     :follow_register => moved_fairly(before, after, none)
       and none_overlooked(after, [:reached])
       and none_passed_over(before, after)
-    :correct(_) => none_overlooked(after, [:reached]) and none_passed_over(before, after)
+    :correct(id) => may_correct(before, id)
+      and is_corrected(before, after, id)
+      and leaves_reports_alone(before, after)
+      and none_overlooked(after, [:reached])
+      and none_passed_over(before, after)
     :end => only_released(before, after)
       and every _, entry in after.entries { entry.status != :assigned }
   }
@@ -56,7 +60,8 @@ spec fn replacements_are_reached(before: Tree, after: Tree) -> Bool {
     if after.entries.get(id) is some(now)
         and now.caller_id is not none
         and now.caller_id != was.caller_id {
-      has_reached_caller(now, after) and (was.status == :no_caller or is_stranded(was, after))
+      has_reached_caller(now, after)
+        and (was.status == :no_caller or is_stranded(was, after) or no_longer_fits(was, before))
     }
   }
 }
@@ -93,13 +98,12 @@ spec fn may_ask_for_help(tree: Tree, household_id: Int, caller_id: Int) -> Bool 
 // ## Making a change
 
 pub fn Tree.apply(edit self, change: Change) {
-  proved require is_sound(self)
-  claim is_sound(self)
+  proved require is_sound_except(self, change.corrected())
+  claim if succeeds { is_sound(self) } else { identical(self, old self) }
   claim succeeds == match change {
     :start(_, _) => (old @entries).is_empty()
     :report(report) => may_report(old self, report)
-    :correct(id) => (old @entries).get(id) is some(entry)
-      and (old self).calls_made_by(id) <= entry.profile.max_calls
+    :correct(id) => may_correct(old self, id)
     :follow_register | :end => true
   }
 

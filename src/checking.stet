@@ -3,7 +3,7 @@ part of tree
 
 // If a household has just been corrected, its calls needn't fit its profile.
 pub fn Tree.is_valid(self, corrected: Int?) -> Bool {
-  claim result == is_sound(self)
+  claim result == is_sound_except(self, corrected)
   claim terminates
   claim never panics
 

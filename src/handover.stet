@@ -113,13 +113,13 @@ fn Tree.settle(edit self) {
 fn Tree.hand_over_branches(edit self) {
   proved require is_consistent(self)
   claim is_sound(self) and moved_fairly(old self, self, none)
-  claim branches_went_first(old self, self)
+  claim branches_went_first(old self, self) and frees_no_call(old self, self)
 
   // If nobody can take a branch, its head goes on the door-knock list. That strands the branches
   // below it, and the next round offers those.
   loop {
     invariant is_consistent(self) and moved_fairly(old self, self, none)
-    invariant branches_went_first(old self, self)
+    invariant branches_went_first(old self, self) and frees_no_call(old self, self)
     decreases calls_of_unreached(self)
 
     spec at_start = self
@@ -128,7 +128,7 @@ fn Tree.hand_over_branches(edit self) {
     prove stranded.has(stranded[0])
     for at, id in stranded {
       invariant is_consistent(self) and moved_fairly(old self, self, none)
-      invariant branches_went_first(old self, self)
+      invariant branches_went_first(old self, self) and frees_no_call(old self, self)
       invariant if at == 0 {
         identical(self, at_start)
       } else {
@@ -210,8 +210,9 @@ fn Tree.stop_calling(edit self) {
 
 // Takes a call that hasn't been made away from its caller.
 fn Tree.release(edit self, id: Int) {
-  proved require is_consistent(self) and @entries.get(id)?.status == :assigned
-  claim is_consistent(self)
+  proved require is_well_formed(self) and @entries.get(id)?.status == :assigned
+  claim is_well_formed(self) and only_lightened(old self, self)
+  claim if is_consistent(old self) { is_consistent(self) }
   claim @entries.get(id) is some(now)
     and remembers_callers((old @entries)[id], now)
     and now == Entry {
@@ -273,6 +274,24 @@ spec fn branches_went_first(before: Tree, after: Tree) -> Bool {
       } else {
         now.caller_id is none or now.caller_id == was.caller_id
       }
+  }
+}
+
+// Nobody can take the head of a branch that has been broken up.
+spec fn broken_for_good(before: Tree, after: Tree) -> Bool {
+  every _, was in before.entries {
+    if was.status == :assigned
+        and was.caller_id is some(caller_id)
+        and after.entries.get(caller_id) is some(caller) {
+      not is_overlooked(after, caller, [:reached])
+    }
+  }
+}
+
+// No reached household has more room than it had.
+spec fn frees_no_call(before: Tree, after: Tree) -> Bool {
+  every id, was in before.entries {
+    after.entries.get(id) is some(now) and (was.status != :reached or now.calls >= was.calls)
   }
 }
 
@@ -343,20 +362,19 @@ proof fn makes_no_room(before: Tree, after: Tree, id: Int) {
 }
 
 proof fn callers_are_volunteers(tree: Tree) {
-  require loads_fit(tree)
+  require is_consistent(tree)
   claim callers_volunteered(tree)
 }
 
 proof fn leftovers_stay_fair(first: Tree, before: Tree, after: Tree) {
-  require none_waits_on_uncalled(first) and callers_volunteered(first)
-  require moved_fairly(first, before, none) and branches_went_first(first, before)
+  require moved_fairly(first, before, none) and broken_for_good(first, before)
   require only_uncalled_moved(before, after) and only_used_free_calls(before, after)
-  require callers_fit(first) and callers_fit(before) and callers_fit(after)
+  require callers_fit(first) and callers_fit(before) and is_consistent(after)
   claim moved_fairly(first, after, none)
 }
 
 proof fn leftovers_pass_nobody(first: Tree, before: Tree, after: Tree) {
-  require moved_fairly(first, before, none) and branches_went_first(first, before)
+  require has_same_households(first, before) and branches_went_first(first, before)
   require only_uncalled_moved(before, after) and only_used_free_calls(before, after)
   require callers_fit(before) and callers_fit(after)
   require none_passed_over(before, after)

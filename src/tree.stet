@@ -44,26 +44,39 @@ spec fn can_talk(a: Profile, b: Profile) -> Bool {
   any language in a.languages { b.languages.has(language) }
 }
 
-// An assigned household has one caller, who is another household with a language in common. A call
-// that has been made stays, whatever their languages become.
+// An assigned household has one caller, who is another household.
 spec fn callers_fit(tree: Tree) -> Bool {
   every id, entry in tree.entries {
     match entry.caller_id {
-      some(caller_id) => entry.status != :no_caller
-        and caller_id != id
-        and tree.entries.get(caller_id) is some(caller)
-        and (entry.status != :assigned or can_talk(caller.profile, entry.profile))
+      some(caller_id) =>
+        entry.status != :no_caller and caller_id != id and tree.entries.has(caller_id)
       none => entry.status != :assigned
     }
   }
 }
 
-// Nobody has more calls than they can manage.
-spec fn loads_fit(tree: Tree) -> Bool {
+spec fn loads_add_up(tree: Tree) -> Bool {
   every id, entry in tree.entries {
     entry.calls == tree.entries.values().count(other => other.caller_id == id)
-      and entry.calls <= entry.profile.max_calls
   }
+}
+
+// Nobody has more calls than they can manage, or is to call someone that they can't talk to. A
+// household that has just been corrected is let off.
+spec fn fits_register(tree: Tree, corrected: Int?) -> Bool {
+  every id, entry in tree.entries {
+    id == corrected
+      or entry.calls <= entry.profile.max_calls
+        and (not lacks_language(entry, tree) or entry.caller_id == corrected)
+  }
+}
+
+// A call that has been made needs no language in common.
+spec fn lacks_language(entry: Entry, tree: Tree) -> Bool {
+  entry.status == :assigned
+    and entry.caller_id is some(caller_id)
+    and tree.entries.get(caller_id) is some(caller)
+    and not can_talk(caller.profile, entry.profile)
 }
 
 // A household only waits for one that has no report yet if that's nearer the top. So no households
@@ -90,12 +103,19 @@ spec fn none_stranded(tree: Tree) -> Bool {
   }
 }
 
-// This much holds even while a branch is being moved.
-spec fn is_consistent(tree: Tree) -> Bool {
-  callers_fit(tree) and loads_fit(tree) and has_no_circle(tree)
+// This much holds whatever the register says.
+spec fn is_well_formed(tree: Tree) -> Bool {
+  callers_fit(tree) and loads_add_up(tree) and has_no_circle(tree)
 }
 
+// This much holds even while a branch is being moved.
+spec fn is_consistent(tree: Tree) -> Bool { is_well_formed(tree) and fits_register(tree, none) }
+
 pub spec fn is_sound(tree: Tree) -> Bool { is_consistent(tree) and none_stranded(tree) }
+
+pub spec fn is_sound_except(tree: Tree, corrected: Int?) -> Bool {
+  is_well_formed(tree) and fits_register(tree, corrected) and none_stranded(tree)
+}
 
 // Following the callers up from this household gets to a reached one within this many steps.
 spec fn leads_to_reached(tree: Tree, id: Int, steps: Int) -> Bool {
@@ -184,12 +204,16 @@ fn Tree.best_caller(self, callee: Entry, statuses: [Status]) -> Int? {
   best.map(found => found.1)
 }
 
+spec fn is_ahead(first_id: Int, first: Profile, second_id: Int, second: Profile) -> Bool {
+  has_more_need(first, second) or not has_more_need(second, first) and first_id < second_id
+}
+
 spec fn is_in_order_of_need(tree: Tree, ids: [Int]) -> Bool {
   every later in 0..ids.size {
     every earlier in 0..later {
       tree.entries.get(ids[earlier]) is some(first)
         and tree.entries.get(ids[later]) is some(second)
-        and not has_more_need(second.profile, first.profile)
+        and is_ahead(ids[earlier], first.profile, ids[later], second.profile)
     }
   }
 }
