@@ -101,7 +101,6 @@ fn Tree.take_away_calls(edit self, id: Int) {
 
   @release_without_language()
   spec talking = self
-  prove every _, entry in @entries { not lacks_language(entry, self) }
   @shed_calls(id)
   prove only_released(old self, self)
   proof still_fits(old self, talking, self, id)

@@ -135,7 +135,11 @@ fn Tree.hand_over_branches(edit self) {
         calls_of_unreached(self) < calls_of_unreached(at_start)
       }
 
-      prove stranded.has(id) and at_start.entries.has(id) and @entries.has(id)
+      // Going by way of the first tree keeps this proof short.
+      prove stranded.has(id)
+        and at_start.entries.has(id)
+        and (old @entries).has(id)
+        and @entries.has(id)
       if @has_lost_caller(@entries[id]) {
         // Only the head of a branch changes callers. Those below it keep theirs.
         spec before = self
