@@ -81,5 +81,6 @@ None.
   that someone elsewhere went silent. Ids are given out in order, so their gaps also hint at the
   register's size.
 - If another program damages a saved tree, its lists can still be read. But reports and ending the
-  drill get 500, and changes to the register 409, until someone repairs the rows.
+  drill get 500, and changes to the register 409, until someone repairs the rows. Changing a
+  household's languages or limit is such a repair, if the only damage is calls that don't fit those.
 - The admin's account isn't listed, can't be removed, and has no token but `ADMIN_TOKEN`.
