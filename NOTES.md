@@ -11,12 +11,18 @@ None.
 3. A replacement caller has already been reached. Every caller shares a language with those they
    have still to call, and never has more calls than they can manage.
 4. Silence is never recorded as safe. A household is reached only if the last report on it says so.
-5. A branch moves whole, and nobody is left without a caller while a suitable one has room.
+5. A branch moves whole, and nobody is left without a caller while a suitable one has room. A
+   paused household isn't suitable.
 6. A block leader sees everyone in the block who needs a knock, with those needing assistance first.
 7. A household's details are seen only by organizers, its block's leaders and its caller.
 8. A correction to the register never changes what was reported, or makes anyone reached.
 9. While a drill is open, a request for help from anyone who has had that call in it puts the
    household on the door-knock list, until it's found safe at the door.
+10. In a drill with a deadline, if reports stop coming, every household ends up reached or on the
+    door-knock list.
+11. A paused household never has a call to make, and nobody is paused as overdue before they're due.
+12. Pausing, resuming and the passing of time never add a report, change what was reported, or make
+    anyone reached.
 
 ## Other rules
 - Only one drill is open at a time, and the service is for one association.
@@ -31,9 +37,26 @@ None.
 - A branch that nobody can take is broken up, so that its households don't wait on nobody's list.
   Its head goes on the door-knock list, and the branches below it are offered in turn. They get a
   caller again as soon as a suitable one is reached.
-- Nothing times out, and nobody is notified. Callers find new calls by reading their list. If a
-  reached volunteer stops calling, a leader reports `no_answer` at their door, which hands over the
-  calls that they haven't made.
+- Nobody is notified. Callers find new calls, their deadline and any pause by reading their list.
+- Any household can be paused, whatever its status. Its unmade calls are taken away and handed over
+  as after a correction, and it's given no more. Calls already made stay and count, and it may report
+  on those again.
+- Wherever volunteers or higher limits come first, a paused household counts as having a limit of 0.
+- Only resuming lifts a pause, and calls that went to others stay there. A second pause changes
+  nothing, not even `overdue` to `asked`, and nor does resuming a household that isn't paused. A pause
+  is for one drill, stays on record when that ends, and leaves the register alone.
+- Whoever may not pause or resume a household gets 403, whether or not it or the drill exists. An
+  ended drill's 409 comes before an unknown household's 404.
+- Without `call_seconds`, nothing times out. With it, a caller's clock runs just while they're
+  reached and have an unmade call, and they're due that long after it starts.
+- A clock restarts only when one of that caller's unmade calls is reported in their name. If one
+  change takes their last unmade call and hands them another, their clock runs on.
+- A caller whose time runs out is paused within 5 seconds, or within 5 seconds of the service
+  starting. Until then their reports are taken as usual, so a late one still restarts their clock.
+- All who are overdue are paused before any of their calls is handed over. A clock that this starts
+  runs from the hand-over. Times are the database's, so every copy of the service agrees.
+- A different `call_seconds` starts every clock afresh, and lifts no pause. The same value changes
+  nothing. Ending a drill stops every clock.
 - Volunteers get callers first, those with the highest limit before the rest, and then households
   that need assistance. In the plan, one whose language no caller speaks yet waits for the next
   round. The plan is greedy, so another tree might leave fewer without a caller.
