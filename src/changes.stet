@@ -6,6 +6,8 @@ pub type Change =
   | report(Report)
   | follow_register
   | correct(household_id: Int)
+  | pause(household_id: Int)
+  | resume(household_id: Int)
   | end
 
 // The household whose calls needn't fit the register before this change.
@@ -34,6 +36,8 @@ pub spec fn is_result_of(change: Change, before: Tree, after: Tree) -> Bool {
       and leaves_reports_alone(before, after)
       and none_overlooked(after, [:reached])
       and none_passed_over(before, after)
+    :pause(id) => is_pause_set(before, after, id, :asked)
+    :resume(id) => is_pause_set(before, after, id, none)
     :end => only_released(before, after)
       and every _, entry in after.entries { entry.status != :assigned }
   }
@@ -104,6 +108,7 @@ pub fn Tree.apply(edit self, change: Change) {
     :start(_, _) => (old @entries).is_empty()
     :report(report) => may_report(old self, report)
     :correct(id) => may_correct(old self, id)
+    :pause(id) | :resume(id) => (old @entries).has(id)
     :follow_register | :end => true
   }
 
@@ -120,6 +125,8 @@ pub fn Tree.apply(edit self, change: Change) {
     :report(report) => @record(report)
     :follow_register => @settle()
     :correct(id) => @correct(id)
+    :pause(id) => @set_paused(id, :asked)
+    :resume(id) => @set_paused(id, none)
     :end => @stop_calling()
   }
 }

@@ -46,8 +46,8 @@ fn Tree.has_valid_caller(self, id: Int, entry: Entry) -> Bool {
   if caller_id == id { return false }
 
   match entry.status {
-    :assigned =>
-      caller.status == :reached or caller.status == :assigned and caller.tier < entry.tier
+    :assigned => caller.paused is none
+      and (caller.status == :reached or caller.status == :assigned and caller.tier < entry.tier)
     :no_caller => false
     :reached | :no_answer | :needs_help => true
   }

@@ -27,18 +27,18 @@ spec fn took_just_enough(before: Tree, taken: Tree, corrected: Int) -> Bool {
       lacks_language(was, before)
         or was.caller_id == corrected
           and no_longer_fits(was, before)
-          and is_crowded_out(taken, corrected, id, was.profile)
+          and is_crowded_out(taken, corrected, id, was)
     }
   }
 }
 
 // This caller is at their limit, and each call that they've still to make is ahead of this one.
-spec fn is_crowded_out(tree: Tree, caller_id: Int, id: Int, profile: Profile) -> Bool {
+spec fn is_crowded_out(tree: Tree, caller_id: Int, id: Int, entry: Entry) -> Bool {
   tree.entries.get(caller_id) is some(caller)
     and caller.calls >= caller.profile.max_calls
     and every kept_id, kept in tree.entries {
       if kept.status == :assigned and kept.caller_id == caller_id {
-        is_ahead(kept_id, kept.profile, id, profile)
+        is_ahead(kept_id, kept, id, entry)
       }
     }
 }
@@ -81,7 +81,7 @@ fn Tree.correct(edit self, id: Int) {
   made = @entries.values().count(entry => entry.caller_id == id and entry.status != :assigned)
   if made > corrected.profile.max_calls { fail Refusal.calls_already_made }
 
-  heads = @in_order_of_need(entry => entry.status == :assigned and entry.profile.max_calls > 0)
+  heads = @in_order_of_need(entry => entry.status == :assigned and entry.limit() > 0)
   @take_away_calls(id)
   spec taken = self
   @offer_released(heads)
@@ -204,7 +204,7 @@ spec fn only_shed(before: Tree, after: Tree, caller_id: Int) -> Bool {
     if was.status == :assigned and after.entries.get(id)?.status == :no_caller {
       was.caller_id == caller_id
         and no_longer_fits(was, before)
-        and is_crowded_out(after, caller_id, id, was.profile)
+        and is_crowded_out(after, caller_id, id, was)
     }
   }
 }
@@ -236,7 +236,7 @@ proof fn last_is_crowded_out(first: Tree, now: Tree, caller_id: Int, ids: [Int],
   require is_in_order_of_need(first, ids) and only_released(first, now)
   require now.entries.get(caller_id) is some(caller) and caller.calls >= caller.profile.max_calls
   require lists_unmade_calls(ids[..at], now, caller_id)
-  claim is_crowded_out(now, caller_id, ids[at], first.entries[ids[at]].profile)
+  claim is_crowded_out(now, caller_id, ids[at], first.entries[ids[at]])
 }
 
 proof fn sheds_one_more(first: Tree, before: Tree, after: Tree, caller_id: Int, id: Int) {
@@ -244,7 +244,7 @@ proof fn sheds_one_more(first: Tree, before: Tree, after: Tree, caller_id: Int, 
   require first.entries.get(id) is some(was)
     and was.caller_id == caller_id
     and no_longer_fits(was, first)
-    and is_crowded_out(after, caller_id, id, was.profile)
+    and is_crowded_out(after, caller_id, id, was)
   require only_released(before, after) and every other, now in after.entries {
     other == id or before.entries.get(other)?.status == now.status
   }

@@ -142,5 +142,9 @@ pub Migrations is db.Schema {
       "add_entry_former_callers",
       "alter table entry add column former_callers bigint[] not null default array[]::bigint[]",
     ),
+    db.step(
+      "add_entry_paused",
+      "alter table entry add column paused text check (paused in ('asked', 'overdue'))",
+    ),
   ]
 }

@@ -5,15 +5,19 @@ part of tree
 
 // What may happen to a household that no report was about.
 spec fn is_fair_move(was: Entry, now: Entry, after: Tree) -> Bool {
-  now.profile == was.profile and remembers_callers(was, now) and match was.status {
+  is_same_volunteer(was, now) and remembers_callers(was, now) and match was.status {
     // What was reported stands.
     :reached | :no_answer | :needs_help =>
       now.status == was.status and now.caller_id == was.caller_id
     :no_caller => now.status == :no_caller or has_reached_caller(now, after)
-    // It stays with its caller unless they're on the door-knock list. So a branch moves whole.
+    // It stays with its caller unless they're paused or need a knock. So a branch moves whole.
     :assigned => now.status == :assigned and now.caller_id == was.caller_id
       or is_stranded(was, after) and (now.status == :no_caller or has_reached_caller(now, after))
   }
+}
+
+spec fn is_same_volunteer(was: Entry, now: Entry) -> Bool {
+  now.profile == was.profile and now.paused == was.paused
 }
 
 spec fn remembers_callers(was: Entry, now: Entry) -> Bool {
@@ -27,13 +31,14 @@ spec fn has_reached_caller(entry: Entry, tree: Tree) -> Bool {
     and entry.caller_id is some(caller_id)
     and tree.entries.get(caller_id) is some(caller)
     and caller.status == :reached
+    and caller.paused is none
 }
 
 spec fn is_stranded(entry: Entry, tree: Tree) -> Bool {
   entry.status == :assigned
     and entry.caller_id is some(caller_id)
     and tree.entries.get(caller_id) is some(caller)
-    and caller.status is not :reached | :assigned
+    and (caller.status is not :reached | :assigned or caller.paused is not none)
 }
 
 // No household is added or lost, and each but `reported` has moved fairly, if at all.
@@ -63,26 +68,34 @@ spec fn new_caller(was: Entry, after: Tree, id: Int) -> Profile? {
 
 // Of the households that need a new caller, the heads of branches are first.
 spec fn comes_before(first: Entry, second: Entry) -> Bool {
-  not heads_branch(second) and (heads_branch(first) or has_more_need(first.profile, second.profile))
+  not heads_branch(second) and (heads_branch(first) or has_more_need(first, second))
 }
 
 // A volunteer counts even if they have no calls yet, since they make room for others.
 spec fn heads_branch(entry: Entry) -> Bool {
-  entry.status == :assigned and entry.profile.max_calls > 0
+  entry.status == :assigned and counted_limit(entry) > 0
 }
 
-spec fn has_more_need(first: Profile, second: Profile) -> Bool {
-  first.max_calls > second.max_calls
-    or first.max_calls == second.max_calls
-      and first.needs_assistance
-      and not second.needs_assistance
+spec fn has_more_need(first: Entry, second: Entry) -> Bool {
+  counted_limit(first) > counted_limit(second)
+    or counted_limit(first) == counted_limit(second)
+      and first.profile.needs_assistance
+      and not second.profile.needs_assistance
+}
+
+// A paused household counts as having a limit of 0.
+spec fn counted_limit(entry: Entry) -> Int {
+  match entry.paused {
+    some(_) => 0
+    none => entry.profile.max_calls
+  }
 }
 
 // Nothing has changed, except that some calls which hadn't been made have been given up.
 spec fn only_released(before: Tree, after: Tree) -> Bool {
   (every id, _ in after.entries { before.entries.has(id) }) and every id, was in before.entries {
     after.entries.get(id) is some(now)
-      and now.profile == was.profile
+      and is_same_volunteer(was, now)
       and remembers_callers(was, now)
       and (now.status == was.status and now.caller_id == was.caller_id
         or was.status == :assigned and now.status == :no_caller)
@@ -144,7 +157,7 @@ fn Tree.hand_over_branches(edit self) {
         // Only the head of a branch changes callers. Those below it keep theirs.
         spec before = self
         @release(id)
-        if @entries[id].profile.max_calls > 0 { @offer(id) }
+        if @entries[id].limit() > 0 { @offer(id) }
         proof stays_fair(old self, before, self, id)
         proof makes_no_room(before, self, id)
       }
@@ -182,7 +195,7 @@ fn Tree.has_lost_caller(self, entry: Entry) -> Bool {
   entry.status == :assigned
     and entry.caller_id is some(caller_id)
     and @entries.get(caller_id) is some(caller)
-    and caller.status.needs_knock
+    and (caller.status.needs_knock or caller.paused is not none)
 }
 
 fn Tree.offer(edit self, id: Int) {
@@ -317,14 +330,14 @@ spec fn only_used_free_calls(before: Tree, after: Tree) -> Bool {
 // No household that could get a caller has more need of one.
 spec fn is_neediest(tree: Tree, id: Int) -> Bool {
   tree.entries.get(id) is some(entry) and every _, other in tree.entries {
-    not (is_overlooked(tree, other, [:reached]) and has_more_need(other.profile, entry.profile))
+    not (is_overlooked(tree, other, [:reached]) and has_more_need(other, entry))
   }
 }
 
 spec fn only_uncalled_moved(before: Tree, after: Tree) -> Bool {
   (every id, _ in after.entries { before.entries.has(id) }) and every id, was in before.entries {
     after.entries.get(id) is some(now)
-      and now.profile == was.profile
+      and is_same_volunteer(was, now)
       and now.former_callers == was.former_callers
       and (now.status == was.status and now.caller_id == was.caller_id
         or was.status == :no_caller
@@ -337,7 +350,7 @@ spec fn found_caller_or_none(before: Tree, after: Tree, id: Int) -> Bool {
   (every other, _ in after.entries { before.entries.has(other) })
     and every other, was in before.entries {
       after.entries.get(other) is some(now)
-        and now.profile == was.profile
+        and is_same_volunteer(was, now)
         and if other == id {
           remembers_callers(was, now)
             and (now.status == :no_caller or has_reached_caller(now, after))

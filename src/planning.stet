@@ -6,6 +6,7 @@ spec fn is_plan_for(tree: Tree, register: Map<Int, Profile>, confirmed_safe: Set
   (every id, _ in register { tree.entries.has(id) }) and every id, entry in tree.entries {
     register.get(id) == entry.profile
       and entry.former_callers.is_empty()
+      and entry.paused is none
       and if confirmed_safe.has(id) {
         entry.status == :reached
       } else {
@@ -18,7 +19,7 @@ spec fn is_plan_for(tree: Tree, register: Map<Int, Profile>, confirmed_safe: Set
 spec fn only_placed(before: Tree, after: Tree) -> Bool {
   (every id, _ in after.entries { before.entries.has(id) }) and every id, was in before.entries {
     after.entries.get(id) is some(now)
-      and now.profile == was.profile
+      and is_same_volunteer(was, now)
       and now.former_callers == was.former_callers
       and (now.status == was.status or was.status == :no_caller and now.status == :assigned)
   }

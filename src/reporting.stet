@@ -39,7 +39,7 @@ spec fn has_had_call(entry: Entry, caller_id: Int) -> Bool {
 spec fn is_recorded(before: Tree, after: Tree, report: Report) -> Bool {
   before.entries.get(report.household_id) is some(was)
     and after.entries.get(report.household_id) is some(now)
-    and now.profile == was.profile
+    and is_same_volunteer(was, now)
     and remembers_callers(was, now)
     and match report.outcome {
       :safe => now.status == :reached

@@ -1,5 +1,5 @@
 // One drill's calling tree, as a plain value. Nothing here reads the database or the clock.
-part changes, checking, correcting, handover, planning, reporting
+part changes, checking, correcting, handover, pausing, planning, reporting
 
 import json { Json }
 import sql { Row }
@@ -17,6 +17,11 @@ pub table Status | needs_knock: Bool {
 pub Status is Json
 pub Status is Row
 
+// Why a household is making no more calls.
+pub type Pause = asked | overdue
+pub Pause is Json
+pub Pause is Row
+
 // What the register says of a household.
 pub data Profile { block_id: Int, languages: List<Text>, max_calls: Size, needs_assistance: Bool }
 pub Profile is Row
@@ -28,6 +33,7 @@ pub data Entry {
   caller_id: Int? = none,  // Who is to call it. That stays once they've called.
   calls: Size = 0,         // How many calls it has been given, whether or not it has made them.
   tier: Size = 0,          // How many calls from the top it was in the plan.
+  paused: Pause? = none,
 
   // Those from whom the call to it has been taken away. They may still report that it needs help.
   former_callers: List<Int> = [],
@@ -92,13 +98,13 @@ spec fn has_no_circle(tree: Tree) -> Bool {
   }
 }
 
-// Nobody waits for a call from a household that's on the door-knock list.
+// Nobody waits for a call from a household that's paused, or on the door-knock list.
 spec fn none_stranded(tree: Tree) -> Bool {
   every _, entry in tree.entries {
     if entry.status == :assigned
         and entry.caller_id is some(caller_id)
         and tree.entries.get(caller_id) is some(caller) {
-      caller.status is :reached | :assigned
+      caller.status is :reached | :assigned and caller.paused is none
     }
   }
 }
@@ -138,11 +144,12 @@ pub proof fn every_call_can_come(tree: Tree, id: Int, steps: Int) {
   }
 }
 
-// This household has no caller, though one with one of these statuses has room and could talk to
-// it.
+// This household has no caller, though one with one of these statuses isn't paused, has room and
+// could talk to it.
 spec fn is_overlooked(tree: Tree, entry: Entry, statuses: [Status]) -> Bool {
   entry.status == :no_caller and any _, caller in tree.entries {
     statuses.has(caller.status)
+      and caller.paused is none
       and caller.calls < caller.profile.max_calls
       and can_talk(caller.profile, entry.profile)
   }
@@ -160,7 +167,12 @@ fn share_language(a: Profile, b: Profile) -> Bool {
   a.languages.any(language => b.languages.has(language))
 }
 
-fn Entry.has_room(self) -> Bool { @calls < @profile.max_calls }
+// The limit to go by wherever volunteers or higher limits come first.
+fn Entry.limit(self) -> Size {
+  if @paused is none { @profile.max_calls } else { 0 }
+}
+
+fn Entry.has_room(self) -> Bool { @calls < @limit() }
 
 fn Entry.can_call(self, callee: Entry) -> Bool {
   @has_room() and share_language(@profile, callee.profile)
@@ -204,7 +216,7 @@ fn Tree.best_caller(self, callee: Entry, statuses: [Status]) -> Int? {
   best.map(found => found.1)
 }
 
-spec fn is_ahead(first_id: Int, first: Profile, second_id: Int, second: Profile) -> Bool {
+spec fn is_ahead(first_id: Int, first: Entry, second_id: Int, second: Entry) -> Bool {
   has_more_need(first, second) or not has_more_need(second, first) and first_id < second_id
 }
 
@@ -213,7 +225,7 @@ spec fn is_in_order_of_need(tree: Tree, ids: [Int]) -> Bool {
     every earlier in 0..later {
       tree.entries.get(ids[earlier]) is some(first)
         and tree.entries.get(ids[later]) is some(second)
-        and is_ahead(ids[earlier], first.profile, ids[later], second.profile)
+        and is_ahead(ids[earlier], first, ids[later], second)
     }
   }
 }
@@ -228,8 +240,8 @@ fn Tree.in_order_of_need(self, test: pure fn(Entry) -> Bool) -> List<Int> {
   claim is_in_order_of_need(self, result)
 
   @entries.keys().filter(id => test(@entries[id])).sorted_by(id => {
-    profile = @entries[id].profile
-    (-profile.max_calls, not profile.needs_assistance, id)
+    entry = @entries[id]
+    (-entry.limit(), not entry.profile.needs_assistance, id)
   })
 }
 
@@ -238,9 +250,7 @@ fn Tree.in_order_of_need(self, test: pure fn(Entry) -> Bool) -> List<Int> {
 fn Tree.callable(self, statuses: [Status], min_calls: Int = 0) -> List<Int> {
   claim every id in result { @entries.has(id) }
   claim every id, entry in @entries {
-    if entry.profile.max_calls >= min_calls and is_overlooked(self, entry, statuses) {
-      result.has(id)
-    }
+    if counted_limit(entry) >= min_calls and is_overlooked(self, entry, statuses) { result.has(id) }
   }
 
   claim is_in_order_of_need(self, result)
@@ -248,7 +258,7 @@ fn Tree.callable(self, statuses: [Status], min_calls: Int = 0) -> List<Int> {
   on_offer = @languages_on_offer(statuses)
   @in_order_of_need(entry => {
     entry.status == :no_caller
-      and entry.profile.max_calls >= min_calls
+      and entry.limit() >= min_calls
       and entry.profile.languages.any(language => on_offer.has(language))
   })
 }

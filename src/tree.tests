@@ -235,6 +235,49 @@ test "languages are dealt with before the limit, and a call that was made is nev
   expect tree.corrected(0, home(0)) fails :calls_already_made
 }
 
+// ## Pauses
+
+fn Tree.after(edit self, change: Change) -> Text {
+  @apply(change)
+  @shown()
+}
+
+test "a paused caller's branch moves whole, and stays there when they resume" {
+  var tree = planned([home(3), home(3), home(3), home(2, "ja ko"), home(0, "ko")])
+  expect tree.shown() == "reached 0 0 1 3"
+  expect tree.after(:pause(1)) == "reached 0 0 0 3"
+  expect tree.after(:resume(1)) == "reached 0 0 0 3"
+}
+
+test "a paused household's made calls stay, and it gets no more until it resumes" {
+  var tree = planned([home(2), home(), home()])
+  _ = tree.report(1, :no_answer, 0)
+  expect tree.after(:pause(0)) == "reached no_answer no_caller"
+  expect tree.report(1, :safe, 0) == "reached reached no_caller"
+  expect tree.report(2, :safe, 0) fails :not_your_call
+  expect tree.report(0, :safe, none) == "reached reached no_caller"
+  expect tree.after(:resume(0)) == "reached reached 0" and tree.entries[0].calls == 2
+}
+
+test "a paused volunteer who loses their caller waits behind one who needs assistance" {
+  var tree = planned([home(1), home(2), home(3, "ja pt"), home(needs_assistance: true)])
+  expect tree.shown() == "reached 2 0 1"
+  expect tree.after(:pause(1)) == "reached 2 0 no_caller"
+  expect tree.report(2, :no_answer, none) == "reached no_caller no_answer 0"
+}
+
+test "a second pause, or resuming without one, changes nothing" {
+  var tree = sample()
+  tree.apply(:resume(1))
+  expect tree == sample()
+
+  tree.apply(:pause(1))
+  paused = copy tree
+  tree.apply(:pause(1))
+  expect tree == paused
+  expect tree.apply(each(Change.pause(9), Change.resume(9))) fails :unknown_household
+}
+
 // ## Random drills
 // These work from the spec's words, and follow the callers by hand.
 
@@ -289,12 +332,14 @@ test "in a random drill, nobody is forgotten, overworked or wrongly called safe"
   }
 }
 
-// ## Random corrections
+// ## Random corrections and pauses
 
 type Event =
   | report(pick: u8, outcome: Outcome, by: u8?)
   | make_call(pick: u8, outcome: Outcome)
   | correct(pick: u8, resident: Resident, needs_assistance: Bool)
+  | pause(pick: u8)
+  | resume(pick: u8)
 
 fn have_language_in_common(a: Profile, b: Profile) -> Bool {
   Set.of(a.languages).has_any(Set.of(b.languages))
@@ -308,9 +353,11 @@ fn Tree.calls_to_keep(self, caller_id: Int, profile: Profile) -> List<Int>? {
     @entries[id].status == :assigned and have_language_in_common(profile, @entries[id].profile)
   })
 
-  kept.sort_by(
-    id => (-@entries[id].profile.max_calls, not @entries[id].profile.needs_assistance, id)
-  )
+  kept.sort_by(id => {
+    Entry { profile: callee, paused, .. } = @entries[id]
+    (if paused is none { -callee.max_calls } else { 0 }, not callee.needs_assistance, id)
+  })
+
   kept.truncate(room)
   kept
 }
@@ -354,7 +401,19 @@ fn Tree.try_correction(edit self, corrected: Int, profile: Profile) {
   self = after
 }
 
-test "a correction moves just the calls that it must, and whoever had a call can ask for help" (
+// A pause moves the same calls as lowering the caller's limit to those that they've made.
+fn Tree.try_pause(edit self, id: Int) {
+  made = @entries.count((_, other) => other.caller_id == id and other.status != :assigned)
+  var lowered = copy self
+  _ = lowered.corrected(id, Profile { ..@entries[id].profile, max_calls: made })
+  lowered.entries[id].profile = @entries[id].profile
+  lowered.entries[id].paused = @entries[id].paused else :asked
+
+  @apply(:pause(id))
+  expect self == lowered
+}
+
+test "a correction or a pause moves just the calls that it must, and former callers are heard" (
   residents: Residents,
   events: List<Event>,
 ) {
@@ -378,6 +437,8 @@ test "a correction moves just the calls that it must, and whoever had a call can
       }
       :correct(pick, resident, needs_assistance) =>
         tree.try_correction(Int(pick) % size, Profile { ..resident.profile(), needs_assistance })
+      :pause(pick) => tree.try_pause(Int(pick) % size)
+      :resume(pick) => tree.apply(:resume(Int(pick) % size))
     }
 
     expect tree.is_valid(none)

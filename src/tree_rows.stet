@@ -1,6 +1,6 @@
 // A tree as rows of the table `entry`. tree_store.stet has the statements that read and write them.
 import sql { Row }
-import ./tree { Entry, Profile, Status, Tree }
+import ./tree { Entry, Pause, Profile, Status, Tree }
 
 // An entry as it's read, with its household's profile from the register.
 pub data Loaded { id: Int, entry: Entry }
@@ -14,6 +14,7 @@ pub data EntryRow {
   caller_id: Int?,
   calls: Int,
   tier: Int,
+  paused: Pause?,
   former_callers: List<Int>,
 }
 
@@ -21,11 +22,12 @@ pub EntryRow is Row
 
 spec fn matches(row: EntryRow, entry: Entry) -> Bool {
   // A field that's added to Entry won't compile here until it's been given a column.
-  Entry { status, caller_id, calls, tier, former_callers, profile: _ } = entry
+  Entry { status, caller_id, calls, tier, paused, former_callers, profile: _ } = entry
   row.status == status
     and row.caller_id == caller_id
     and row.calls == calls
     and row.tier == tier
+    and row.paused == paused
     and row.former_callers == former_callers
 }
 
@@ -53,8 +55,17 @@ pub fn rows_to_write(drill_id: Int, stored: Tree, changed: Tree) -> List<EntryRo
   var rows = List<EntryRow>()
   for household_id, entry in changed.entries {
     if stored.entries.get(household_id) == entry { continue }
-    Entry { status, caller_id, calls, tier, former_callers, profile: _ } = entry
-    rows.push(EntryRow { drill_id, household_id, status, caller_id, calls, tier, former_callers })
+    Entry { status, caller_id, calls, tier, paused, former_callers, profile: _ } = entry
+    rows.push(EntryRow {
+      drill_id,
+      household_id,
+      status,
+      caller_id,
+      calls,
+      tier,
+      paused,
+      former_callers,
+    })
   }
 
   rows

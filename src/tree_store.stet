@@ -51,6 +51,7 @@ fn add_uncalled(edit tx: Tx, drill_id: Int, household_id: Int) {
     caller_id: none,
     calls: 0,
     tier: 0,
+    paused: none,
     former_callers: [],
   })
 }
@@ -110,7 +111,7 @@ fn does_not_fit() -> error.Error {
 fn load(edit tx: Tx, drill_id: Int) -> Tree {
   rows = tx.all<Loaded>("""
     select id, block_id, languages, max_calls, needs_assistance, status, caller_id, calls, tier,
-      former_callers
+      paused, former_callers
     from {access.entries_for_tree()}
       join {access.households_for_tree()} on household.id = entry.household_id
     where drill_id = {drill_id}
@@ -128,7 +129,7 @@ fn save(edit tx: Tx, drill_id: Int, stored: Tree, changed: Tree, change: Change)
   _ = tx.insert_all(access.entries_for_tree(), rows, on_conflict: """
     (drill_id, household_id) do update set
       status = excluded.status, caller_id = excluded.caller_id, calls = excluded.calls,
-      tier = excluded.tier, former_callers = excluded.former_callers
+      tier = excluded.tier, paused = excluded.paused, former_callers = excluded.former_callers
     """)
 }
 

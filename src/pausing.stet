@@ -1,0 +1,47 @@
+// Pausing a caller who can't go on, and letting them resume.
+part of tree
+
+// ## The rules
+
+// Pausing a paused household, or resuming one that isn't, changes nothing.
+spec fn is_pause_set(before: Tree, after: Tree, id: Int, paused: Pause?) -> Bool {
+  before.entries.get(id) is some(was)
+    and if (was.paused is none) == (paused is none) {
+      identical(after.entries, before.entries)
+    } else {
+      is_marked_then_settled(before, after, [id], paused)
+    }
+}
+
+// All of these households are marked first. What follows is held to the rules for any hand-over.
+spec fn is_marked_then_settled(before: Tree, after: Tree, ids: [Int], paused: Pause?) -> Bool {
+  any marked: Tree {
+    only_marked(before, marked, ids, paused)
+      and moved_fairly(marked, after, none)
+      and none_overlooked(after, [:reached])
+      and none_passed_over(marked, after)
+  }
+}
+
+spec fn only_marked(before: Tree, after: Tree, ids: [Int], paused: Pause?) -> Bool {
+  (every id, _ in after.entries { before.entries.has(id) }) and every id, was in before.entries {
+    after.entries.get(id) == if ids.has(id) { Entry { ..was, paused } } else { was }
+  }
+}
+
+// ## Pausing
+
+// Pauses a household, or with none resumes it. A pause strands the calls that it hasn't made.
+fn Tree.set_paused(edit self, id: Int, paused: Pause?) {
+  proved require is_sound(self)
+  claim is_sound(self)
+  claim succeeds == (old @entries).has(id)
+  claim if succeeds { is_pause_set(old self, self, id, paused) } else { identical(self, old self) }
+  claim terminates
+  claim never panics
+
+  entry = @entries.get(id) else fail Refusal.unknown_household
+  if (entry.paused is none) == (paused is none) { return }
+  @entries[id].paused = paused
+  @settle()
+}
