@@ -103,7 +103,8 @@ None.
   caller, how many calls a household has, and whether it has a caller. So they can sometimes tell
   that someone elsewhere went silent. Ids are given out in order, so their gaps also hint at the
   register's size.
-- If another program damages a saved tree, its lists can still be read. But reports and ending the
-  drill get 500, and changes to the register 409, until someone repairs the rows. Changing a
-  household's languages or limit is such a repair, if the only damage is calls that don't fit those.
+- If another program damages a saved tree, its lists can still be read. But reports, pauses and
+  changes to the drill get 500, and changes to the register 409, until someone repairs the rows.
+  Changing a household's languages or limit is such a repair, if the only damage is calls that don't
+  fit those.
 - The admin's account isn't listed, can't be removed, and has no token but `ADMIN_TOKEN`.

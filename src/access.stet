@@ -11,7 +11,7 @@ import server/http { SignedIn, Staff }
 import server/row_ids { Id }
 import server/tables
 import server/verbs
-import ./tree { Status }
+import ./tree { Pause, Status }
 
 // ## Callers
 
@@ -206,11 +206,12 @@ pub data Place is Json, Row {
   status: Status,
   caller_id: Int?,
   calls: Int,
+  paused: Pause?,
 }
 
 pub fn overseen_places(member: Member, drill_id: Int) -> sql.Rows<Place> {
   """
-    select household_id, name, status, caller_id, calls
+    select household_id, name, status, caller_id, calls, paused
     from {overseen_entries(member, drill_id)}
       left join {Households.rows()} on household.id = entry.household_id
     """
@@ -236,6 +237,26 @@ fn find_block(edit tx: Tx, drill_id: Int, household_id: Int) -> Int? {
     select block_id from {Entries.rows()} join {Households.rows()} on household.id = household_id
     where drill_id = {drill_id} and household_id = {household_id}
     """)
+}
+
+// A household may be paused or resumed by whoever speaks for it, and by its block's leaders. Anyone
+// else gets the same 403 whether or not it exists.
+pub fn check_may_pause(member: Member, edit tx: Tx, household_id: Int) {
+  claim if succeeds {
+    speaks_for(member.account, household_id) or any registered_block(_, asked) returned found {
+      asked == household_id and found is some(block_id) and oversees(member.account, block_id)
+    }
+  }
+
+  if registered_block(edit tx, household_id) is some(block_id) and member.may_see_block(block_id) {
+    return
+  }
+
+  check_speaks_for(member, household_id)
+}
+
+fn registered_block(edit tx: Tx, household_id: Int) -> Int? {
+  tx.one<Int>("select block_id from {Households.rows()} where id = {household_id}")
 }
 
 // A household's details, with where it stands in a drill.
@@ -311,6 +332,21 @@ fn read_calls(edit tx: Tx, drill_id: Int, caller_id: Int) -> List<CallRow> {
     where drill_id = {drill_id} and caller_id = {caller_id}
     order by status <> 'assigned', needs_assistance desc, household_id
     """)
+}
+
+// Where a household stands as a caller.
+pub data Standing is Row { paused: Pause? = none }
+
+pub fn standing_of(member: Member, edit tx: Tx, drill_id: Int, caller_id: Int) -> Standing {
+  claim if succeeds { speaks_for(member.account, caller_id) }
+
+  check_speaks_for(member, caller_id)
+  found = tx.one<Standing>("""
+    select paused from {Entries.rows()} where drill_id = {drill_id} and household_id = {caller_id}
+    """)
+
+  // An organizer may ask for the list of a household that doesn't exist, which is empty.
+  found else Standing {}
 }
 
 pub type Reports {}

@@ -1,19 +1,21 @@
-// A caller's list, and their reports of answers and silences.
+// A caller's list, their reports of answers and silences, and pausing them.
 import json { Json }
 import server/db { Tx }
 import server/http
 import server/verbs { Verbs }
 import ./access { Bearer, Call, Member }
 import ./drills
-import ./tree { Outcome, Report }
-import ./tree_store { Recorded }
+import ./tree { Outcome, Pause, Report }
+import ./tree_store { Caller, Recorded }
 
 pub fn add_routes(edit router: http.Router<Bearer>) {
   router.query("GET /drills/:drill_id/callers/:caller_id/calls", list_calls)
   router.change("POST /drills/:drill_id/callers/:caller_id/calls", report_call)
+  router.change("POST /drills/:drill_id/callers/:caller_id/pause", pause)
+  router.change("POST /drills/:drill_id/callers/:caller_id/resume", resume)
 }
 
-data Calls is Json { items: List<Call> }
+data Calls is Json { items: List<Call>, paused: Pause? }
 
 // It isn't paged, since the caller's limit keeps it short.
 fn list_calls(member: Member, edit tx: Tx, drill_id: Int, caller_id: Int) -> Calls {
@@ -30,7 +32,8 @@ fn list_calls(member: Member, edit tx: Tx, drill_id: Int, caller_id: Int) -> Cal
 
   access.check_speaks_for(member, caller_id)
   drills.check_open(edit tx, drill_id)
-  Calls { items: access.calls_of(member, edit tx, drill_id, caller_id) }
+  standing = access.standing_of(member, edit tx, drill_id, caller_id)
+  Calls { items: access.calls_of(member, edit tx, drill_id, caller_id), paused: standing.paused }
 }
 
 data NewReport is Json { household_id: Int, outcome: Outcome }
@@ -47,4 +50,16 @@ fn report_call(
 
   report = Report { household_id: new.household_id, outcome: new.outcome, caller_id }
   tree_store.record(edit tx, drill_id, report, member.account.id.value)
+}
+
+fn pause(member: Member, edit tx: Tx, drill_id: Int, caller_id: Int) -> Caller {
+  access.check_may_pause(member, edit tx, caller_id)
+  drills.check_open(edit tx, drill_id)
+  tree_store.set_paused(edit tx, drill_id, caller_id, is_paused: true)
+}
+
+fn resume(member: Member, edit tx: Tx, drill_id: Int, caller_id: Int) -> Caller {
+  access.check_may_pause(member, edit tx, caller_id)
+  drills.check_open(edit tx, drill_id)
+  tree_store.set_paused(edit tx, drill_id, caller_id, is_paused: false)
 }

@@ -146,5 +146,16 @@ pub Migrations is db.Schema {
       "add_entry_paused",
       "alter table entry add column paused text check (paused in ('asked', 'overdue'))",
     ),
+    // An older build that's still serving knows nothing of pauses, and would damage the tree.
+    db_rules.always(
+      "no_call_waits_on_a_pause",
+      "entry",
+      """
+        paused is null or not exists (
+          select 1 from entry callee
+          where callee.drill_id = entry.drill_id and callee.caller_id = entry.household_id
+            and callee.status = 'assigned')
+        """,
+    ),
   ]
 }

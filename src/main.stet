@@ -44,6 +44,12 @@ claim before tree_store.record(_, drill_id, report, account_id) inside db.change
   }
 }
 
+// The same goes for pausing a household, or resuming it.
+claim before tree_store.set_paused(_, drill_id, household_id, _) inside db.change {
+  drills.check_open(_, drill_id) returned _
+    and access.check_may_pause(_, _, household_id) returned _
+}
+
 fn add_routes(edit router: http.Router<Bearer>) {
   blocks.add_routes(edit router)
   accounts.add_routes(edit router)

@@ -11,7 +11,8 @@ import server/test_db
 import server/two_worlds
 import ./scene {
   Home, add_block, add_household, add_leader, add_organizer, add_resident, admin, call, knock,
-  listed, loads, shown_tree, start_sample_drill, start_small_drill, with_token,
+  listed, loads, pause, resume, shown_pauses, shown_tree, start_sample_drill, start_small_drill,
+  with_token,
 }
 
 with scenarios
@@ -582,6 +583,102 @@ test "a household is only removed between drills, and its details go with it" {
   })
 }
 
+// ## Pauses
+
+test "a caller who pauses hands over their calls, and doesn't get them back by resuming" {
+  with_server(() => {
+    start_small_drill()
+    baba = add_resident("baba", 2)
+    for id in [2, 3] { _ = call(admin(), 1, id, "safe") }
+
+    paused = pause(baba, 2)
+    expect paused.status() == 200
+    expect paused.body == `{"household_id":2,"status":"reached","paused":"asked"}`
+    expect shown_tree() == "reached reached reached 1" and shown_pauses() == "- asked - -"
+    expect baba.get("/drills/1/callers/2/calls").body == `{"items":[],"paused":"asked"}`
+    expect admin().get("/households/2").int_at("max_calls") == 2
+
+    expect resume(baba, 2).body == `{"household_id":2,"status":"reached"}`
+    expect shown_tree() == "reached reached reached 1"
+    expect baba.get("/drills/1/callers/2/calls").body == `{"items":[]}`
+    refused = call(baba, 2, 4, "safe")
+    expect refused.status() == 409 and refused.text_at("code") == "not_your_call"
+    expect call(baba, 2, 4, "needs_help").status() == 200
+  })
+}
+
+test "only resuming lifts a pause" {
+  with_server(() => {
+    start_small_drill()
+    abe = add_resident("abe", 1)
+    expect pause(abe, 1).text_at("status") == "reached"
+    knocks = admin().get("/drills/1/door-knocks")
+    expect listed(knocks) == [2, 3, 4] and shown_tree() == "reached no_caller no_caller no_caller"
+
+    expect knock(add_leader("north", 1), 1, "safe").status() == 200
+    correct(1, `{"max_calls":4}`)
+    expect admin().get("/drills/1/door-knocks").body == knocks.body
+
+    expect resume(abe, 1).status() == 200
+    expect shown_tree() == "reached 1 1 1"
+    expect listed(admin().get("/drills/1/reports")) == [1, 1]
+  })
+}
+
+test "a paused household counts as having a limit of 0 when its caller sheds a call" {
+  with_server(() => {
+    start_small_drill()
+    expect pause(add_leader("north", 1), 2).text_at("status") == "assigned"
+    expect shown_tree() == "reached 1 1 1"
+    correct(4, `{"needs_assistance":true}`)
+    correct(1, `{"max_calls":2}`)
+    expect shown_tree() == "reached no_caller 1 1"
+  })
+}
+
+test "a paused caller's made calls still count, and they can report on them again" {
+  with_server(() => {
+    start_small_drill()
+    abe = add_resident("abe", 1)
+    _ = call(abe, 1, 3, "no_answer")
+    _ = pause(abe, 1)
+    expect listed(abe.get("/drills/1/callers/1/calls")) == [3]
+    expect admin().patch("/households/1", `{"max_calls":0}`).status() == 409
+
+    expect call(abe, 1, 2, "needs_help").status() == 200
+    expect call(abe, 1, 3, "safe").status() == 200
+    expect shown_tree() == "reached needs_help reached 3" and loads() == [1, 0, 1, 0]
+  })
+}
+
+test "a pause is for the household, its leaders and organizers to make, and lasts one drill" {
+  with_server(() => {
+    start_small_drill()
+    outsiders = [add_resident("chiba", 3), add_leader("south", add_block("South"))]
+    for client in outsiders {
+      for id in [2, 999] {
+        expect pause(client, id).status() == 403 and resume(client, id).status() == 403
+        expect pause(client, id).body == pause(client, 2).body
+      }
+    }
+
+    expect pause(add_leader("north", 1), 999).status() == 403
+    expect pause(admin(), 999).status() == 404 and resume(admin(), 999).status() == 404
+    expect admin().post("/drills/2/callers/2/pause", "").status() == 404
+    expect pause(admin(), 2).status() == 200
+
+    _ = admin().post("/drills/1/end", "")
+    expect shown_pauses() == "- asked - -"
+    for refused in [resume(admin(), 2), pause(admin(), 3)] {
+      expect refused.status() == 409 and refused.text_at("code") == "drill_ended"
+    }
+
+    expect pause(outsiders[0], 2).status() == 403
+    _ = admin().post("/drills", `{"name":"March","confirmed_safe":[1]}`)
+    expect shown_pauses(2) == "- - - -" and shown_tree(2) == "reached 1 1 2"
+  })
+}
+
 // ## Random drills
 // The model knows only the register and what was said. It learns who calls whom as residents do.
 
@@ -756,6 +853,15 @@ test "the database refuses a replacement caller who hasn't been reached" {
   })
 }
 
+test "the database refuses to leave a paused household with a call to make" {
+  with_server(() => {
+    start_small_drill()
+    expect_broken_rule("update entry set paused = 'asked' where household_id = 2")
+    _ = pause(admin(), 1)
+    expect_broken_rule("update entry set status = 'assigned', caller_id = 1 where household_id = 2")
+  })
+}
+
 test "the database refuses to lose a household or a report" {
   with_server(() => {
     start_sample_drill()
@@ -809,6 +915,7 @@ test "a damaged tree takes no report or change, and its door-knock list can stil
 
     expect call(abe, 1, 2, "safe").status() == 500
     expect knock(admin(), 8, "safe").status() == 500
+    expect pause(abe, 1).status() == 500
     expect admin().post("/drills/1/end", "").status() == 500
     expect admin().post("/households", json.encode(Home { name: "Ito" })).status() == 409
     expect admin().patch("/households/8", `{"languages":["ja"]}`).status() == 409
@@ -884,8 +991,18 @@ test "if a lower limit races the call that it would shed, just one of them is ta
   })
 }
 
+test "two callers who pause at once don't leave their calls with each other" {
+  with_server(() => {
+    start_small_drill()
+    _ = call(admin(), 1, 2, "safe")
+    statuses = simulate(only: [], () => tasks.map_index(2, at => pause(admin(), 1 + at).status()))
+    expect statuses == [200, 200] and shown_tree() == "reached reached no_caller no_caller"
+  })
+}
+
 test "a request for help gets through as its call is being taken away" {
   (method, path, body) = each(
+    ("POST", "/drills/1/callers/2/pause", ""),
     ("PATCH", "/households/4", `{"languages":["pt"]}`),
     ("POST", "/drills/1/callers/1/calls", `{"household_id":2,"outcome":"no_answer"}`),
   )
@@ -962,10 +1079,12 @@ test "a block can't tell who lives in another, or what was reported of them" {
       expect admin().patch("/households/3", new_details).status() == 200
       expect call(admin(), 3, 5, "needs_help").status() == 200
       expect knock(south, 8, "safe").status() == 200
+      expect pause(south, 3).status() == 200
       admin().post("/households", json.encode(Home { name: "Ito", block_id: 2, languages: ["th"] }))
     })
 
     for id in [3, 5, 8, 9] { _ = knock(north, id, "safe") }
+    for id in [3, 9] { _ = resume(north, id) }
     worlds.also_get(filtered_lists)
   })
 }
@@ -1061,6 +1180,10 @@ fn Neighbors.as_customer(self) -> Customer {
         "select id, role, household_id, block_id, token_hash::text from account",
       ),
       ([leader, resident], "select * from drill"),
+      (
+        [resident],
+        "select household_id from entry where paused is not null and household_id <> {volunteer}",
+      ),
       ([resident], "select * from report where caller_id is distinct from {volunteer}"),
     ],
   }
@@ -1070,6 +1193,9 @@ fn set_up_block(name: Str) -> Customer {
   block = add_neighbors(name)
   _ = knock(block.leader, block.volunteer, "safe")
   _ = call(block.resident, block.volunteer, block.callee, "no_answer")
+  _ = pause(block.leader, block.uncalled)
+  _ = pause(block.resident, block.volunteer)
+  _ = resume(block.leader, block.volunteer)
   _ = block.resident.get("/drills/1/callers/{block.volunteer}/calls")
   _ = block.leader.get("/drills/1/door-knocks")
   block.as_customer()
@@ -1121,6 +1247,7 @@ fn set_up_past_drill(name: Str) -> Customer {
 
   new_drill = json.object().put("name", "September").put("confirmed_safe", [block.volunteer])
   drill_id = admin().post("/drills", new_drill.finish()).int_at("id")
+  _ = block.leader.post("/drills/{drill_id}/callers/{block.uncalled}/pause", "")
   _ = admin().post("/drills/{drill_id}/end", "")
   _ = block.leader.get("/drills/{drill_id}/door-knocks")
   block.as_customer()

@@ -103,6 +103,14 @@ pub fn knock(client: TestClient, household_id: Int, outcome: Str) -> Reply {
   client.post("/drills/1/door-knocks", report_body(household_id, outcome))
 }
 
+pub fn pause(client: TestClient, caller_id: Int) -> Reply {
+  client.post("/drills/1/callers/{caller_id}/pause", "")
+}
+
+pub fn resume(client: TestClient, caller_id: Int) -> Reply {
+  client.post("/drills/1/callers/{caller_id}/resume", "")
+}
+
 // Returns the `household_id` of each of a list's items.
 pub fn listed(reply: Reply) -> List<Int> {
   List.filled_by(reply.int_at("items.size"), at => reply.int_at("items.{at}.household_id"))
@@ -123,4 +131,10 @@ pub fn shown_tree(drill_id: Int = 1) -> Text {
       if status == "assigned" { reply.json_at("items.{at}.caller_id") } else { status }
     })
     .join(" ")
+}
+
+// Shows why each household is paused, or "-" if it isn't.
+pub fn shown_pauses(drill_id: Int = 1) -> Text {
+  page = json.parse(admin().get("/drills/{drill_id}/households").body)
+  page.at("items").items().map(item => item.at("paused").opt_text() else "-").join(" ")
 }

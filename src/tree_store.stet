@@ -5,7 +5,7 @@ import json { Json }
 import sql { Row }
 import server/db { Tx }
 import ./access
-import ./tree { Change, Profile, Refusal, Report, Status, Tree }
+import ./tree { Change, Pause, Profile, Refusal, Report, Status, Tree }
 import ./tree_rows { EntryRow, Loaded }
 
 data Registered is Row { id: Int, profile: Profile }
@@ -64,6 +64,15 @@ pub fn follow_register(edit tx: Tx, drill_id: Int) {
 // Call this after a change to a household's languages or limit, which may move calls.
 pub fn correct(edit tx: Tx, drill_id: Int, household_id: Int) {
   _ = update(edit tx, drill_id, :correct(household_id))
+}
+
+pub data Caller is Json { household_id: Int, status: Status, paused: Pause? }
+
+pub fn set_paused(edit tx: Tx, drill_id: Int, household_id: Int, is_paused: Bool) -> Caller {
+  change: Change = if is_paused { :pause(household_id) } else { :resume(household_id) }
+  changed = update(edit tx, drill_id, change)
+  entry = changed.entries[household_id]
+  Caller { household_id, status: entry.status, paused: entry.paused }
 }
 
 pub fn stop_calling(edit tx: Tx, drill_id: Int) { _ = update(edit tx, drill_id, :end) }
