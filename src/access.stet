@@ -207,11 +207,12 @@ pub data Place is Json, Row {
   caller_id: Int?,
   calls: Int,
   paused: Pause?,
+  due_at: Moment?,
 }
 
 pub fn overseen_places(member: Member, drill_id: Int) -> sql.Rows<Place> {
   """
-    select household_id, name, status, caller_id, calls, paused
+    select household_id, name, status, caller_id, calls, paused, due_at
     from {overseen_entries(member, drill_id)}
       left join {Households.rows()} on household.id = entry.household_id
     """
@@ -335,14 +336,15 @@ fn read_calls(edit tx: Tx, drill_id: Int, caller_id: Int) -> List<CallRow> {
 }
 
 // Where a household stands as a caller.
-pub data Standing is Row { paused: Pause? = none }
+pub data Standing is Row { paused: Pause? = none, due_at: Moment? = none }
 
 pub fn standing_of(member: Member, edit tx: Tx, drill_id: Int, caller_id: Int) -> Standing {
   claim if succeeds { speaks_for(member.account, caller_id) }
 
   check_speaks_for(member, caller_id)
   found = tx.one<Standing>("""
-    select paused from {Entries.rows()} where drill_id = {drill_id} and household_id = {caller_id}
+    select paused, due_at from {Entries.rows()}
+    where drill_id = {drill_id} and household_id = {caller_id}
     """)
 
   // An organizer may ask for the list of a household that doesn't exist, which is empty.

@@ -3,7 +3,7 @@ import json { Json }
 import server/db { Tx }
 import server/http
 import server/verbs { Verbs }
-import ./access { Bearer, Call, Member }
+import ./access { Bearer, Call, Member, Standing }
 import ./drills
 import ./tree { Outcome, Pause, Report }
 import ./tree_store { Caller, Recorded }
@@ -15,7 +15,7 @@ pub fn add_routes(edit router: http.Router<Bearer>) {
   router.change("POST /drills/:drill_id/callers/:caller_id/resume", resume)
 }
 
-data Calls is Json { items: List<Call>, paused: Pause? }
+data Calls is Json { items: List<Call>, paused: Pause?, due_at: Moment? }
 
 // It isn't paged, since the caller's limit keeps it short.
 fn list_calls(member: Member, edit tx: Tx, drill_id: Int, caller_id: Int) -> Calls {
@@ -32,8 +32,8 @@ fn list_calls(member: Member, edit tx: Tx, drill_id: Int, caller_id: Int) -> Cal
 
   access.check_speaks_for(member, caller_id)
   drills.check_open(edit tx, drill_id)
-  standing = access.standing_of(member, edit tx, drill_id, caller_id)
-  Calls { items: access.calls_of(member, edit tx, drill_id, caller_id), paused: standing.paused }
+  Standing { paused, due_at } = access.standing_of(member, edit tx, drill_id, caller_id)
+  Calls { items: access.calls_of(member, edit tx, drill_id, caller_id), paused, due_at }
 }
 
 data NewReport is Json { household_id: Int, outcome: Outcome }

@@ -101,7 +101,7 @@ spec fn may_ask_for_help(tree: Tree, household_id: Int, caller_id: Int) -> Bool 
 
 // ## Making a change
 
-pub fn Tree.apply(edit self, change: Change) {
+pub fn Tree.apply(edit self, change: Change, now: Moment) {
   proved require is_sound_except(self, change.corrected())
   claim if succeeds { is_sound(self) } else { identical(self, old self) }
   claim succeeds == match change {
@@ -114,13 +114,15 @@ pub fn Tree.apply(edit self, change: Change) {
 
   claim if succeeds { is_result_of(change, old self, self) }
   claim if succeeds { does_no_harm(change, old self, self) }
+  claim if succeeds { keeps_time(change, old self, self, now) }
   claim terminates
   claim never panics
 
+  making_call = @caller_making_call(change)
   match change {
     :start(register, confirmed_safe) => {
       if not @entries.is_empty() { fail Refusal.already_started }
-      self = plan(register, confirmed_safe)
+      @entries = plan(register, confirmed_safe).entries
     }
     :report(report) => @record(report)
     :follow_register => @settle()
@@ -129,4 +131,7 @@ pub fn Tree.apply(edit self, change: Change) {
     :resume(id) => @set_paused(id, none)
     :end => @stop_calling()
   }
+
+  if making_call is some(caller_id) { _ = @due_at.swap_remove(caller_id) }
+  @set_clocks(now)
 }

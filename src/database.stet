@@ -157,5 +157,10 @@ pub Migrations is db.Schema {
             and callee.status = 'assigned')
         """,
     ),
+    db.step(
+      "add_drill_call_seconds",
+      "alter table drill add column call_seconds bigint check (call_seconds > 0)",
+    ),
+    db.step("add_entry_due_at", "alter table entry add column due_at timestamptz"),
   ]
 }

@@ -8,7 +8,7 @@ import server/row
 import server/row_ids { Id }
 import server/verbs { Verbs }
 import ./access { Bearer, Drills, Member, Organizer, Place }
-import ./fields { Name, Paging }
+import ./fields { CallSeconds, Name, Paging }
 import ./tree { Outcome, Status }
 import ./tree_store
 
@@ -21,7 +21,13 @@ pub fn add_routes(edit router: http.Router<Bearer>) {
   router.change("POST /drills/:drill_id/end", end_drill)
 }
 
-pub data Drill is Json, Row { id: Id<Drills>, name: Text, started_at: Moment, ended_at: Moment? }
+pub data Drill is Json, Row {
+  id: Id<Drills>,
+  name: Text,
+  started_at: Moment,
+  ended_at: Moment?,
+  call_seconds: Int?,
+}
 
 pub fn find(edit tx: Tx, drill_id: Int) -> Drill {
   error.found(tx.find<Drill>(access.drills(), drill_id))
@@ -42,18 +48,23 @@ fn list_drills(_: SignedIn<Bearer>, paging: Paging) -> Page<Drill> {
 }
 
 type HouseholdIds = List<Int> where not it.is_empty(), "must list at least one household"
-data NewDrill is Json { name: Name, confirmed_safe: HouseholdIds }
+
+data NewDrill is Json {
+  name: Name,
+  confirmed_safe: HouseholdIds,
+  call_seconds: CallSeconds? = none,
+}
 
 fn start_drill(organizer: Organizer, edit tx: Tx, new: NewDrill) -> Created<Drill> {
   if open_drill_id(edit tx) is not none {
     fail error.conflict("Another drill is still open.", code: "drill_open")
   }
 
-  drill = row.required(
-    tx.execute_one<Drill>(
-      "insert into {access.drills_to_edit(organizer)} (name) values ({new.name}) returning *"
-    )
-  )
+  drill = row.required(tx.execute_one<Drill>("""
+    insert into {access.drills_to_edit(organizer)} (name, call_seconds)
+    values ({new.name}, {new.call_seconds})
+    returning *
+    """))
   tree_store.start(edit tx, drill.id.value, Set.of(new.confirmed_safe), organizer.account.id.value)
   Created(drill)
 }

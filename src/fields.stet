@@ -21,5 +21,8 @@ pub type Languages = List<Language> where 1 <= it.size <= 10, "must list 1 to 10
 // How many calls a household can make in one drill. It's 0 unless they volunteer.
 pub type MaxCalls = Int where 0 <= it <= 100
 
+// How long a caller has to report their next call. It's at most a day.
+pub type CallSeconds = Int where 1 <= it <= 86_400
+
 // A list's `after` and `limit`, from the query string.
 pub type Paging = owned.Wanted<500>

@@ -10,9 +10,9 @@ import server/scenarios { TestClient, anonymous, kill, start }
 import server/test_db
 import server/two_worlds
 import ./scene {
-  Home, add_block, add_household, add_leader, add_organizer, add_resident, admin, call, knock,
-  listed, loads, pause, resume, shown_pauses, shown_tree, start_sample_drill, start_small_drill,
-  with_token,
+  Home, add_block, add_household, add_leader, add_organizer, add_resident, admin, call, due_times,
+  knock, listed, loads, pause, resume, shown_pauses, shown_tree, start_sample_drill,
+  start_small_drill, wait_until, with_token,
 }
 
 with scenarios
@@ -676,6 +676,66 @@ test "a pause is for the household, its leaders and organizers to make, and last
     expect pause(outsiders[0], 2).status() == 403
     _ = admin().post("/drills", `{"name":"March","confirmed_safe":[1]}`)
     expect shown_pauses(2) == "- - - -" and shown_tree(2) == "reached 1 1 2"
+  })
+}
+
+// ## Deadlines
+
+test "a drill may have a deadline of a whole number of seconds, up to a day" {
+  with_server(() => {
+    _ = add_household(Home { name: "Sato", block_id: add_block("North") })
+    body = `{"name":"a","confirmed_safe":[1],"call_seconds":N}`
+    for value in ["0", "-1", "86401", "1.5", `"60"`, "true"] {
+      expect admin().post("/drills", body.replace("N", value)).status() == 400
+    }
+
+    for at, value in ["1", "86400"] {
+      expect admin().post("/drills", body.replace("N", value)).json_at("call_seconds") == value
+      expect admin().get("/drills/{at + 1}").json_at("drill.call_seconds") == value
+      expect admin().post("/drills/{at + 1}/end", "").json_at("call_seconds") == value
+    }
+
+    without = admin().post("/drills", body.replace("N", "null"))
+    expect without.status() == 201 and not without.contains("call_seconds")
+  })
+}
+
+// Abe makes both calls, and Baba never calls Doi.
+fn leave_baba_idle() {
+  start_small_drill(call_seconds: 60)
+  abe = add_resident("abe", 1)
+  expect due_times() == [60, none, none, none]
+  for second in [20, 30] {
+    wait_until(second)
+    expect call(abe, 1, 2, "safe").status() == 200
+    expect due_times() == [80, 80, none, none]
+  }
+
+  wait_until(40)
+  expect call(abe, 1, 3, "safe").status() == 200
+  expect due_times() == [none, 80, none, none]
+}
+
+test "a caller sees when they're due, until they have no call to make or the drill ends" {
+  with_server(() => {
+    leave_baba_idle()
+    expect add_resident("baba", 2).get("/drills/1/callers/2/calls").text_at("due_at")
+      == admin().get("/drills/1/households").text_at("items.1.due_at")
+    expect not admin().get("/drills/1/callers/1/calls").contains("due_at")
+
+    _ = admin().post("/drills/1/end", "")
+    expect due_times() == [none, none, none, none]
+  })
+}
+
+test "a correction doesn't restart a clock, and nor does being handed another call" {
+  with_server(() => {
+    start_small_drill(call_seconds: 60)
+    wait_until(10)
+    correct(1, `{"max_calls":4}`)
+    _ = add_household(Home { name: "Endo" })
+    _ = pause(admin(), 2)
+    expect shown_tree() == "reached 1 1 1 1" and due_times() == [60, none, none, none, none]
   })
 }
 

@@ -1,7 +1,8 @@
 // Helpers for tests that run the real server beside an empty database, on a simulated network.
 import json { Json }
 import keys { FakeKeys }
-import server/scenarios { Reply, TestClient, as_user }
+import time
+import server/scenarios { Reply, TestClient, as_user, checkpoint, wait }
 
 const admin_token: Str = "the admin's token for tests"
 
@@ -73,11 +74,13 @@ pub fn start_sample_drill() {
   expect admin().post("/drills", `{"name":"September","confirmed_safe":[1]}`).int_at("id") == 1
 }
 
+data NewDrill is Json { name: Text, confirmed_safe: List<Int>, call_seconds: Int? }
+
 // Registers one block, where all speak Japanese and Chiba Portuguese too, and starts drill 1.
 //
 //     1 Abe ─┬─ 2 Baba ─── 4 Doi
 //            └─ 3 Chiba
-pub fn start_small_drill() {
+pub fn start_small_drill(call_seconds: Int? = none) {
   _ = add_block("North")
   homes = [
     Home { name: "Abe", max_calls: 3 },
@@ -87,7 +90,8 @@ pub fn start_small_drill() {
   ]
 
   for home in homes { _ = add_household(home) }
-  expect admin().post("/drills", `{"name":"September","confirmed_safe":[1]}`).int_at("id") == 1
+  new_drill = NewDrill { name: "September", confirmed_safe: [1], call_seconds }
+  expect admin().post("/drills", json.encode(new_drill)).int_at("id") == 1
   expect shown_tree() == "reached 1 1 2"
 }
 
@@ -137,4 +141,24 @@ pub fn shown_tree(drill_id: Int = 1) -> Text {
 pub fn shown_pauses(drill_id: Int = 1) -> Text {
   page = json.parse(admin().get("/drills/{drill_id}/households").body)
   page.at("items").items().map(item => item.at("paused").opt_text() else "-").join(" ")
+}
+
+fn moment_of(text: Str) -> Moment { time.parse(text) else panic("that isn't a time") }
+
+// Times are counted from the start of drill 1.
+pub fn drill_start() -> Moment {
+  moment_of(admin().get("/drills/1").text_at("drill.started_at"))
+}
+
+pub fn wait_until(seconds: Int) {
+  wait(drill_start() + Duration.from_seconds(seconds) - Moment.from_ms(checkpoint().at))
+}
+
+// Returns the second in which each household is due, if its clock is running.
+pub fn due_times() -> List<Int?> {
+  started_at = drill_start()
+  page = json.parse(admin().get("/drills/1/households").body)
+  page.at("items").items().map(item => {
+    item.at("due_at").opt_text().map(due => (moment_of(due) - started_at).seconds())
+  })
 }

@@ -1,5 +1,5 @@
 // One drill's calling tree, as a plain value. Nothing here reads the database or the clock.
-part changes, checking, correcting, handover, pausing, planning, reporting
+part changes, checking, correcting, deadlines, handover, pausing, planning, reporting
 
 import json { Json }
 import sql { Row }
@@ -42,7 +42,11 @@ pub data Entry {
 pub Entry is Row
 
 // The keys are the households' ids.
-pub data Tree { entries: Map<Int, Entry> = Map() }
+pub data Tree {
+  entries: Map<Int, Entry> = Map(),
+  call_seconds: Int? = none,         // How long a caller has for each call, if there's a deadline.
+  due_at: Map<Int, Moment> = Map(),  // When each clock that's running runs out.
+}
 
 // ## The rules
 

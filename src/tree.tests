@@ -83,6 +83,12 @@ fn Tree.report(edit self, household_id: Int, outcome: Outcome, caller_id: Int?) 
   @shown()
 }
 
+// Makes a change, this many seconds into the drill.
+fn Tree.after(edit self, change: Change, at: u16 = 0) -> ignorable Text {
+  @apply(change, Moment.from_seconds(at))
+  @shown()
+}
+
 expect sample().shown() == "reached 0 0 1 2 3 3"
 
 test "a stranded branch moves whole to a reached household with room" {
@@ -181,7 +187,7 @@ test "a former caller who gets the call back makes it as their own" {
 
 test "a tree that has been planned can't be planned again" {
   var tree = sample()
-  expect tree.apply(:start(Map(), Set())) fails :already_started
+  expect tree.after(:start(Map(), Set())) fails :already_started
 }
 
 // ## Corrections
@@ -189,8 +195,7 @@ test "a tree that has been planned can't be planned again" {
 fn Tree.corrected(edit self, id: Int, profile: Profile) -> Text {
   @entries[id].profile = profile
   expect @is_valid(id)
-  @apply(:correct(id))
-  @shown()
+  @after(:correct(id))
 }
 
 test "a volunteer whose call is taken away goes before one who had no caller" {
@@ -237,11 +242,6 @@ test "languages are dealt with before the limit, and a call that was made is nev
 
 // ## Pauses
 
-fn Tree.after(edit self, change: Change) -> Text {
-  @apply(change)
-  @shown()
-}
-
 test "a paused caller's branch moves whole, and stays there when they resume" {
   var tree = planned([home(3), home(3), home(3), home(2, "ja ko"), home(0, "ko")])
   expect tree.shown() == "reached 0 0 1 3"
@@ -268,14 +268,59 @@ test "a paused volunteer who loses their caller waits behind one who needs assis
 
 test "a second pause, or resuming without one, changes nothing" {
   var tree = sample()
-  tree.apply(:resume(1))
+  tree.after(:resume(1))
   expect tree == sample()
 
-  tree.apply(:pause(1))
+  tree.after(:pause(1))
   paused = copy tree
-  tree.apply(:pause(1))
+  tree.after(:pause(1))
   expect tree == paused
-  expect tree.apply(each(Change.pause(9), Change.resume(9))) fails :unknown_household
+  expect tree.after(each(Change.pause(9), Change.resume(9))) fails :unknown_household
+}
+
+// ## Deadlines
+
+// Starts a drill whose callers have 60 seconds.
+fn timed(homes: [Profile]) -> Tree {
+  var tree = Tree { ..planned(homes), call_seconds: 60 }
+  tree.after(:follow_register)
+  tree
+}
+
+fn Tree.due_times(self) -> Text {
+  @entries.keys().map(id => @due_at.get(id).map(due => "{due.seconds()}") else "-").join(" ")
+}
+
+fn said(household_id: Int, outcome: Outcome, caller_id: Int?) -> Change {
+  :report(Report { household_id, outcome, caller_id })
+}
+
+test "any outcome of an unmade call restarts its caller's clock" {
+  var tree = timed([home(2), home(), home()])
+  tree.after(said(1, each(Outcome.all), 0), at: 20)
+  expect tree.due_times() == "80 - -"
+}
+
+test "a clock runs on if a knock takes a caller's last call and frees them for another" {
+  var tree = timed([home(1), home(), home()])
+  expect tree.after(said(1, :safe, none), at: 20) == "reached reached 0"
+  expect tree.due_times() == "60 - -"
+}
+
+test "a former caller's request for help restarts nobody's clock" {
+  var tree = timed([home(3), home(2, "ja pt"), home(1), home(0, "pt"), home(0, "pt")])
+  tree.after(said(1, :safe, 0), at: 10)
+  tree.after(said(3, :no_answer, none), at: 20)
+  tree.after(said(3, :needs_help, 1), at: 30)
+  expect tree.due_times() == "70 70 - - -"
+}
+
+test "a caller who isn't reached has no clock, even once they've begun their calls" {
+  var tree = timed([home(1), home(2), home(), home()])
+  tree.after(said(2, :safe, 1), at: 10)
+  expect tree.due_times() == "60 - - -"
+  tree.after(said(1, :safe, 0), at: 30)
+  expect tree.due_times() == "- 90 - -"
 }
 
 // ## Random drills
@@ -409,7 +454,7 @@ fn Tree.try_pause(edit self, id: Int) {
   lowered.entries[id].profile = @entries[id].profile
   lowered.entries[id].paused = @entries[id].paused else :asked
 
-  @apply(:pause(id))
+  @after(:pause(id))
   expect self == lowered
 }
 
@@ -438,7 +483,7 @@ test "a correction or a pause moves just the calls that it must, and former call
       :correct(pick, resident, needs_assistance) =>
         tree.try_correction(Int(pick) % size, Profile { ..resident.profile(), needs_assistance })
       :pause(pick) => tree.try_pause(Int(pick) % size)
-      :resume(pick) => tree.apply(:resume(Int(pick) % size))
+      :resume(pick) => _ = tree.after(:resume(Int(pick) % size))
     }
 
     expect tree.is_valid(none)

@@ -4,6 +4,7 @@ import error
 import json { Json }
 import sql { Row }
 import server/db { Tx }
+import server/row
 import ./access
 import ./tree { Change, Pause, Profile, Refusal, Report, Status, Tree }
 import ./tree_rows { EntryRow, Loaded }
@@ -53,6 +54,7 @@ fn add_uncalled(edit tx: Tx, drill_id: Int, household_id: Int) {
     tier: 0,
     paused: none,
     former_callers: [],
+    due_at: none,
   })
 }
 
@@ -79,7 +81,7 @@ pub fn stop_calling(edit tx: Tx, drill_id: Int) { _ = update(edit tx, drill_id, 
 
 // Loads a tree, changes it and saves it. main.stet claims that nothing else saves one.
 fn update(edit tx: Tx, drill_id: Int, change: Change) -> Tree {
-  claim before save(_, saved_id, stored, _, _) {
+  claim before save(_, saved_id, stored, _, _, _) {
     saved_id == drill_id and last load(_, drill_id) returned loaded and identical(loaded, stored)
   }
 
@@ -92,11 +94,15 @@ fn update(edit tx: Tx, drill_id: Int, change: Change) -> Tree {
     fail error.other("the tree of drill {drill_id} is damaged")
   }
 
+  now = database_time(edit tx)
   var changed = copy stored
-  changed.apply(change) catch reason { fail explain(reason) }
-  save(edit tx, drill_id, stored, changed, change)
+  changed.apply(change, now) catch reason { fail explain(reason) }
+  save(edit tx, drill_id, stored, changed, change, now)
   changed
 }
+
+// Every copy of the service goes by this one clock.
+fn database_time(edit tx: Tx) -> Moment { row.required(tx.one<Moment>("select now()")) }
 
 fn explain(reason: Refusal) -> error.Error {
   match reason {
@@ -120,25 +126,30 @@ fn does_not_fit() -> error.Error {
 fn load(edit tx: Tx, drill_id: Int) -> Tree {
   rows = tx.all<Loaded>("""
     select id, block_id, languages, max_calls, needs_assistance, status, caller_id, calls, tier,
-      paused, former_callers
+      paused, former_callers, due_at
     from {access.entries_for_tree()}
       join {access.households_for_tree()} on household.id = entry.household_id
     where drill_id = {drill_id}
     """)
-  tree_rows.tree_of(rows)
+  call_seconds = tx.one<Int>("""
+    select call_seconds from {access.drills()} where id = {drill_id} and call_seconds is not null
+    """)
+  tree_rows.tree_of(rows, call_seconds)
 }
 
 // Writes the entries that differ from the stored ones.
-fn save(edit tx: Tx, drill_id: Int, stored: Tree, changed: Tree, change: Change) {
+fn save(edit tx: Tx, drill_id: Int, stored: Tree, changed: Tree, change: Change, now: Moment) {
   proved require tree.is_sound(changed)
   proved require tree.is_result_of(change, stored, changed)
   proved require tree.does_no_harm(change, stored, changed)
+  proved require tree.keeps_time(change, stored, changed, now)
 
   rows = tree_rows.rows_to_write(drill_id, stored, changed)
   _ = tx.insert_all(access.entries_for_tree(), rows, on_conflict: """
     (drill_id, household_id) do update set
       status = excluded.status, caller_id = excluded.caller_id, calls = excluded.calls,
-      tier = excluded.tier, paused = excluded.paused, former_callers = excluded.former_callers
+      tier = excluded.tier, paused = excluded.paused, former_callers = excluded.former_callers,
+      due_at = excluded.due_at
     """)
 }
 

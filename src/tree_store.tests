@@ -1,9 +1,11 @@
 // The proofs assume that the SQL stores the rows that it's given. These tests try that on Postgres.
+import error
 import fake_net
 import server/db { Db, Schema }
 import server/row
 import server/test_db
 import ./database
+import ./fields { CallSeconds }
 import ./tree { Outcome }
 
 with fake_net.Network = test_db.network(), Net = fake_net.FakeNet {}
@@ -48,32 +50,40 @@ fn register(edit tx: Tx, residents: [Resident]) -> Map<Int, Profile> {
 test "after each change, the tree that's loaded is the one that was saved" (
   residents: Residents,
   drills: [Steps; 2],
+  call_seconds: CallSeconds?,
 ) {
   set_time_limit(120s)
   test_db.connect(connection => with db.Pool = db.new_pool(), Db = connection {
     profiles = db.transaction(tx => register(edit tx, residents))
     var ended = Map<Int, Tree>()
     for steps in drills {
-      drill_id = db.transaction(tx => {
-        id = row.required(tx.execute_one<Int>("insert into drill (name) values ('a') returning id"))
+      (drill_id, started_at) = db.transaction(tx => {
+        id = row.required(
+          tx.execute_one<Int>(
+            "insert into drill (name, call_seconds) values ('a', {call_seconds}) returning id"
+          )
+        )
         start(edit tx, id, Set.of([1]), account_id: 1)
-        id
+        (id, database_time(edit tx))
       })
 
-      var in_memory = Tree {}
-      in_memory.apply(:start(profiles, Set.of([1])))
+      var in_memory = Tree { call_seconds }
+      in_memory.apply(:start(profiles, Set.of([1])), started_at)
       expect db.snapshot(tx => load(edit tx, drill_id)) == in_memory
 
       for step in steps {
         household_id = 1 + Int(step.pick) % residents.size
         caller_id = if step.is_at_door { none } else { in_memory.entries[household_id].caller_id }
         report = Report { household_id, outcome: step.outcome, caller_id }
-        in_memory.apply(:report(report)) catch reason {
-          expect reason == :needs_a_visit
+        now = db.transaction(tx => {
+          _ = record(edit tx, drill_id, report, account_id: 1)
+          database_time(edit tx)
+        }) catch error.Error { status: 409, .. } {
+          expect in_memory.apply(:report(report), started_at) fails :needs_a_visit
           continue
         }
 
-        _ = db.transaction(tx => record(edit tx, drill_id, report, account_id: 1))
+        in_memory.apply(:report(report), now)
         expect db.snapshot(tx => load(edit tx, drill_id)) == in_memory
       }
 
@@ -82,7 +92,7 @@ test "after each change, the tree that's loaded is the one that was saved" (
         tx.must_change("update drill set ended_at = now() where id = {drill_id}")
       })
 
-      in_memory.apply(:end)
+      in_memory.apply(:end, started_at)
       ended[drill_id] = in_memory
     }
 

@@ -1,0 +1,70 @@
+// The callers' clocks, in a drill that has a deadline.
+part of tree
+
+// ## The rules
+
+// A caller's clock runs just while they're reached and have an unmade call.
+spec fn is_on_the_clock(tree: Tree, id: Int) -> Bool {
+  tree.entries.get(id)?.status == :reached
+    and any _, callee in tree.entries { callee.status == :assigned and callee.caller_id == id }
+}
+
+// Only a report of one of their unmade calls, in their name, gives a caller more time.
+spec fn restarts_clock(change: Change, before: Tree, id: Int) -> Bool {
+  change is :report(report)
+    and report.caller_id == id
+    and before.entries.get(report.household_id) is some(callee)
+    and callee.status == :assigned
+    and callee.caller_id == id
+}
+
+// What a change that's made at `now` does to the clocks.
+pub spec fn keeps_time(change: Change, before: Tree, after: Tree, now: Moment) -> Bool {
+  after.call_seconds == before.call_seconds and every id: Int {
+    after.due_at.get(id) == match after.call_seconds {
+      some(seconds) if is_on_the_clock(after, id) => match before.due_at.get(id) {
+        some(due) if not restarts_clock(change, before, id) => due
+        else => now + Duration.from_seconds(seconds)
+      }
+      else => none
+    }
+  }
+}
+
+// ## Keeping time
+
+// Returns the caller who makes a call by this change, unless they had made it before.
+fn Tree.caller_making_call(self, change: Change) -> Int? {
+  claim every id: Int { (result == id) == restarts_clock(change, self, id) }
+
+  :report(report) = change else return none
+  callee = try @entries.get(report.household_id)
+  if callee.status == :assigned and callee.caller_id == report.caller_id {
+    report.caller_id
+  } else {
+    none
+  }
+}
+
+fn Tree.callers_on_the_clock(self) -> Set<Int> {
+  claim every id: Int { result.has(id) == is_on_the_clock(self, id) }
+
+  var callers = Set<Int>()
+  for _, callee in @entries {
+    if callee.status == :assigned
+        and callee.caller_id is some(caller_id)
+        and @entries.get(caller_id)?.status == :reached {
+      callers.add(caller_id)
+    }
+  }
+
+  callers
+}
+
+// Starts the clocks that should be running and aren't, and stops the others that are.
+fn Tree.set_clocks(edit self, now: Moment) {
+  seconds = @call_seconds else return @due_at.clear()
+  @due_at = Map.of(@callers_on_the_clock().keys(), id => {
+    (id, @due_at.get(id) else (now + Duration.from_seconds(seconds)))
+  })
+}
