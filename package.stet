@@ -7,5 +7,5 @@ limits src/main.stet
 
   // One file says which rows a statement can reach. Plain SQL can reach any (stet doc POSTGRES).
   only src/access may use server/tables
-  only src/tree_store may use src/access.entries_for_tree, src/access.households_for_tree, src/access.reports_for_tree
+  only src/tree_store may use src/access.drills_for_tree, src/access.entries_for_tree, src/access.households_for_tree, src/access.reports_for_tree
   nobody may use db.unchecked

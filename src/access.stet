@@ -363,5 +363,6 @@ pub fn reports(organizer: Organizer, drill_id: Int) -> sql.Rows<Reports> {
 // tree_store.stet call these.
 
 pub fn households_for_tree() -> sql.Rows<Households> { Households.rows().read_only() }
+pub fn drills_for_tree() -> sql.Writable<Drills, sql.Everyone> { Drills.rows() }
 pub fn entries_for_tree() -> sql.Writable<Entries, sql.Everyone> { Entries.rows() }
 pub fn reports_for_tree() -> sql.Writable<Reports, sql.Everyone> { Reports.rows() }

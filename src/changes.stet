@@ -8,6 +8,7 @@ pub type Change =
   | correct(household_id: Int)
   | pause(household_id: Int)
   | resume(household_id: Int)
+  | set_deadline(call_seconds: Int?)
   | end
 
 // The household whose calls needn't fit the register before this change.
@@ -38,6 +39,7 @@ pub spec fn is_result_of(change: Change, before: Tree, after: Tree) -> Bool {
       and none_passed_over(before, after)
     :pause(id) => is_pause_set(before, after, id, :asked)
     :resume(id) => is_pause_set(before, after, id, none)
+    :set_deadline(_) => identical(after.entries, before.entries)
     :end => only_released(before, after)
       and every _, entry in after.entries { entry.status != :assigned }
   }
@@ -109,7 +111,7 @@ pub fn Tree.apply(edit self, change: Change, now: Moment) {
     :report(report) => may_report(old self, report)
     :correct(id) => may_correct(old self, id)
     :pause(id) | :resume(id) => (old @entries).has(id)
-    :follow_register | :end => true
+    :follow_register | :set_deadline(_) | :end => true
   }
 
   claim if succeeds { is_result_of(change, old self, self) }
@@ -129,6 +131,7 @@ pub fn Tree.apply(edit self, change: Change, now: Moment) {
     :correct(id) => @correct(id)
     :pause(id) => @set_paused(id, :asked)
     :resume(id) => @set_paused(id, none)
+    :set_deadline(call_seconds) => @set_deadline(call_seconds)
     :end => @stop_calling()
   }
 

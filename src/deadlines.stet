@@ -9,8 +9,14 @@ spec fn is_on_the_clock(tree: Tree, id: Int) -> Bool {
     and any _, callee in tree.entries { callee.status == :assigned and callee.caller_id == id }
 }
 
-// Only a report of one of their unmade calls, in their name, gives a caller more time.
+// Only a different deadline or their next call gives a caller a fresh start.
 spec fn restarts_clock(change: Change, before: Tree, id: Int) -> Bool {
+  change is :set_deadline(call_seconds) and call_seconds != before.call_seconds
+    or makes_call(change, before, id)
+}
+
+// One of this caller's unmade calls is reported in their name.
+spec fn makes_call(change: Change, before: Tree, id: Int) -> Bool {
   change is :report(report)
     and report.caller_id == id
     and before.entries.get(report.household_id) is some(callee)
@@ -20,8 +26,9 @@ spec fn restarts_clock(change: Change, before: Tree, id: Int) -> Bool {
 
 // What a change that's made at `now` does to the clocks.
 pub spec fn keeps_time(change: Change, before: Tree, after: Tree, now: Moment) -> Bool {
-  after.call_seconds == before.call_seconds and every id: Int {
-    after.due_at.get(id) == match after.call_seconds {
+  call_seconds = if change is :set_deadline(given) { given } else { before.call_seconds }
+  after.call_seconds == call_seconds and every id: Int {
+    after.due_at.get(id) == match call_seconds {
       some(seconds) if is_on_the_clock(after, id) => match before.due_at.get(id) {
         some(due) if not restarts_clock(change, before, id) => due
         else => now + Duration.from_seconds(seconds)
@@ -35,7 +42,7 @@ pub spec fn keeps_time(change: Change, before: Tree, after: Tree, now: Moment) -
 
 // Returns the caller who makes a call by this change, unless they had made it before.
 fn Tree.caller_making_call(self, change: Change) -> Int? {
-  claim every id: Int { (result == id) == restarts_clock(change, self, id) }
+  claim every id: Int { (result == id) == makes_call(change, self, id) }
 
   :report(report) = change else return none
   callee = try @entries.get(report.household_id)
@@ -59,6 +66,11 @@ fn Tree.callers_on_the_clock(self) -> Set<Int> {
   }
 
   callers
+}
+
+fn Tree.set_deadline(edit self, call_seconds: Int?) {
+  if call_seconds != @call_seconds { @due_at.clear() }
+  @call_seconds = call_seconds
 }
 
 // Starts the clocks that should be running and aren't, and stops the others that are.

@@ -18,6 +18,7 @@ pub fn add_routes(edit router: http.Router<Bearer>) {
   router.query("GET /drills/:drill_id/households", list_households)
   router.query("GET /drills/:drill_id/reports", list_reports)
   router.change("POST /drills", start_drill)
+  router.change("PATCH /drills/:drill_id", edit_drill)
   router.change("POST /drills/:drill_id/end", end_drill)
 }
 
@@ -67,6 +68,18 @@ fn start_drill(organizer: Organizer, edit tx: Tx, new: NewDrill) -> Created<Dril
     """))
   tree_store.start(edit tx, drill.id.value, Set.of(new.confirmed_safe), organizer.account.id.value)
   Created(drill)
+}
+
+// A null removes the deadline, and leaving the field out keeps it.
+data DrillChanges is Json { call_seconds: CallSeconds?? = none }
+
+fn edit_drill(_: Organizer, edit tx: Tx, drill_id: Int, changes: DrillChanges) -> Drill {
+  check_open(edit tx, drill_id)
+  if changes.call_seconds is some(call_seconds) {
+    tree_store.set_deadline(edit tx, drill_id, call_seconds)
+  }
+
+  find(edit tx, drill_id)
 }
 
 fn end_drill(organizer: Organizer, edit tx: Tx, drill_id: Int) -> Drill {

@@ -11,7 +11,7 @@ import server/test_db
 import server/two_worlds
 import ./scene {
   Home, add_block, add_household, add_leader, add_organizer, add_resident, admin, call, due_times,
-  knock, listed, loads, pause, resume, shown_pauses, shown_tree, start_sample_drill,
+  knock, listed, loads, pause, resume, set_deadline, shown_pauses, shown_tree, start_sample_drill,
   start_small_drill, wait_until, with_token,
 }
 
@@ -739,6 +739,50 @@ test "a correction doesn't restart a clock, and nor does being handed another ca
   })
 }
 
+test "an organizer changes the deadline, which starts the clocks afresh, and then removes it" {
+  with_server(() => {
+    start_small_drill(call_seconds: 60)
+    north = add_leader("north", 1)
+    wait_until(30)
+    _ = knock(north, 2, "no_answer")
+    expect shown_tree() == "reached no_answer 1 1" and due_times() == [60, none, none, none]
+
+    wait_until(40)
+    changed = set_deadline(admin(), "120")
+    expect changed.int_at("call_seconds") == 120
+    expect changed.body == admin().get("/drills/1").json_at("drill")
+    for value in ["0", "86401", "1.5"] { expect set_deadline(admin(), value).status() == 400 }
+    expect set_deadline(north, "90").status() == 403
+    expect due_times() == [160, none, none, none]
+
+    wait_until(50)
+    removed = set_deadline(admin(), "null")
+    expect removed.status() == 200 and not removed.contains("call_seconds")
+    wait_until(200)
+    expect shown_pauses() == "- - - -" and due_times() == [none, none, none, none]
+  })
+}
+
+test "a deadline can be added to an open drill, and setting it again changes nothing" {
+  with_server(() => {
+    start_small_drill()
+    _ = pause(admin(), 3)
+    wait_until(5)
+    expect set_deadline(admin(), "60").status() == 200
+
+    wait_until(10)
+    expect set_deadline(admin(), "60").status() == 200
+    expect admin().patch("/drills/1", "\{}").int_at("call_seconds") == 60
+    expect admin().patch("/drills/1", `{"name":"March"}`).status() == 400
+    expect due_times() == [65, none, none, none] and shown_pauses() == "- - asked -"
+
+    expect admin().patch("/drills/2", `{"call_seconds":60}`).status() == 404
+    _ = admin().post("/drills/1/end", "")
+    refused = set_deadline(admin(), "90")
+    expect refused.status() == 409 and refused.text_at("code") == "drill_ended"
+  })
+}
+
 // ## Random drills
 // The model knows only the register and what was said. It learns who calls whom as residents do.
 
@@ -976,6 +1020,7 @@ test "a damaged tree takes no report or change, and its door-knock list can stil
     expect call(abe, 1, 2, "safe").status() == 500
     expect knock(admin(), 8, "safe").status() == 500
     expect pause(abe, 1).status() == 500
+    expect set_deadline(admin(), "60").status() == 500
     expect admin().post("/drills/1/end", "").status() == 500
     expect admin().post("/households", json.encode(Home { name: "Ito" })).status() == 409
     expect admin().patch("/households/8", `{"languages":["ja"]}`).status() == 409
@@ -1224,6 +1269,7 @@ fn Neighbors.as_customer(self) -> Customer {
       "/households/*",
       "/accounts/*",
       "POST /blocks /drills",
+      "PATCH /drills/:drill_id",
       "/drills/:drill_id/end",
       "/drills/:drill_id/reports",
     ],
@@ -1324,6 +1370,7 @@ test "each route keeps blocks apart as drills start and end" {
       // A drill is the whole neighborhood's, though each block sees only its own part.
       :shared_input("GET /drills/:drill_id/*", "drill_id"),
       // These need an open drill. The test above has them.
+      :untested("PATCH /drills/:drill_id"),
       :untested("/drills/:drill_id/callers/*"),
       :untested("POST /drills/:drill_id/door-knocks"),
     ],

@@ -150,6 +150,10 @@ pub fn drill_start() -> Moment {
   moment_of(admin().get("/drills/1").text_at("drill.started_at"))
 }
 
+pub fn set_deadline(client: TestClient, value: Str) -> Reply {
+  client.patch("/drills/1", "\{\"call_seconds\":{value}}")
+}
+
 pub fn wait_until(seconds: Int) {
   wait(drill_start() + Duration.from_seconds(seconds) - Moment.from_ms(checkpoint().at))
 }

@@ -77,6 +77,10 @@ pub fn set_paused(edit tx: Tx, drill_id: Int, household_id: Int, is_paused: Bool
   Caller { household_id, status: entry.status, paused: entry.paused }
 }
 
+pub fn set_deadline(edit tx: Tx, drill_id: Int, call_seconds: Int?) {
+  _ = update(edit tx, drill_id, :set_deadline(call_seconds))
+}
+
 pub fn stop_calling(edit tx: Tx, drill_id: Int) { _ = update(edit tx, drill_id, :end) }
 
 // Loads a tree, changes it and saves it. main.stet claims that nothing else saves one.
@@ -137,12 +141,19 @@ fn load(edit tx: Tx, drill_id: Int) -> Tree {
   tree_rows.tree_of(rows, call_seconds)
 }
 
-// Writes the entries that differ from the stored ones.
+// Writes what differs from the stored tree.
 fn save(edit tx: Tx, drill_id: Int, stored: Tree, changed: Tree, change: Change, now: Moment) {
   proved require tree.is_sound(changed)
   proved require tree.is_result_of(change, stored, changed)
   proved require tree.does_no_harm(change, stored, changed)
   proved require tree.keeps_time(change, stored, changed, now)
+
+  if changed.call_seconds != stored.call_seconds {
+    tx.must_change("""
+      update {access.drills_for_tree()} set call_seconds = {changed.call_seconds}
+      where id = {drill_id}
+      """)
+  }
 
   rows = tree_rows.rows_to_write(drill_id, stored, changed)
   _ = tx.insert_all(access.entries_for_tree(), rows, on_conflict: """
