@@ -8,6 +8,7 @@ import sql { Row }
 import server/auth
 import server/db { Tx }
 import server/http { SignedIn, Staff }
+import server/jobs_sql
 import server/row_ids { Id }
 import server/tables
 import server/verbs
@@ -181,6 +182,11 @@ pub fn drills() -> sql.Rows<Drills> { Drills.rows().read_only() }
 
 pub fn drills_to_edit(organizer: Organizer) -> sql.Writable<Drills, sql.Everyone> {
   Drills.whole().for_staff(organizer.staff)
+}
+
+// When each drill next has a caller whose time runs out.
+pub fn drill_deadlines() -> jobs_sql.Times<Drills, tables.Nobody> {
+  jobs_sql.times(Drills.whole(), "next_due_at", key: "id")
 }
 
 pub type Entries {}

@@ -9,6 +9,7 @@ pub type Change =
   | pause(household_id: Int)
   | resume(household_id: Int)
   | set_deadline(call_seconds: Int?)
+  | time_out
   | end
 
 // The household whose calls needn't fit the register before this change.
@@ -18,8 +19,8 @@ pub fn Change.corrected(self) -> Int? {
 
 // ## The rules
 
-// What each kind of change does.
-pub spec fn is_result_of(change: Change, before: Tree, after: Tree) -> Bool {
+// What each kind of change does, if it's made at `now`.
+pub spec fn is_result_of(change: Change, before: Tree, after: Tree, now: Moment) -> Bool {
   match change {
     :start(register, confirmed_safe) => before.entries.is_empty()
       and is_plan_for(after, register, confirmed_safe)
@@ -40,6 +41,7 @@ pub spec fn is_result_of(change: Change, before: Tree, after: Tree) -> Bool {
     :pause(id) => is_pause_set(before, after, id, :asked)
     :resume(id) => is_pause_set(before, after, id, none)
     :set_deadline(_) => identical(after.entries, before.entries)
+    :time_out => is_timed_out(before, after, now)
     :end => only_released(before, after)
       and every _, entry in after.entries { entry.status != :assigned }
   }
@@ -111,10 +113,10 @@ pub fn Tree.apply(edit self, change: Change, now: Moment) {
     :report(report) => may_report(old self, report)
     :correct(id) => may_correct(old self, id)
     :pause(id) | :resume(id) => (old @entries).has(id)
-    :follow_register | :set_deadline(_) | :end => true
+    :follow_register | :set_deadline(_) | :time_out | :end => true
   }
 
-  claim if succeeds { is_result_of(change, old self, self) }
+  claim if succeeds { is_result_of(change, old self, self, now) }
   claim if succeeds { does_no_harm(change, old self, self) }
   claim if succeeds { keeps_time(change, old self, self, now) }
   claim terminates
@@ -132,6 +134,7 @@ pub fn Tree.apply(edit self, change: Change, now: Moment) {
     :pause(id) => @set_paused(id, :asked)
     :resume(id) => @set_paused(id, none)
     :set_deadline(call_seconds) => @set_deadline(call_seconds)
+    :time_out => @time_out(now)
     :end => @stop_calling()
   }
 

@@ -2,6 +2,7 @@
 import server/db
 import server/db_rules
 import server/idempotency_sql
+import server/jobs_sql
 
 pub type Migrations {}
 
@@ -162,5 +163,16 @@ pub Migrations is db.Schema {
       "alter table drill add column call_seconds bigint check (call_seconds > 0)",
     ),
     db.step("add_entry_due_at", "alter table entry add column due_at timestamptz"),
+    // The earliest of its entries' times. One time for the whole drill lets one transaction, in
+    // one copy of the service, pause everyone who's overdue.
+    db.step(
+      "add_drill_next_due_at",
+      """
+        alter table drill add column next_due_at timestamptz
+          check (next_due_at is null or ended_at is null);
+        create index drill_by_next_due_at on drill (next_due_at, id) where next_due_at is not null
+        """,
+    ),
+    jobs_sql.create_calls_table,
   ]
 }

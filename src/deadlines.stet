@@ -38,6 +38,20 @@ pub spec fn keeps_time(change: Change, before: Tree, after: Tree, now: Moment) -
   }
 }
 
+spec fn is_overdue(tree: Tree, id: Int, now: Moment) -> Bool {
+  is_on_the_clock(tree, id) and tree.due_at.get(id) is some(due) and due <= now
+}
+
+// All who are overdue are paused before any of their calls is handed over.
+spec fn is_timed_out(before: Tree, after: Tree, now: Moment) -> Bool {
+  overdue = before.entries.keys().filter(id => is_overdue(before, id, now))
+  if overdue.is_empty() {
+    identical(after.entries, before.entries)
+  } else {
+    is_marked_then_settled(before, after, overdue, :overdue)
+  }
+}
+
 // ## Keeping time
 
 // Returns the caller who makes a call by this change, unless they had made it before.
@@ -66,6 +80,28 @@ fn Tree.callers_on_the_clock(self) -> Set<Int> {
   }
 
   callers
+}
+
+fn Tree.time_out(edit self, now: Moment) {
+  proved require is_sound(self)
+  claim is_sound(self) and is_timed_out(old self, self, now)
+  claim terminates
+  claim never panics
+
+  on_the_clock = @callers_on_the_clock()
+  overdue = @entries.keys()
+    .filter(id => on_the_clock.has(id) and @due_at.get(id) is some(due) and due <= now)
+  if not overdue.is_empty() { @mark_then_settle(overdue, :overdue) }
+}
+
+// Returns when the first clock runs out.
+pub fn Tree.next_due_at(self) -> Moment? {
+  claim (result is none) == @due_at.is_empty()
+  claim if result is some(first) {
+    (any _, due in @due_at { due == first }) and every _, due in @due_at { first <= due }
+  }
+
+  @due_at.values().min()
 }
 
 fn Tree.set_deadline(edit self, call_seconds: Int?) {

@@ -20,6 +20,7 @@ pub fn add_routes(edit router: http.Router<Bearer>) {
   router.change("POST /drills", start_drill)
   router.change("PATCH /drills/:drill_id", edit_drill)
   router.change("POST /drills/:drill_id/end", end_drill)
+  router.background(() => access.drill_deadlines().when_due(time_out))
 }
 
 pub data Drill is Json, Row {
@@ -80,6 +81,10 @@ fn edit_drill(_: Organizer, edit tx: Tx, drill_id: Int, changes: DrillChanges) -
   }
 
   find(edit tx, drill_id)
+}
+
+fn time_out(_owner: Text, edit tx: Tx, drill_id: Str) {
+  tree_store.time_out(edit tx, drill_id.to_int() else panic("a drill's id is a number"))
 }
 
 fn end_drill(organizer: Organizer, edit tx: Tx, drill_id: Int) -> Drill {

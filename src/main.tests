@@ -6,7 +6,7 @@ import tasks
 import server/access_test { Customer }
 import server/db { Db, Schema }
 import server/request_search
-import server/scenarios { TestClient, anonymous, kill, start }
+import server/scenarios { TestClient, anonymous, kill, start, wait }
 import server/test_db
 import server/two_worlds
 import ./scene {
@@ -780,6 +780,62 @@ test "a deadline can be added to an open drill, and setting it again changes not
     _ = admin().post("/drills/1/end", "")
     refused = set_deadline(admin(), "90")
     expect refused.status() == 409 and refused.text_at("code") == "drill_ended"
+  })
+}
+
+test "a caller whose time runs out is paused, and the next one's clock starts" {
+  with_server(() => {
+    leave_baba_idle()
+    wait_until(79)
+    expect shown_pauses() == "- - - -"
+
+    wait_until(85)
+    expect shown_pauses() == "- overdue - -" and shown_tree() == "reached reached reached 1"
+    expect due_times() is [some(140..=144), none, none, none]
+    expect admin().get("/drills/1/callers/2/calls").body == `{"items":[],"paused":"overdue"}`
+  })
+}
+
+test "with no request at all, a call passes from one idle caller to the next, and to the door" {
+  with_server(() => {
+    leave_baba_idle()
+    wait_until(220)
+    expect shown_pauses() == "overdue overdue overdue -"
+    expect shown_tree() == "reached reached reached no_caller"
+    expect listed(admin().get("/drills/1/reports")) == [1, 2, 2, 3]
+  })
+}
+
+test "callers who fall due while the service is stopped are paused together" {
+  with_server(() => {
+    start_small_drill(call_seconds: 60)
+    wait_until(20)
+    _ = call(admin(), 1, 2, "safe")
+    wait_until(30)
+    kill()
+    wait(70s)
+    start([])
+
+    wait_until(105)
+    expect shown_pauses() == "overdue overdue - -"
+    expect shown_tree() == "reached reached no_caller no_caller"
+    for refused in [call(admin(), 1, 4, "needs_help"), call(admin(), 2, 3, "needs_help")] {
+      expect refused.status() == 409 and refused.text_at("code") == "not_your_call"
+    }
+
+    expect pause(admin(), 2).text_at("paused") == "overdue"
+    wait_until(110)
+    expect resume(admin(), 2).status() == 200
+    expect shown_tree() == "reached reached 2 2" and due_times() == [none, 170, none, none]
+  })
+}
+
+test "nobody is paused once the drill has ended" {
+  with_server(() => {
+    start_small_drill(call_seconds: 2)
+    expect admin().post("/drills/1/end", "").status() == 200
+    wait_until(8)
+    expect shown_pauses() == "- - - -"
   })
 }
 

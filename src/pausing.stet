@@ -31,7 +31,7 @@ spec fn only_marked(before: Tree, after: Tree, ids: [Int], paused: Pause?) -> Bo
 
 // ## Pausing
 
-// Pauses a household, or with none resumes it. A pause strands the calls that it hasn't made.
+// Pauses a household, or with none resumes it.
 fn Tree.set_paused(edit self, id: Int, paused: Pause?) {
   proved require is_sound(self)
   claim is_sound(self)
@@ -41,7 +41,14 @@ fn Tree.set_paused(edit self, id: Int, paused: Pause?) {
   claim never panics
 
   entry = @entries.get(id) else fail Refusal.unknown_household
-  if (entry.paused is none) == (paused is none) { return }
-  @entries[id].paused = paused
+  if (entry.paused is none) != (paused is none) { @mark_then_settle([id], paused) }
+}
+
+// A pause strands the calls that its household hasn't made, so settling hands them over.
+fn Tree.mark_then_settle(edit self, ids: [Int], paused: Pause?) {
+  proved require is_sound(self) and every id in ids { @entries.has(id) }
+  claim is_sound(self) and is_marked_then_settled(old self, self, ids, paused)
+
+  for id in ids { @entries[id].paused = paused }
   @settle()
 }

@@ -323,6 +323,23 @@ test "a caller who isn't reached has no clock, even once they've begun their cal
   expect tree.due_times() == "- 90 - -"
 }
 
+test "a caller is paused from the moment that they're due, and asking doesn't change why" {
+  var tree = timed([home(1), home()])
+  before = copy tree
+  tree.apply(:time_out, Moment.from_seconds(60) - 1us)
+  expect tree == before
+
+  expect tree.after(:time_out, at: 60) == "reached no_caller"
+  tree.after(:pause(0), at: 61)
+  expect tree.entries[0].paused == :overdue and tree.due_times() == "- -"
+}
+
+test "a late report is taken until its caller is paused" {
+  var tree = timed([home(2), home(), home()])
+  tree.after(said(1, :safe, 0), at: 62)
+  expect tree.after(:time_out, at: 63) == "reached reached 0" and tree.due_times() == "122 - -"
+}
+
 // ## Random drills
 // These work from the spec's words, and follow the callers by hand.
 

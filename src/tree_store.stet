@@ -81,6 +81,9 @@ pub fn set_deadline(edit tx: Tx, drill_id: Int, call_seconds: Int?) {
   _ = update(edit tx, drill_id, :set_deadline(call_seconds))
 }
 
+// Pauses every caller whose time has run out.
+pub fn time_out(edit tx: Tx, drill_id: Int) { _ = update(edit tx, drill_id, :time_out) }
+
 pub fn stop_calling(edit tx: Tx, drill_id: Int) { _ = update(edit tx, drill_id, :end) }
 
 // Loads a tree, changes it and saves it. main.stet claims that nothing else saves one.
@@ -144,16 +147,17 @@ fn load(edit tx: Tx, drill_id: Int) -> Tree {
 // Writes what differs from the stored tree.
 fn save(edit tx: Tx, drill_id: Int, stored: Tree, changed: Tree, change: Change, now: Moment) {
   proved require tree.is_sound(changed)
-  proved require tree.is_result_of(change, stored, changed)
+  proved require tree.is_result_of(change, stored, changed, now)
   proved require tree.does_no_harm(change, stored, changed)
   proved require tree.keeps_time(change, stored, changed, now)
 
-  if changed.call_seconds != stored.call_seconds {
-    tx.must_change("""
-      update {access.drills_for_tree()} set call_seconds = {changed.call_seconds}
-      where id = {drill_id}
-      """)
-  }
+  // A time-out locks the drill before its entries, so the other order could deadlock.
+  (call_seconds, next_due_at) = (changed.call_seconds, changed.next_due_at())
+  tx.execute("""
+    update {access.drills_for_tree()} set call_seconds = {call_seconds}, next_due_at = {next_due_at}
+    where id = {drill_id}
+      and (call_seconds is distinct from {call_seconds} or next_due_at is distinct from {next_due_at})
+    """)
 
   rows = tree_rows.rows_to_write(drill_id, stored, changed)
   _ = tx.insert_all(access.entries_for_tree(), rows, on_conflict: """
