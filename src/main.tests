@@ -6,7 +6,7 @@ import tasks
 import server/access_test { Customer }
 import server/db { Db, Schema }
 import server/request_search
-import server/scenarios { TestClient, anonymous, kill, start, wait }
+import server/scenarios { TestClient, anonymous, kill, set_peer, start, wait }
 import server/test_db
 import server/two_worlds
 import ./scene {
@@ -830,6 +830,30 @@ test "callers who fall due while the service is stopped are paused together" {
   })
 }
 
+test "a caller who falls due while the database is away is paused once it's back" {
+  with_server(() => {
+    start_small_drill(call_seconds: 5)
+    set_peer("sql", :down)
+    wait(60s)
+    set_peer("sql", :ok)
+    wait(5s)
+    expect shown_pauses() == "overdue - - -"
+  })
+}
+
+test "a drill that was open before deadlines existed carries on without one, until it's given one" {
+  earlier_steps = database.Migrations.steps[..16]
+  test_db.run(main, earlier_steps, inserts: [drill_before_former_callers], () => {
+    expect call(admin(), 1, 2, "safe").status() == 200
+    expect not admin().get("/drills/1").contains("call_seconds")
+    expect shown_pauses() == "- - -" and due_times() == [none, none, none]
+
+    expect set_deadline(admin(), "1").status() == 200
+    wait(6s)
+    expect shown_pauses() == "overdue overdue -" and shown_tree() == "reached reached no_caller"
+  })
+}
+
 test "nobody is paused once the drill has ended" {
   with_server(() => {
     start_small_drill(call_seconds: 2)
@@ -1161,6 +1185,20 @@ test "two callers who pause at once don't leave their calls with each other" {
   })
 }
 
+// The job looks twice a second, so these reports come before it, beside it and after it.
+test "a late report is either taken and restarts the clock, or is refused after the pause" {
+  late = each(0ms, 125ms, 250ms, 375ms, 500ms, 625ms)
+  with_server(() => {
+    start_small_drill(call_seconds: 10)
+    wait_until(10)
+    wait(late)
+    status = simulate(only: [], () => call(admin(), 1, 3, "safe").status())
+    wait(5s)
+    expect (status, shown_pauses(), shown_tree()) is (200, "- - - -", "reached 1 reached 2")
+      | (409, "overdue - - -", "reached no_caller no_caller no_caller")
+  })
+}
+
 test "a request for help gets through as its call is being taken away" {
   (method, path, body) = each(
     ("POST", "/drills/1/callers/2/pause", ""),
@@ -1215,6 +1253,25 @@ test "a report and its hand-over are saved together and once, whatever fails" {
     expect call(abe, 1, 3, "no_answer").status() == 200
     expect shown_tree() == handed_over
     expect listed(admin().get("/drills/1/reports")) == [1, 3]
+  })
+}
+
+test "an overdue caller is paused and their calls are handed over together, whatever fails" {
+  set_time_limit(5m)
+  with_server(() => {
+    start_small_drill()
+    _ = call(admin(), 1, 3, "safe")
+    _ = knock(admin(), 2, "safe")
+    _ = pause(admin(), 3)
+    _ = set_deadline(admin(), "1")
+    simulate(() => wait(1600ms))
+
+    kill()
+    start([])
+    wait(5s)
+    expect shown_pauses() == "overdue overdue asked -"
+    expect shown_tree() == "reached reached reached no_caller"
+    expect listed(admin().get("/drills/1/reports")) == [1, 3, 2]
   })
 }
 

@@ -394,6 +394,108 @@ test "in a random drill, nobody is forgotten, overworked or wrongly called safe"
   }
 }
 
+// ## Random deadlines
+// The model keeps the pauses and the clocks, from the ticket's words. It reads the calls off the
+// tree.
+
+type Deed =
+  | make_call(pick: u8, outcome: Outcome)
+  | report(pick: u8, outcome: Outcome, by: u8?)
+  | pause(pick: u8)
+  | resume(pick: u8)
+  | set_deadline(tens: Few)
+  | time_out
+
+data Watch {
+  now: Int = 0,
+  call_seconds: Int? = 60,
+  started: Map<Int, Int> = Map(),
+  paused: Map<Int, Pause> = Map(),
+}
+
+fn Tree.unmade_calls(self, caller_id: Int) -> List<Int> {
+  @entries.keys()
+    .filter(id => @entries[id].status == :assigned and @entries[id].caller_id == caller_id)
+}
+
+fn Deed.as_change(self, tree: Tree) -> Change {
+  size = tree.entries.size
+  match self {
+    :make_call(pick, outcome) =>
+      said(Int(pick) % size, outcome, tree.entries[Int(pick) % size].caller_id)
+    :report(pick, outcome, by) => said(Int(pick) % size, outcome, by.map(id => Int(id) % size))
+    :pause(pick) => :pause(Int(pick) % size)
+    :resume(pick) => :resume(Int(pick) % size)
+    :set_deadline(tens) => :set_deadline(if tens == 0 { none } else { tens * 10 })
+    :time_out => :time_out
+  }
+}
+
+fn Watch.due(self, id: Int) -> Int? { (try @started.get(id)) + (try @call_seconds) }
+
+// Makes a change to both the tree and the model, and compares them.
+fn Watch.follow(edit self, edit tree: Tree, change: Change) {
+  before = copy tree
+  tree.apply(change, Moment.from_seconds(@now)) catch _ {
+    expect change is :report(_) and tree == before
+    return
+  }
+
+  match change {
+    :report(report) => if report.caller_id is some(id)
+        and before.unmade_calls(id).has(report.household_id) {
+      @started[id] = @now
+    }
+    :pause(id) => if not @paused.has(id) { @paused[id] = :asked }
+    :resume(id) => _ = @paused.swap_remove(id)
+    :set_deadline(call_seconds) => if call_seconds != @call_seconds {
+      @call_seconds = call_seconds
+      @started.clear()
+    }
+    :time_out => for id in @started.keys() {
+      if @due(id) is some(due) and due <= @now { @paused[id] = :overdue }
+    }
+    else => {}
+  }
+
+  expect tree.is_valid(none)
+  for id, entry in tree.entries {
+    if entry.status != :reached or tree.unmade_calls(id).is_empty() {
+      _ = @started.swap_remove(id)
+    } else if not @started.has(id) {
+      @started[id] = @now
+    }
+
+    expect tree.due_at.get(id).map(due => due.seconds()) == @due(id)
+    expect entry.paused == @paused.get(id)
+    expect entry.paused is none or tree.unmade_calls(id).is_empty()
+  }
+}
+
+test "clocks and pauses match a plain model, and once reports stop, nobody is left waiting" (
+  residents: Residents,
+  deeds: List<(Few, Deed)>,
+) {
+  var tree = timed([home(3, "ja pt")] + residents.map(resident => resident.profile()))
+  var watch = Watch {}
+  watch.follow(edit tree, :follow_register)
+  for (tens, deed) in deeds {
+    watch.now += tens * 10
+    watch.follow(edit tree, deed.as_change(tree))
+  }
+
+  watch.follow(edit tree, :set_deadline(10))
+  reached = tree.entries.filter((_, entry) => entry.status == :reached).keys()
+  for _ in reached {
+    watch.now += 10
+    watch.follow(edit tree, :time_out)
+  }
+
+  for id, entry in tree.entries {
+    expect if reached.has(id) { entry.status == :reached } else { entry.status.needs_knock }
+  }
+}
+
 // ## Random corrections and pauses
 
 type Event =
