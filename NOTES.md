@@ -53,6 +53,7 @@ None.
   change takes their last unmade call and hands them another, their clock runs on.
 - A caller whose time runs out is paused within 5 seconds, or within 5 seconds of the service
   starting. Until then their reports are taken as usual, so a late one still restarts their clock.
+  Any change to the drill that's taken after they're due pauses them once it has been made.
 - All who are overdue are paused before any of their calls is handed over. A clock that this starts
   runs from the hand-over. Times are the database's, so every copy of the service agrees.
 - A different `call_seconds` starts every clock afresh, and lifts no pause. The same value changes
@@ -101,10 +102,10 @@ None.
   503s, which have to be sent again. No account has a rate limit.
 - A leader learns of another block only what the calls between blocks show: the id of a household's
   caller, how many calls a household has, and whether it has a caller. So they can sometimes tell
-  that someone elsewhere went silent. Ids are given out in order, so their gaps also hint at the
-  register's size.
+  that someone elsewhere went silent or was paused, or from a `due_at` when a call was made. Ids are
+  given out in order, so their gaps also hint at the register's size.
 - If another program damages a saved tree, its lists can still be read. But reports, pauses and
-  changes to the drill get 500, and changes to the register 409, until someone repairs the rows.
-  Changing a household's languages or limit is such a repair, if the only damage is calls that don't
-  fit those.
+  changes to the drill get 500, changes to the register get 409, and nobody times out, until someone
+  repairs the rows. Changing a household's languages or limit is such a repair, if the only damage is
+  calls that don't fit those.
 - The admin's account isn't listed, can't be removed, and has no token but `ADMIN_TOKEN`.

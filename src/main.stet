@@ -21,7 +21,7 @@ import ./tree_store
 
 // A tree is written only by the function that's proved to keep its rules, except that a household
 // which joins an open drill is first added to it with no caller.
-claim never uses tree_store.save except [tree_store.update]
+claim never uses tree_store.save except [tree_store.apply]
 
 claim never uses access.entries_for_tree except [
   tree_store.load,
@@ -83,6 +83,9 @@ fn main() {
   // Transactions behave as if they ran one at a time, across all copies of the server. So what a
   // handler has checked is still true when it commits.
   var opened = db.open_from_settings(db.all_serializable())
+
+  // Reports pile up behind a large time-out, and then conflict more often than the usual 16 tries.
+  opened.max_attempts = 100
   opened.migrate<database.Migrations>()
 
   // Up to four cores serve requests. They share what's created above, and the database's

@@ -86,8 +86,31 @@ pub fn time_out(edit tx: Tx, drill_id: Int) { _ = update(edit tx, drill_id, :tim
 
 pub fn stop_calling(edit tx: Tx, drill_id: Int) { _ = update(edit tx, drill_id, :end) }
 
-// Loads a tree, changes it and saves it. main.stet claims that nothing else saves one.
+// Makes a change, and returns the tree that it led to. If anyone is then overdue, it pauses them
+// too, since on a busy service the job that does that can lose every conflict with requests.
 fn update(edit tx: Tx, drill_id: Int, change: Change) -> Tree {
+  take_turn(edit tx, drill_id)
+  now = database_time(edit tx)
+  changed = apply(edit tx, drill_id, change, now)
+  if changed.next_due_at() is some(due) and due <= now {
+    _ = apply(edit tx, drill_id, :time_out, now)
+  }
+
+  changed
+}
+
+// In a drill with a deadline, a change first writes the drill's row, which the job also locks. So
+// only one transaction at a time works on a time-out, and quicker ones can't overtake or deadlock
+// it.
+fn take_turn(edit tx: Tx, drill_id: Int) {
+  tx.execute("""
+    update {access.drills_for_tree()} set next_due_at = next_due_at
+    where id = {drill_id} and call_seconds is not null
+    """)
+}
+
+// Loads a tree, changes it and saves it. main.stet claims that nothing else saves one.
+fn apply(edit tx: Tx, drill_id: Int, change: Change, now: Moment) -> Tree {
   claim before save(_, saved_id, stored, _, _, _) {
     saved_id == drill_id and last load(_, drill_id) returned loaded and identical(loaded, stored)
   }
@@ -101,7 +124,6 @@ fn update(edit tx: Tx, drill_id: Int, change: Change) -> Tree {
     fail error.other("the tree of drill {drill_id} is damaged")
   }
 
-  now = database_time(edit tx)
   var changed = copy stored
   changed.apply(change, now) catch reason { fail explain(reason) }
   save(edit tx, drill_id, stored, changed, change, now)
@@ -151,7 +173,6 @@ fn save(edit tx: Tx, drill_id: Int, stored: Tree, changed: Tree, change: Change,
   proved require tree.does_no_harm(change, stored, changed)
   proved require tree.keeps_time(change, stored, changed, now)
 
-  // A time-out locks the drill before its entries, so the other order could deadlock.
   (call_seconds, next_due_at) = (changed.call_seconds, changed.next_due_at())
   tx.execute("""
     update {access.drills_for_tree()} set call_seconds = {call_seconds}, next_due_at = {next_due_at}

@@ -1,11 +1,11 @@
 // The proofs assume that the SQL stores the rows that it's given. These tests try that on Postgres.
 import error
 import fake_net
+import tasks
 import server/db { Db, Schema }
 import server/row
 import server/test_db
 import ./database
-import ./fields { CallSeconds }
 import ./tree { Outcome }
 
 with fake_net.Network = test_db.network(), Net = fake_net.FakeNet {}
@@ -16,7 +16,8 @@ type Few = Int where 0 <= it <= 3
 data Resident { max_calls: Few, speaks: Speaks, lives_south: Bool, needs_assistance: Bool }
 type Residents = List<Resident> where 3 <= it.size <= 8
 
-data Step { pick: u8, outcome: Outcome, is_at_door: Bool }
+type ShortTime = Int where 1 <= it <= 9
+data Step { pick: u8, outcome: Outcome, is_at_door: Bool, seconds_later: Few }
 type Steps = List<Step> where it.size <= 8
 
 fn Resident.profile(self) -> Profile {
@@ -50,7 +51,7 @@ fn register(edit tx: Tx, residents: [Resident]) -> Map<Int, Profile> {
 test "after each change, the tree that's loaded is the one that was saved" (
   residents: Residents,
   drills: [Steps; 2],
-  call_seconds: CallSeconds?,
+  call_seconds: ShortTime?,
 ) {
   set_time_limit(120s)
   test_db.connect(connection => with db.Pool = db.new_pool(), Db = connection {
@@ -75,6 +76,7 @@ test "after each change, the tree that's loaded is the one that was saved" (
         household_id = 1 + Int(step.pick) % residents.size
         caller_id = if step.is_at_door { none } else { in_memory.entries[household_id].caller_id }
         report = Report { household_id, outcome: step.outcome, caller_id }
+        _ = tasks.sleep(Duration.from_seconds(step.seconds_later))
         now = db.transaction(tx => {
           _ = record(edit tx, drill_id, report, account_id: 1)
           database_time(edit tx)
@@ -83,7 +85,9 @@ test "after each change, the tree that's loaded is the one that was saved" (
           continue
         }
 
+        // No job runs here, so it's the report's own transaction that pauses those who are overdue.
         in_memory.apply(:report(report), now)
+        in_memory.apply(:time_out, now)
         expect db.snapshot(tx => load(edit tx, drill_id)) == in_memory
       }
 
@@ -98,5 +102,31 @@ test "after each change, the tree that's loaded is the one that was saved" (
 
     // Each drill has rows of its own.
     for drill_id, saved in ended { expect db.snapshot(tx => load(edit tx, drill_id)) == saved }
+  })
+}
+
+// The first write gives the overdue caller a call, and the second takes it away again.
+test "a report that hands a call to an overdue caller is saved along with their pause" {
+  test_db.connect(connection => with db.Pool = db.new_pool(), Db = connection {
+    db.transaction(tx => {
+      _ = register(edit tx, [1, 2, 2, 0].map(max_calls => {
+        Resident {
+          max_calls: Few(max_calls),
+          speaks: :ja,
+          lives_south: false,
+          needs_assistance: false,
+        }
+      }))
+
+      _ = tx.execute("insert into drill (name, call_seconds) values ('a', 5)")
+      start(edit tx, 1, Set.of([1]), account_id: 1)
+    })
+
+    _ = tasks.sleep(5s)
+    silence = Report { household_id: 2, outcome: :no_answer, caller_id: none }
+    _ = db.transaction(tx => record(edit tx, 1, silence, account_id: 1))
+    saved = db.snapshot(tx => load(edit tx, 1))
+    expect saved.entries[1].paused == :overdue and saved.due_at.is_empty()
+    expect saved.entries[4].status == :no_caller and saved.entries[4].former_callers == [2, 1]
   })
 }

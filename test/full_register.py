@@ -8,6 +8,7 @@ import subprocess
 import time
 from collections import Counter
 from concurrent.futures import ThreadPoolExecutor
+from contextlib import contextmanager
 
 HOUSEHOLDS = 5000
 BLOCKS = 100
@@ -15,10 +16,11 @@ LARGE_BLOCK = 600  # More than a page of any other list holds.
 REPORTS = int(os.environ.get("REPORTS", 300))
 CALLERS_AT_ONCE = 32
 TOKEN = "the admin's token for this script"
+PORT = int(os.environ["PORT"])
 
 
-def send(method, path, body=None, expect=(200, 201), token=TOKEN):
-    connection = http.client.HTTPConnection("127.0.0.1", int(os.environ["PORT"]), timeout=60)
+def send(method, path, body=None, expect=(200, 201), token=TOKEN, port=PORT):
+    connection = http.client.HTTPConnection("127.0.0.1", port, timeout=60)
     headers = {"authorization": f"Bearer {token}", "content-type": "application/json"}
     connection.request(method, path, None if body is None else json.dumps(body), headers)
     response = connection.getresponse()
@@ -35,10 +37,23 @@ def timed(label, work):
     return result
 
 
-def wait_for_server():
+@contextmanager
+def running_server(port):
+    with open(f"server-{port}.log", "w") as log:
+        env = {**os.environ, "ADMIN_TOKEN": TOKEN, "PORT": str(port)}
+        server = subprocess.Popen([os.environ["PROGRAM"]], env=env, stderr=log)
+    try:
+        wait_for_server(port)
+        yield
+    finally:
+        server.terminate()
+        server.wait()
+
+
+def wait_for_server(port):
     for _ in range(600):
         try:
-            return send("GET", "/me")
+            return send("GET", "/me", port=port)
         except ConnectionError:
             time.sleep(0.1)
     raise SystemExit("the server didn't start")
@@ -77,6 +92,7 @@ def check_rules(drill, register, said_safe):
     for id in assigned:
         caller = tree[id]["caller_id"]
         assert caller in assigned or caller in said_safe
+        assert "paused" not in tree[caller]
         assert set(register[id]["languages"]) & set(register[caller]["languages"])
 
     knocks = send("GET", f"{drill}/door-knocks")["items"]
@@ -127,8 +143,8 @@ def make_calls(drill, register, said_safe, rng):
     return made
 
 
-def run_drill():
-    rng = random.Random(1)
+def fill_register(rng):
+    """Returns the households as they were sent and as they were added, and each block's leader."""
     blocks = [send("POST", "/blocks", {"name": f"Block {n}"})["id"] for n in range(BLOCKS)]
     homes = [made_up_household(rng, blocks) for _ in range(HOUSEHOLDS)]
     homes[0].update(languages=["ja"], max_calls=10)
@@ -136,6 +152,12 @@ def run_drill():
         home["block_id"] = blocks[-1]
     leaders = {block: add_leader(block) for block in blocks}
     added = timed("register", lambda: [send("POST", "/households", home) for home in homes])
+    return homes, added, leaders
+
+
+def run_drill():
+    rng = random.Random(1)
+    homes, added, leaders = fill_register(rng)
     register = {home["id"]: home for home in added}
     assert send("POST", "/households", homes[0], expect=[409])["code"] == "register_full"
 
@@ -170,12 +192,15 @@ def run_drill():
     timed("former caller", lambda: send("POST", f"{drill}/callers/{planned[id]['caller_id']}/calls", request))
     assert send("GET", f"{drill}/door-knocks")["items"][0]["household_id"] == id
 
+    # The largest pause is the top's.
+    send("POST", f"{drill}/end")
+    drill = "/drills/%d" % send("POST", "/drills", new_drill)["id"]
+    for action, waiting in [("pause", 0), ("resume", 10)]:
+        timed(action, lambda: send("POST", f"{drill}/callers/{top}/{action}"))
+        tree = check_rules(drill, register, {top})
+        assert sum(item["status"] == "assigned" for item in tree.values()) == waiting
 
-with open("server.log", "w") as log:
-    server = subprocess.Popen([os.environ["PROGRAM"]], env={**os.environ, "ADMIN_TOKEN": TOKEN}, stderr=log)
-try:
-    wait_for_server()
-    run_drill()
-finally:
-    server.terminate()
-    server.wait()
+
+if __name__ == "__main__":
+    with running_server(PORT):
+        run_drill()

@@ -1,0 +1,77 @@
+#!/usr/bin/env python3
+"""Checks that the largest time-outs come within 5 seconds, with two copies of the server running.
+
+That's real time, so it needs the machine to itself. After `stet build`, run this in an empty folder:
+
+    PROGRAM=$PROJECT/tmp/main PORT=8090 sh $PROJECT/kit/bin/with-database $PROJECT/slow/time_outs.py
+"""
+import random
+import sys
+import time
+from concurrent.futures import ThreadPoolExecutor
+from datetime import datetime
+from pathlib import Path
+
+sys.dont_write_bytecode = True
+sys.path.append(str(Path(__file__).resolve().parent.parent / "test"))
+from full_register import (
+    CALLERS_AT_ONCE, PORT, check_rules, fill_register, read_tree, running_server, send, timed,
+)
+
+
+def due_time(drill, caller):
+    return datetime.fromisoformat(send("GET", f"{drill}/callers/{caller}/calls")["due_at"]).timestamp()
+
+
+def wait_for_pause(label, drill, caller, due):
+    while "paused" not in send("GET", f"{drill}/callers/{caller}/calls"):
+        assert time.time() < due + 5, label
+        time.sleep(0.05)
+    late = time.time() - due
+    print(f"{label}: paused {late:.2f} s after they were due", flush=True)
+    assert late >= 0
+
+
+def idle_top(register, top):
+    """The top is idle while both copies are kept busy with knocks."""
+    new_drill = {"name": "April", "confirmed_safe": [top], "call_seconds": 3}
+    drill = "/drills/%d" % send("POST", "/drills", new_drill)["id"]
+    due = due_time(drill, top)
+    doors = [id for id in register if register[id]["max_calls"] == 0]
+    is_done = False
+
+    def keep_knocking(at):
+        while not is_done:
+            knock = {"household_id": doors.pop(), "outcome": "no_answer"}
+            send("POST", f"{drill}/door-knocks", knock, port=PORT + at % 2)
+
+    with ThreadPoolExecutor(CALLERS_AT_ONCE) as pool:
+        knocking = [pool.submit(keep_knocking, at) for at in range(CALLERS_AT_ONCE)]
+        try:
+            wait_for_pause("top, under load", drill, top, due)
+        finally:
+            is_done = True
+    for task in knocking:
+        task.result()
+    assert all(item["status"] != "assigned" for item in check_rules(drill, register, {top}).values())
+    send("POST", f"{drill}/end")
+
+
+def idle_volunteers(register):
+    """Every volunteer is reached, so all who have calls fall due together."""
+    volunteers = {id for id in register if register[id]["max_calls"] > 0}
+    new_drill = {"name": "May", "confirmed_safe": list(volunteers)}
+    drill = "/drills/%d" % send("POST", "/drills", new_drill)["id"]
+    busy = {id for id, item in read_tree(drill).items() if item["calls"] > 0}
+    timed("set a deadline", lambda: send("PATCH", drill, {"call_seconds": 4}))
+    wait_for_pause(f"{len(busy)} callers", drill, min(busy), due_time(drill, min(busy)))
+    timed("remove it", lambda: send("PATCH", drill, {"call_seconds": None}))
+    tree = check_rules(drill, register, volunteers)
+    assert {id for id, item in tree.items() if item.get("paused") == "overdue"} == busy
+
+
+with running_server(PORT), running_server(PORT + 1):
+    _, added, _ = fill_register(random.Random(1))
+    register = {home["id"]: home for home in added}
+    idle_top(register, added[0]["id"])
+    idle_volunteers(register)
