@@ -53,12 +53,16 @@ fn report_call(
 }
 
 fn pause(member: Member, edit tx: Tx, drill_id: Int, caller_id: Int) -> Caller {
+  claim never uses access.reports_for_tree
+
   access.check_may_pause(member, edit tx, caller_id)
   drills.check_open(edit tx, drill_id)
   tree_store.set_paused(edit tx, drill_id, caller_id, is_paused: true)
 }
 
 fn resume(member: Member, edit tx: Tx, drill_id: Int, caller_id: Int) -> Caller {
+  claim never uses access.reports_for_tree
+
   access.check_may_pause(member, edit tx, caller_id)
   drills.check_open(edit tx, drill_id)
   tree_store.set_paused(edit tx, drill_id, caller_id, is_paused: false)

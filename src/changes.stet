@@ -19,6 +19,16 @@ pub fn Change.corrected(self) -> Int? {
 
 // ## The rules
 
+spec fn may_change(tree: Tree, change: Change) -> Bool {
+  match change {
+    :start(_, _) => tree.entries.is_empty()
+    :report(report) => may_report(tree, report)
+    :correct(id) => may_correct(tree, id)
+    :pause(id) | :resume(id) => tree.entries.has(id)
+    :follow_register | :set_deadline(_) | :time_out | :end => true
+  }
+}
+
 // What each kind of change does, if it's made at `now`.
 pub spec fn is_result_of(change: Change, before: Tree, after: Tree, now: Moment) -> Bool {
   match change {
@@ -108,21 +118,39 @@ spec fn may_ask_for_help(tree: Tree, household_id: Int, caller_id: Int) -> Bool 
 pub fn Tree.apply(edit self, change: Change, now: Moment) {
   proved require is_sound_except(self, change.corrected())
   claim if succeeds { is_sound(self) } else { identical(self, old self) }
-  claim succeeds == match change {
-    :start(_, _) => (old @entries).is_empty()
-    :report(report) => may_report(old self, report)
-    :correct(id) => may_correct(old self, id)
-    :pause(id) | :resume(id) => (old @entries).has(id)
-    :follow_register | :set_deadline(_) | :time_out | :end => true
-  }
-
+  claim succeeds == may_change(old self, change)
   claim if succeeds { is_result_of(change, old self, self, now) }
   claim if succeeds { does_no_harm(change, old self, self) }
+  claim if succeeds { pauses_stand(change, old self, self, now) }
   claim if succeeds { keeps_time(change, old self, self, now) }
+  claim if succeeds and change is :pause(_) | :resume(_) | :set_deadline(_) | :time_out {
+    leaves_reports_alone(old self, self)
+  }
+
   claim terminates
   claim never panics
 
   making_call = @caller_making_call(change)
+  @change_entries(change, now)
+  spec changed = self
+  if change is :set_deadline(call_seconds) { @set_deadline(call_seconds) }
+  @set_clocks(making_call, now)
+  proof clocks_change_no_result(change, old self, changed, self, now)
+}
+
+fn Tree.change_entries(edit self, change: Change, now: Moment) {
+  proved require is_sound_except(self, change.corrected())
+  claim if succeeds { is_sound(self) } else { identical(self, old self) }
+  claim succeeds == may_change(old self, change)
+  claim if succeeds { is_result_of(change, old self, self, now) }
+  claim if succeeds { does_no_harm(change, old self, self) }
+  claim if succeeds { pauses_stand(change, old self, self, now) }
+  claim if succeeds and change is :pause(_) | :resume(_) | :set_deadline(_) | :time_out {
+    leaves_reports_alone(old self, self)
+  }
+
+  claim identical(self, Tree { ..old self, entries: @entries })
+
   match change {
     :start(register, confirmed_safe) => {
       if not @entries.is_empty() { fail Refusal.already_started }
@@ -133,11 +161,21 @@ pub fn Tree.apply(edit self, change: Change, now: Moment) {
     :correct(id) => @correct(id)
     :pause(id) => @set_paused(id, :asked)
     :resume(id) => @set_paused(id, none)
-    :set_deadline(call_seconds) => @set_deadline(call_seconds)
+    :set_deadline(_) => {}
     :time_out => @time_out(now)
     :end => @stop_calling()
   }
+}
 
-  if making_call is some(caller_id) { _ = @due_at.swap_remove(caller_id) }
-  @set_clocks(now)
+// ## For the proofs
+
+proof fn clocks_change_no_result(
+  change: Change,
+  before: Tree,
+  changed: Tree,
+  after: Tree,
+  now: Moment,
+) {
+  require identical(after.entries, changed.entries) and is_result_of(change, before, changed, now)
+  claim is_result_of(change, before, after, now)
 }

@@ -104,6 +104,7 @@ fn Tree.take_away_calls(edit self, id: Int) {
   @shed_calls(id)
   prove only_released(old self, self)
   proof still_fits(old self, talking, self, id)
+  proof shed_only_what_did_not_fit(old self, talking, self, id)
 }
 
 fn Tree.release_without_language(edit self) {
@@ -231,6 +232,17 @@ proof fn still_fits(first: Tree, talking: Tree, after: Tree, corrected: Int) {
   claim fits_register(after, none)
 }
 
+proof fn shed_only_what_did_not_fit(first: Tree, talking: Tree, after: Tree, corrected: Int) {
+  require only_released(first, talking) and only_lightened(first, talking)
+  require every id, was in first.entries {
+    (talking.entries.get(id)?.status != was.status) == lacks_language(was, first)
+  }
+
+  require only_shed(talking, after, corrected)
+  require only_released(first, after) and is_consistent(after)
+  claim took_just_enough(first, after, corrected)
+}
+
 proof fn last_is_crowded_out(first: Tree, now: Tree, caller_id: Int, ids: [Int], at: Int) {
   require 0 <= at < ids.size and first.entries.has(ids[at])
   require is_in_order_of_need(first, ids) and only_released(first, now)
@@ -269,7 +281,7 @@ proof fn heads_went_first(first: Tree, taken: Tree, offered: Tree, after: Tree, 
   require moved_fairly(offered, after, none) and branches_went_first(offered, after)
   require frees_no_call(offered, after)
   claim moved_fairly(taken, after, none) and broken_for_good(taken, after)
-  claim has_same_households(first, after) and branches_went_first(first, after)
+  claim has_same_volunteers(first, after) and branches_went_first(first, after)
 
   callers_are_volunteers(taken)
   prove branches_went_first(first, after)

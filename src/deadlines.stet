@@ -52,6 +52,32 @@ spec fn is_timed_out(before: Tree, after: Tree, now: Moment) -> Bool {
   }
 }
 
+// ## Nobody waits for ever
+// While anyone is assigned, a clock is running. A time-out at or after its time pauses that caller,
+// and only resuming lifts a pause. So if requests stop, the callers run out, and nobody is
+// assigned.
+
+pub proof fn a_clock_is_running(change: Change, before: Tree, tree: Tree, now: Moment, id: Int) {
+  require is_sound(tree) and keeps_time(change, before, tree, now) and tree.call_seconds is not none
+  require tree.entries.get(id)?.status == :assigned
+  claim any caller_id, _ in tree.due_at { is_on_the_clock(tree, caller_id) }
+  decreases tree.entries[id].tier
+
+  if tree.entries[id].caller_id is some(caller_id) {
+    if tree.entries[caller_id].status == :assigned {
+      a_clock_is_running(change, before, tree, now, caller_id)
+    } else {
+      prove is_on_the_clock(tree, caller_id) and tree.due_at.has(caller_id)
+    }
+  }
+}
+
+pub proof fn an_overdue_caller_is_paused(before: Tree, after: Tree, now: Moment, id: Int) {
+  require is_sound(before) and is_overdue(before, id, now)
+  require is_result_of(:time_out, before, after, now)
+  claim before.entries[id].paused is none and after.entries.get(id)?.paused == :overdue
+}
+
 // ## Keeping time
 
 // Returns the caller who makes a call by this change, unless they had made it before.
@@ -72,6 +98,13 @@ fn Tree.callers_on_the_clock(self) -> Set<Int> {
 
   var callers = Set<Int>()
   for _, callee in @entries {
+    invariant every id in callers { is_on_the_clock(self, id) }
+    invariant every other, done in @entries {
+      if not _rest.has(other) and done.status == :assigned and done.caller_id is some(id) {
+        callers.has(id) or @entries.get(id)?.status != :reached
+      }
+    }
+
     if callee.status == :assigned
         and callee.caller_id is some(caller_id)
         and @entries.get(caller_id)?.status == :reached {
@@ -85,6 +118,8 @@ fn Tree.callers_on_the_clock(self) -> Set<Int> {
 fn Tree.time_out(edit self, now: Moment) {
   proved require is_sound(self)
   claim is_sound(self) and is_timed_out(old self, self, now)
+  claim harms_no_call(old self, self)
+  claim pauses_stand(:time_out, old self, self, now)
   claim terminates
   claim never panics
 
@@ -109,10 +144,21 @@ fn Tree.set_deadline(edit self, call_seconds: Int?) {
   @call_seconds = call_seconds
 }
 
-// Starts the clocks that should be running and aren't, and stops the others that are.
-fn Tree.set_clocks(edit self, now: Moment) {
+// Leaves just the clocks that should be running. Each runs on if it was, but for `restarted`'s.
+fn Tree.set_clocks(edit self, restarted: Int?, now: Moment) {
+  claim every id: Int {
+    @due_at.get(id) == match @call_seconds {
+      some(seconds) if is_on_the_clock(old self, id) => match (old @due_at).get(id) {
+        some(due) if id != restarted => due
+        else => now + Duration.from_seconds(seconds)
+      }
+      else => none
+    }
+  }
+
   seconds = @call_seconds else return @due_at.clear()
+  afresh = now + Duration.from_seconds(seconds)
   @due_at = Map.of(@callers_on_the_clock().keys(), id => {
-    (id, @due_at.get(id) else (now + Duration.from_seconds(seconds)))
+    (id, if id == restarted { afresh } else { @due_at.get(id) else afresh })
   })
 }

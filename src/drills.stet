@@ -84,6 +84,8 @@ fn edit_drill(_: Organizer, edit tx: Tx, drill_id: Int, changes: DrillChanges) -
 }
 
 fn time_out(_owner: Text, edit tx: Tx, drill_id: Str) {
+  claim never uses access.reports_for_tree
+
   tree_store.time_out(edit tx, drill_id.to_int() else panic("a drill's id is a number"))
 }
 

@@ -133,7 +133,7 @@ fn Tree.hand_over_branches(edit self) {
   loop {
     invariant is_consistent(self) and moved_fairly(old self, self, none)
     invariant branches_went_first(old self, self) and frees_no_call(old self, self)
-    decreases calls_of_unreached(self)
+    decreases calls_of_inactive(self)
 
     spec at_start = self
     stranded = @in_order_of_need(entry => @has_lost_caller(entry))
@@ -145,7 +145,7 @@ fn Tree.hand_over_branches(edit self) {
       invariant if at == 0 {
         identical(self, at_start)
       } else {
-        calls_of_unreached(self) < calls_of_unreached(at_start)
+        calls_of_inactive(self) < calls_of_inactive(at_start)
       }
 
       // Going by way of the first tree keeps this proof short.
@@ -169,6 +169,7 @@ fn Tree.offer_uncalled(edit self) {
   proved require is_consistent(self)
   claim is_consistent(self) and none_overlooked(self, [:reached])
   claim only_uncalled_moved(old self, self)
+  claim if none_stranded(old self) { none_stranded(self) }
   claim none_passed_over(old self, self)
   claim only_used_free_calls(old self, self)
 
@@ -202,7 +203,7 @@ fn Tree.offer(edit self, id: Int) {
   proved require is_consistent(self) and @entries.get(id)?.status == :no_caller
   claim is_consistent(self) and found_caller_or_none(old self, self, id)
   claim not is_overlooked(self, @entries[id], [:reached])
-  claim calls_of_unreached(self) == calls_of_unreached(old self)
+  claim calls_of_inactive(self) == calls_of_inactive(old self)
   claim only_used_free_calls(old self, self)
 
   if @best_caller(@entries[id], [:reached]) is some(caller_id) { @assign(id, caller_id) }
@@ -248,7 +249,7 @@ fn Tree.release(edit self, id: Int) {
   }
 
   claim if is_stranded((old @entries)[id], old self) {
-    calls_of_unreached(self) == calls_of_unreached(old self) - 1
+    calls_of_inactive(self) == calls_of_inactive(old self) - 1
   }
 
   caller_id = @entries[id].caller_id else panic("an assigned household has a caller")
@@ -261,8 +262,16 @@ fn Tree.release(edit self, id: Int) {
 // ## For the proofs
 
 // Each branch that's handed over takes one of these away, so handing over comes to an end.
-spec fn calls_of_unreached(tree: Tree) -> Int {
-  tree.entries.values().sum(entry => if entry.status == :reached { 0 } else { entry.calls })
+spec fn calls_of_inactive(tree: Tree) -> Int {
+  tree.entries.values().sum(entry => if can_take_over(entry) { 0 } else { entry.calls })
+}
+
+spec fn can_take_over(entry: Entry) -> Bool { entry.status == :reached and entry.paused is none }
+
+spec fn has_same_volunteers(before: Tree, after: Tree) -> Bool {
+  (every id, _ in after.entries { before.entries.has(id) }) and every id, was in before.entries {
+    after.entries.get(id) is some(now) and is_same_volunteer(was, now)
+  }
 }
 
 // No branch is halfway through being broken up.
@@ -294,21 +303,21 @@ spec fn branches_went_first(before: Tree, after: Tree) -> Bool {
   }
 }
 
-// Nobody can take the head of a branch that has been broken up.
+// Nobody can take the head of a branch that has been broken up, unless it was by their own pause.
 spec fn broken_for_good(before: Tree, after: Tree) -> Bool {
   every _, was in before.entries {
     if was.status == :assigned
         and was.caller_id is some(caller_id)
         and after.entries.get(caller_id) is some(caller) {
-      not is_overlooked(after, caller, [:reached])
+      caller.paused is not none or not is_overlooked(after, caller, [:reached])
     }
   }
 }
 
-// No reached household has more room than it had.
+// No household that could take over a call has more room than it had.
 spec fn frees_no_call(before: Tree, after: Tree) -> Bool {
   every id, was in before.entries {
-    after.entries.get(id) is some(now) and (was.status != :reached or now.calls >= was.calls)
+    after.entries.get(id) is some(now) and (not can_take_over(was) or now.calls >= was.calls)
   }
 }
 
@@ -358,7 +367,7 @@ spec fn found_caller_or_none(before: Tree, after: Tree, id: Int) -> Bool {
           now.status == was.status
             and now.former_callers == was.former_callers
             and now.caller_id == was.caller_id
-            and (was.status != :reached or now.calls >= was.calls)
+            and (not can_take_over(was) or now.calls >= was.calls)
         }
     }
 }
@@ -391,7 +400,7 @@ proof fn leftovers_stay_fair(first: Tree, before: Tree, after: Tree) {
 }
 
 proof fn leftovers_pass_nobody(first: Tree, before: Tree, after: Tree) {
-  require has_same_households(first, before) and branches_went_first(first, before)
+  require has_same_volunteers(first, before) and branches_went_first(first, before)
   require only_uncalled_moved(before, after) and only_used_free_calls(before, after)
   require callers_fit(before) and callers_fit(after)
   require none_passed_over(before, after)

@@ -29,6 +29,22 @@ spec fn only_marked(before: Tree, after: Tree, ids: [Int], paused: Pause?) -> Bo
   }
 }
 
+// Whatever the change, only resuming lifts a pause, and nobody is overdue before they're due.
+pub spec fn pauses_stand(change: Change, before: Tree, after: Tree, now: Moment) -> Bool {
+  every id, was in before.entries {
+    if after.entries.get(id) is some(entry) and entry.paused != was.paused {
+      match entry.paused {
+        none => change is :resume(resumed) and resumed == id
+        some(:asked) => was.paused is none and change is :pause(asked) and asked == id
+        some(:overdue) => was.paused is none
+          and change is :time_out
+          and before.due_at.get(id) is some(due)
+          and due <= now
+      }
+    }
+  }
+}
+
 // ## Pausing
 
 // Pauses a household, or with none resumes it.
@@ -37,6 +53,7 @@ fn Tree.set_paused(edit self, id: Int, paused: Pause?) {
   claim is_sound(self)
   claim succeeds == (old @entries).has(id)
   claim if succeeds { is_pause_set(old self, self, id, paused) } else { identical(self, old self) }
+  claim harms_no_call(old self, self)
   claim terminates
   claim never panics
 
@@ -48,7 +65,31 @@ fn Tree.set_paused(edit self, id: Int, paused: Pause?) {
 fn Tree.mark_then_settle(edit self, ids: [Int], paused: Pause?) {
   proved require is_sound(self) and every id in ids { @entries.has(id) }
   claim is_sound(self) and is_marked_then_settled(old self, self, ids, paused)
+  claim harms_no_call(old self, self)
+  claim every id, was in old @entries {
+    @entries.get(id) is some(now) and now.paused == if ids.has(id) { paused } else { was.paused }
+  }
 
-  for id in ids { @entries[id].paused = paused }
+  for at, id in ids {
+    invariant is_consistent(self) and only_marked(old self, self, ids[..at], paused)
+
+    @entries[id].paused = paused
+  }
+
+  spec marked = self
   @settle()
+  proof marking_does_no_harm(old self, marked, self, ids, paused)
+}
+
+// ## For the proofs
+
+// What `does_no_harm` asks of a change that isn't a report.
+spec fn harms_no_call(before: Tree, after: Tree) -> Bool {
+  does_no_harm(:follow_register, before, after) and leaves_reports_alone(before, after)
+}
+
+proof fn marking_does_no_harm(first: Tree, marked: Tree, after: Tree, ids: [Int], paused: Pause?) {
+  require only_marked(first, marked, ids, paused) and moved_fairly(marked, after, none)
+  require callers_fit(after)
+  claim harms_no_call(first, after)
 }

@@ -108,6 +108,7 @@ fn Tree.record(edit self, report: Report) {
   spec reported = self
   @settle()
   proof others_move_fairly(old self, reported, self, id)
+  proof others_pass_nobody(old self, reported, self, id)
 }
 
 fn Tree.refusal(self, report: Report) -> Refusal? {
@@ -153,4 +154,18 @@ proof fn others_move_fairly(first: Tree, reported: Tree, after: Tree, id: Int) {
 
   require moved_fairly(reported, after, none)
   claim moved_fairly(first, after, id)
+}
+
+proof fn others_pass_nobody(first: Tree, reported: Tree, after: Tree, id: Int) {
+  require every other, was in first.entries {
+    reported.entries.get(other) is some(now)
+      and (other == id or now == Entry { ..was, calls: now.calls })
+  }
+
+  require first.entries.get(id) is some(was)
+    and after.entries.get(id) is some(now)
+    and now.status != :no_caller
+    and (now.caller_id is none or now.caller_id == was.caller_id)
+  require none_passed_over(reported, after)
+  claim none_passed_over(first, after)
 }

@@ -171,6 +171,7 @@ fn save(edit tx: Tx, drill_id: Int, stored: Tree, changed: Tree, change: Change,
   proved require tree.is_sound(changed)
   proved require tree.is_result_of(change, stored, changed, now)
   proved require tree.does_no_harm(change, stored, changed)
+  proved require tree.pauses_stand(change, stored, changed, now)
   proved require tree.keeps_time(change, stored, changed, now)
 
   (call_seconds, next_due_at) = (changed.call_seconds, changed.next_due_at())
