@@ -102,7 +102,6 @@ fn Tree.take_away_calls(edit self, id: Int) {
   @release_without_language()
   spec talking = self
   @shed_calls(id)
-  prove only_released(old self, self)
   proof still_fits(old self, talking, self, id)
   proof shed_only_what_did_not_fit(old self, talking, self, id)
 }

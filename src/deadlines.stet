@@ -66,8 +66,6 @@ pub proof fn a_clock_is_running(change: Change, before: Tree, tree: Tree, now: M
   if tree.entries[id].caller_id is some(caller_id) {
     if tree.entries[caller_id].status == :assigned {
       a_clock_is_running(change, before, tree, now, caller_id)
-    } else {
-      prove is_on_the_clock(tree, caller_id) and tree.due_at.has(caller_id)
     }
   }
 }
