@@ -89,6 +89,8 @@ pub fn stop_calling(edit tx: Tx, drill_id: Int) { _ = update(edit tx, drill_id, 
 // Makes a change, and returns the tree that it led to. If anyone is then overdue, it pauses them
 // too, since on a busy service the job that does that can lose every conflict with requests.
 fn update(edit tx: Tx, drill_id: Int, change: Change) -> Tree {
+  claim if succeeds { apply(_, drill_id, change, _) returned _ }
+
   take_turn(edit tx, drill_id)
   now = database_time(edit tx)
   changed = apply(edit tx, drill_id, change, now)
