@@ -1491,7 +1491,13 @@ test "each route keeps blocks apart as drills start and end" {
   )
 }
 
+// Without an example of a deadline, the search spends most of its time looking for one.
+fn set_up_timed_block(name: Str) -> Customer {
+  for call_seconds in ["3600", "60"] { _ = set_deadline(admin(), call_seconds) }
+  set_up_block(name)
+}
+
 test "no sequence of requests breaks a rule or gets a 500" (seed: request_search.Seed) {
   set_time_limit(5m)
-  request_search.run(with_open_drill, seed, set_up_block)
+  request_search.run(with_open_drill, seed, set_up_timed_block)
 }
