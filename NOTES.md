@@ -1,7 +1,10 @@
 # Notes
 
 ## Open questions
-None.
+- May a leader see the name and phone of a caller who lives in another block? The ticket that added
+  `caller` asks for it wherever there's a caller, but rule 7 forbids that, and the ticket doesn't name
+  the rule. So it's left out there, and the leader has to ask an organizer for the number. If they
+  should see it, rule 7 needs that exception.
 
 ## Rules that must always hold
 1. Nobody is forgotten. In a drill, every household is reached, assigned to exactly one caller, or
@@ -23,6 +26,8 @@ None.
 11. A paused household never has a call to make, and nobody is paused as overdue before they're due.
 12. Pausing, resuming and the passing of time never add a report, change what was reported, or make
     anyone reached.
+13. A `caller` that's shown is always that household's own caller, as the register has it now. No
+    list loses, gains or reorders a household because of its `caller`.
 
 ## Other rules
 - Only one drill is open at a time, and the service is for one association.
@@ -80,6 +85,12 @@ None.
   assistance, then the rest. In each group, a silent household is before one with no caller.
 - A caller sees a household's name, phone, languages and status, and only while the drill is open.
   The calls still to be made are first, and then those who need assistance, so the order can show that.
+- A drill's households and its door-knock list show the caller that `caller_id` names, whether or
+  not the call has been made, and after the drill has ended. A former caller isn't shown, and nor is
+  one who has been removed from the register.
+- By rule 7, a leader is shown a `caller` only if that caller now lives in the leader's block, or is
+  on the leader's own list of calls in the open drill. Otherwise it's left out, as if they had been
+  removed.
 - A household that's registered during a drill joins it. A change to one counts at once.
 - A change of languages takes away each unmade call, to or from that household, that's left with no
   shared language. A call already made stays and counts, and its caller may still report again.
