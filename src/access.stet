@@ -205,16 +205,45 @@ pub fn overseen_entries(member: Member, drill_id: Int) -> sql.Rows<Entries> {
   }
 }
 
+// What a drill's lists show of a household's caller.
+pub data CallerDetails is Json, Row { name: Text, phone: Text }
+
+// `called_by` is this caller's own caller in the open drill.
+data CallerRow is Row { id: Int, block_id: Int, called_by: Int?, details: CallerDetails }
+
+// Returns the details of these callers by id, if they're still registered and this member may see
+// them. Calls cross blocks, so a leader who oversees a household may not oversee its caller.
+pub fn visible_callers(member: Member, edit tx: Tx, ids: [Int]) -> Map<Int, CallerDetails> {
+  visible = read_callers(edit tx, ids).filter(
+    row => member.may_see_block(row.block_id)
+      or row.called_by is some(id) and member.account.household_id == id
+  )
+  Map.of(visible, row => (row.id, row.details))
+}
+
+fn read_callers(edit tx: Tx, ids: [Int]) -> List<CallerRow> {
+  tx.all<CallerRow>("""
+    select household.id, block_id, caller_id as called_by, name, phone
+    from {Households.rows()}
+      left join {Entries.rows()} on entry.household_id = household.id
+        and entry.drill_id = (select drill.id from {drills()} where drill.ended_at is null)
+    where household.id = any({ids})
+    """)
+}
+
 // A household's place in the tree. It has no name once it has been removed from the register.
-pub data Place is Json, Row {
+pub data Place is Json {
   household_id: Int,
   name: Text?,
   status: Status,
   caller_id: Int?,
+  caller: CallerDetails? = none,  // It's filled in from `visible_callers`.
   calls: Int,
   paused: Pause?,
   due_at: Moment?,
 }
+
+pub Place is Row { skip caller }
 
 pub fn overseen_places(member: Member, drill_id: Int) -> sql.Rows<Place> {
   """

@@ -124,7 +124,13 @@ fn show_progress(member: Member, edit tx: Tx, drill_id: Int) -> Progress {
 fn list_households(member: Member, edit tx: Tx, drill_id: Int, paging: Paging) -> Page<Place> {
   places = access.overseen_places(member, drill_id)
   _ = find(edit tx, drill_id)
-  tx.page<Place>(places, "household_id", paging.page())
+  var page = tx.page<Place>(places, "household_id", paging.page())
+  callers = access.visible_callers(member, edit tx, page.items.filter_map(place => place.caller_id))
+  for edit place in page.items {
+    if place.caller_id is some(id) { place.caller = callers.get(id) }
+  }
+
+  page
 }
 
 data LoggedReport is Json, Row {

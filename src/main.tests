@@ -10,9 +10,9 @@ import server/scenarios { TestClient, anonymous, kill, set_peer, start, wait }
 import server/test_db
 import server/two_worlds
 import ./scene {
-  Home, add_block, add_household, add_leader, add_organizer, add_resident, admin, call, due_times,
-  knock, listed, loads, pause, resume, set_deadline, shown_pauses, shown_tree, start_sample_drill,
-  start_small_drill, wait_until, with_token,
+  Home, add_block, add_calling_leader, add_household, add_leader, add_organizer, add_resident,
+  admin, call, due_times, knock, listed, loads, pause, resume, set_deadline, shown_callers,
+  shown_pauses, shown_tree, start_sample_drill, start_small_drill, wait_until, with_token,
 }
 
 with scenarios
@@ -309,7 +309,7 @@ test "a former caller can only ask for help, and that outranks the new caller's 
     expect call(admin(), 1, 4, "safe").status() == 200
     expect call(admin(), 2, 4, "needs_help").status() == 200
     expect admin().get("/drills/1/households").json_at("items.3")
-      == `{"household_id":4,"name":"Doi","status":"needs_help","caller_id":1,"calls":0}`
+      == `{"household_id":4,"name":"Doi","status":"needs_help","caller_id":1,"caller":{"name":"Abe","phone":"03-0000-0001"},"calls":0}`
     expect loads() == [3, 0, 0, 0]
     expect call(admin(), 1, 4, "safe").text_at("code") == "needs_a_visit"
     expect call(admin(), 2, 4, "safe").text_at("code") == "not_your_call"
@@ -539,7 +539,7 @@ test "a call that has been made stays and counts, whatever the languages become"
     _ = call(admin(), 2, 4, "no_answer")
     correct(4, `{"languages":["pt"]}`)
     expect admin().get("/drills/1/households").json_at("items.3")
-      == `{"household_id":4,"name":"Doi","status":"no_answer","caller_id":2,"calls":0}`
+      == `{"household_id":4,"name":"Doi","status":"no_answer","caller_id":2,"caller":{"name":"Baba","phone":"03-0000-0002"},"calls":0}`
     expect admin().get("/drills/1/door-knocks").json_at("items.0.languages") == `["pt"]`
 
     refused = admin().patch("/households/2", `{"name":"Banba","max_calls":0}`)
@@ -860,6 +860,78 @@ test "nobody is paused once the drill has ended" {
     expect admin().post("/drills/1/end", "").status() == 200
     wait_until(8)
     expect shown_pauses() == "- - - -"
+  })
+}
+
+// ## A household's caller
+
+test "each row has its caller's name and phone, however the list is paged" {
+  with_server(() => {
+    start_small_drill()
+    rows = [
+      `{"household_id":1,"name":"Abe","status":"reached","calls":2}`,
+      `{"household_id":2,"name":"Baba","status":"assigned","caller_id":1,"caller":{"name":"Abe","phone":"03-0000-0001"},"calls":1}`,
+      `{"household_id":3,"name":"Chiba","status":"assigned","caller_id":1,"caller":{"name":"Abe","phone":"03-0000-0001"},"calls":0}`,
+      `{"household_id":4,"name":"Doi","status":"assigned","caller_id":2,"caller":{"name":"Baba","phone":"03-0000-0002"},"calls":0}`,
+    ]
+
+    for reader in [admin(), add_leader("north", 1)] {
+      expect reader.get("/drills/1/households").json_at("items") == "[{rows.join(",")}]"
+
+      var after = ""
+      for row in rows {
+        page = reader.get("/drills/1/households?limit=1&after={after}")
+        expect page.json_at("items") == "[{row}]"
+        after = json.parse(page.body).at("next").opt_text() else ""
+      }
+
+      expect after == ""
+    }
+  })
+}
+
+test "a correction to a caller shows at once, and a caller's own list has no new field" {
+  with_server(() => {
+    start_small_drill()
+    corrected = `{"name":"馬場 花子","phone":"090-0000-0002"}`
+    correct(2, corrected)
+    expect admin().get("/drills/1/households").json_at("items.3.caller") == corrected
+    expect add_resident("abe", 1).get("/drills/1/callers/1/calls").json_at("items.0")
+      == `{"household_id":2,"name":"馬場 花子","phone":"090-0000-0002","languages":["ja"],"status":"assigned"}`
+  })
+}
+
+test "a leader is shown a caller only while that caller lives in their block" {
+  with_server(() => {
+    start_sample_drill()
+    (north, south) = (add_leader("north", 1), add_leader("south", 2))
+    expect shown_callers(admin().get("/drills/1/households")) == "- Abe Abe Baba Chiba Doi Doi -"
+    expect shown_callers(north.get("/drills/1/households")) == "- Abe Baba Doi Doi"
+    expect shown_callers(south.get("/drills/1/households")) == "- Chiba -"
+
+    // Abe moves south.
+    correct(1, `{"block_id":2}`)
+    expect shown_callers(north.get("/drills/1/households")) == "- Baba Doi Doi"
+    expect shown_callers(south.get("/drills/1/households")) == "- Abe Chiba -"
+  })
+}
+
+test "a leader is shown a caller from another block while it's on their own list of calls" {
+  with_server(() => {
+    start_sample_drill()
+
+    // Abe leads the north, and calls Chiba in the south, who calls Endo in the north.
+    correct(5, `{"block_id":1}`)
+    (abe, baba) = (add_calling_leader("abe", 1, 1), add_calling_leader("baba", 1, 2))
+    expect call(admin(), 3, 5, "no_answer").status() == 200
+    expect shown_callers(abe.get("/drills/1/households")) == "- Abe Baba Chiba Doi Doi"
+    expect shown_callers(baba.get("/drills/1/households")) == "- Abe Baba - Doi Doi"
+
+    // Abe's list closes with the drill, though the call to Chiba stays on record.
+    expect call(abe, 1, 3, "safe").status() == 200
+    expect admin().post("/drills/1/end", "").status() == 200
+    expect shown_callers(admin().get("/drills/1/households")) == "- - Abe - Chiba - - -"
+    expect shown_callers(abe.get("/drills/1/households")) == "- - - - - -"
   })
 }
 

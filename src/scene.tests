@@ -52,6 +52,11 @@ pub fn add_leader(name: Str, block_id: Int) -> TestClient {
   add_account(name, json.object().put("role", "leader").put("block_id", block_id))
 }
 
+pub fn add_calling_leader(name: Str, block_id: Int, household_id: Int) -> TestClient {
+  fields = json.object().put("role", "leader").put("block_id", block_id)
+  add_account(name, fields.put("household_id", household_id))
+}
+
 // Registers this neighborhood, where those in [brackets] live in block 2, and starts drill 1.
 //
 //     1 Abe ─┬─ 2 Baba ─── 4 Doi ─┬─ 6 Fujii
@@ -83,10 +88,10 @@ data NewDrill is Json { name: Text, confirmed_safe: List<Int>, call_seconds: Int
 pub fn start_small_drill(call_seconds: Int? = none) {
   _ = add_block("North")
   homes = [
-    Home { name: "Abe", max_calls: 3 },
-    Home { name: "Baba", max_calls: 2 },
-    Home { name: "Chiba", max_calls: 2, languages: ["ja", "pt"] },
-    Home { name: "Doi" },
+    Home { name: "Abe", phone: "03-0000-0001", max_calls: 3 },
+    Home { name: "Baba", phone: "03-0000-0002", max_calls: 2 },
+    Home { name: "Chiba", phone: "03-0000-0003", max_calls: 2, languages: ["ja", "pt"] },
+    Home { name: "Doi", phone: "03-0000-0004" },
   ]
 
   for home in homes { _ = add_household(home) }
@@ -118,6 +123,12 @@ pub fn resume(client: TestClient, caller_id: Int) -> Reply {
 // Returns the `household_id` of each of a list's items.
 pub fn listed(reply: Reply) -> List<Int> {
   List.filled_by(reply.int_at("items.size"), at => reply.int_at("items.{at}.household_id"))
+}
+
+// Shows the name of the `caller` of each of a list's items, or "-" if it has none.
+pub fn shown_callers(reply: Reply) -> Text {
+  list = json.parse(reply.body)
+  list.at("items").items().map(item => item.at("caller").at("name").opt_text() else "-").join(" ")
 }
 
 // Returns how many calls each household has in drill 1, made or not.
