@@ -221,6 +221,10 @@ pub fn visible_callers(member: Member, edit tx: Tx, ids: [Int]) -> Map<Int, Call
   Map.of(visible, row => (row.id, row.details))
 }
 
+pub fn caller_among(callers: Map<Int, CallerDetails>, caller_id: Int?) -> CallerDetails? {
+  callers.get(try caller_id)
+}
+
 fn read_callers(edit tx: Tx, ids: [Int]) -> List<CallerRow> {
   tx.all<CallerRow>("""
     select household.id, block_id, caller_id as called_by, name, phone
@@ -296,7 +300,7 @@ fn registered_block(edit tx: Tx, household_id: Int) -> Int? {
 }
 
 // A household's details, with where it stands in a drill.
-pub data Contact is Json, Row {
+pub data Contact is Row {
   household_id: Int,
   name: Text,
   block_id: Int,
@@ -305,7 +309,10 @@ pub data Contact is Json, Row {
   languages: List<Text>,
   needs_assistance: Bool,
   status: Status,
+  caller_id: Int? = none,
 }
+
+pub Contact is Json { skip caller_id }
 
 // The households of a drill that this member oversees, in one block or in all. The statement picks
 // out the same ones, for speed, but a proof can't see what a statement does.
@@ -327,7 +334,8 @@ pub fn overseen_contacts(
 
 fn read_contacts(member: Member, edit tx: Tx, drill_id: Int, block_id: Int?) -> List<Contact> {
   var contacts: sql.Rows<Contact> = """
-    select household_id, name, block_id, address, phone, languages, needs_assistance, status
+    select household_id, name, block_id, address, phone, languages, needs_assistance, status,
+      caller_id
     from {overseen_entries(member, drill_id)}
       join {Households.rows()} on household.id = entry.household_id
     """

@@ -1,9 +1,10 @@
 // The door-knock list, and block leaders' reports from the door.
+import format { Flat }
 import json { Json }
 import server/db { Tx }
 import server/http
 import server/verbs { Verbs }
-import ./access { Bearer, Contact, Member }
+import ./access { Bearer, CallerDetails, Contact, Member }
 import ./drills
 import ./tree { Outcome, Report }
 import ./tree_store { Recorded }
@@ -57,13 +58,16 @@ fn knock_list(contacts: [Contact]) -> List<Contact> {
 }
 
 data Filter is http.Query { block_id: Int? = none }
-data Knocks is Json { items: List<Contact> }
+data Knock is Json { contact: Flat<Contact>, caller: CallerDetails? }
+data Knocks is Json { items: List<Knock> }
 
 // It isn't paged, since it's reordered as reports come in, and a later page could skip someone.
 fn list_knocks(member: Member, edit tx: Tx, drill_id: Int, filter: Filter) -> Knocks {
   // Nobody is shown a household in a block that they don't oversee.
   claim if succeeds {
-    every contact in result.items { access.oversees(member.account, contact.block_id) }
+    every knock in result.items {
+      access.oversees(member.account, knock.contact.value.block_id)
+    }
   }
 
   // The reply is the whole list, for the drill and the block that were asked about.
@@ -71,13 +75,20 @@ fn list_knocks(member: Member, edit tx: Tx, drill_id: Int, filter: Filter) -> Kn
     any access.overseen_contacts(_, _, asked_drill, asked_block) returned contacts {
       asked_drill == drill_id
         and asked_block == filter.block_id
-        and result.items == knock_list(contacts)
+        and result.items.map(knock => knock.contact.value) == knock_list(contacts)
     }
   }
 
   contacts = access.overseen_contacts(member, edit tx, drill_id, filter.block_id)
   _ = drills.find(edit tx, drill_id)
-  Knocks { items: knock_list(contacts) }
+  listed = knock_list(contacts)
+  callers = access.visible_callers(member, edit tx, listed.filter_map(contact => contact.caller_id))
+  items = listed.map(contact => Knock {
+    contact: Flat(contact),
+    caller: access.caller_among(callers, contact.caller_id),
+  })
+
+  Knocks { items }
 }
 
 data NewReport is Json { household_id: Int, outcome: Outcome }

@@ -126,10 +126,7 @@ fn list_households(member: Member, edit tx: Tx, drill_id: Int, paging: Paging) -
   _ = find(edit tx, drill_id)
   var page = tx.page<Place>(places, "household_id", paging.page())
   callers = access.visible_callers(member, edit tx, page.items.filter_map(place => place.caller_id))
-  for edit place in page.items {
-    if place.caller_id is some(id) { place.caller = callers.get(id) }
-  }
-
+  for edit place in page.items { place.caller = access.caller_among(callers, place.caller_id) }
   page
 }
 

@@ -890,6 +890,67 @@ test "each row has its caller's name and phone, however the list is paged" {
   })
 }
 
+test "a caller is shown once the call is made, and a hand-over shows at once" {
+  with_server(() => {
+    start_small_drill()
+    expect call(admin(), 1, 2, "no_answer").status() == 200
+    expect shown_callers(admin().get("/drills/1/households")) == "- Abe Abe Abe"
+    expect admin().get("/drills/1/door-knocks").json_at("items")
+      == `[{"household_id":2,"name":"Baba","block_id":1,"address":"1-2-3","phone":"03-0000-0002","languages":["ja"],"needs_assistance":false,"status":"no_answer","caller":{"name":"Abe","phone":"03-0000-0001"}}]`
+
+    expect knock(add_leader("north", 1), 2, "safe").status() == 200
+    expect shown_callers(admin().get("/drills/1/households")) == "- Abe Abe Abe"
+  })
+}
+
+test "a caller who has paused isn't shown until they get a call back" {
+  with_server(() => {
+    start_small_drill()
+    expect pause(admin(), 1).status() == 200
+    expect listed(admin().get("/drills/1/door-knocks")) == [2, 3, 4]
+    for list in ["households", "door-knocks"] {
+      expect not admin().get("/drills/1/{list}").body.contains(`"caller"`)
+    }
+
+    expect resume(admin(), 1).status() == 200
+    expect shown_callers(admin().get("/drills/1/households")) == "- Abe Abe Abe"
+  })
+}
+
+test "a door knock has the caller who heard the request for help, and no former caller" {
+  with_server(() => {
+    start_small_drill()
+    leader = add_leader("north", 1)
+    expect knock(leader, 3, "no_answer").status() == 200
+    expect call(admin(), 1, 2, "safe").status() == 200
+    expect call(admin(), 2, 4, "needs_help").status() == 200
+
+    knocks = leader.get("/drills/1/door-knocks")
+    expect listed(knocks) == [4, 3] and shown_callers(knocks) == "Baba -"
+    expect knocks.json_at("items.0.caller") == `{"name":"Baba","phone":"03-0000-0002"}`
+  })
+}
+
+test "an ended drill shows a caller until they're removed from the register" {
+  with_server(() => {
+    start_small_drill()
+    expect call(admin(), 1, 2, "safe").status() == 200
+    expect call(admin(), 2, 4, "no_answer").status() == 200
+    expect admin().post("/drills/1/end", "").status() == 200
+    before = admin().get("/drills/1/door-knocks")
+    expect listed(before) == [4, 3] and shown_callers(before) == "Baba -"
+
+    expect admin().delete("/households/2").status() == 204
+    after = admin().get("/drills/1/door-knocks")
+    expect listed(after) == [4, 3] and not after.body.contains(`"caller"`)
+    rows = admin().get("/drills/1/households")
+    expect rows.json_at("items.3")
+      == `{"household_id":4,"name":"Doi","status":"no_answer","caller_id":2,"calls":0}`
+    expect rows.json_at("items.1")
+      == `{"household_id":2,"status":"reached","caller_id":1,"caller":{"name":"Abe","phone":"03-0000-0001"},"calls":1}`
+  })
+}
+
 test "a correction to a caller shows at once, and a caller's own list has no new field" {
   with_server(() => {
     start_small_drill()
@@ -913,6 +974,12 @@ test "a leader is shown a caller only while that caller lives in their block" {
     correct(1, `{"block_id":2}`)
     expect shown_callers(north.get("/drills/1/households")) == "- Baba Doi Doi"
     expect shown_callers(south.get("/drills/1/households")) == "- Abe Chiba -"
+
+    // Abe reports on one household in each block.
+    for id in [2, 3] { _ = call(admin(), 1, id, "needs_help") }
+    expect shown_callers(admin().get("/drills/1/door-knocks?block_id=1")) == "Abe - - -"
+    expect shown_callers(north.get("/drills/1/door-knocks")) == "- - - -"
+    expect shown_callers(south.get("/drills/1/door-knocks")) == "Abe -"
   })
 }
 
