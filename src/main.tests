@@ -1014,6 +1014,7 @@ type Action =
   | visit(pick: u8, said: Said)
   | move_block(pick: u8)
   | change_assistance(pick: u8)
+  | change_details(pick: u8)
   | register(Resident)
 
 type Actions = List<Action> where it.size <= 8
@@ -1027,7 +1028,8 @@ data Model {
 
 fn Model.register(edit self, resident: Resident) {
   home = Home {
-    name: "Sato",
+    name: "Sato {@homes.size + 1}",
+    phone: "03-{@homes.size + 1}",
     block_id: if resident.lives_south { 2 } else { 1 },
     languages: if resident.speaks_pt { ["pt"] } else { ["ja"] },
     max_calls: resident.max_calls,
@@ -1065,6 +1067,12 @@ fn Model.act(edit self, action: Action, leaders: [TestClient]) {
       @homes[id].needs_assistance = not @homes[id].needs_assistance
       expect admin().patch("/households/{id}", json.encode(@homes[id])).status() == 200
     }
+    :change_details(pick) => {
+      id = @picked(pick)
+      @homes[id].name += "'"
+      @homes[id].phone += "-0"
+      expect admin().patch("/households/{id}", json.encode(@homes[id])).status() == 200
+    }
     :register(resident) => @register(resident)
   }
 }
@@ -1095,9 +1103,34 @@ fn Model.knocks_in(self, block_id: Int) -> List<Int> {
     )
 }
 
+// Each of the reader's two lists shows the caller that `caller_id` names, if they may see it.
+fn Model.check_callers(self, reader: TestClient, may_see: fn(Int) -> Bool) {
+  var caller_ids = Map<Int, Int?>()
+  for list in ["households", "door-knocks"] {
+    reply = json.parse(reader.get("/drills/1/{list}").body)
+    for item in reply.at("items").items() {
+      id = item.at("household_id").int()
+      if list == "households" { caller_ids[id] = item.at("caller_id").opt_int() }
+
+      shown = (item.at("caller").at("name").opt_text(), item.at("caller").at("phone").opt_text())
+      if caller_ids[id] is some(caller_id) and may_see(caller_id) {
+        expect shown.0 == @homes[caller_id].name and shown.1 == @homes[caller_id].phone
+      } else {
+        expect shown.0 is none and shown.1 is none
+      }
+    }
+  }
+}
+
+// The leader of block n also makes the calls of household n, wherever that lives.
 fn Model.check_lists(self, leaders: [TestClient]) {
+  @check_callers(admin(), _ => true)
   for at, leader in leaders {
     expect listed(leader.get("/drills/1/door-knocks")) == @knocks_in(at + 1)
+
+    calls = leader.get("/drills/1/callers/{at + 1}/calls")
+    own_calls: List<Int> = if calls.contains("drill_ended") { [] } else { listed(calls) }
+    @check_callers(leader, id => @homes[id].block_id == at + 1 or own_calls.has(id))
   }
 }
 
@@ -1107,7 +1140,7 @@ test "a leader's list has all of their block who are neither safe nor waiting fo
 ) {
   set_time_limit(120s)
   with_server(() => {
-    leaders = ["north", "south"].map(name => add_leader(name, add_block(name)))
+    blocks = ["north", "south"].map(name => add_block(name))
     var model = Model {}
     model.register(Resident {
       max_calls: 3,
@@ -1117,6 +1150,7 @@ test "a leader's list has all of their block who are neither safe nor waiting fo
     })
 
     for resident in residents { model.register(resident) }
+    leaders = blocks.map(id => add_calling_leader("leader {id}", id, id))
     expect admin().post("/drills", `{"name":"a","confirmed_safe":[1]}`).status() == 201
     model.said[1] = :safe
     model.callers = model.read_callers()
@@ -1452,6 +1486,8 @@ test "a caller can't tell anything of the neighbors that they don't call" {
     start_sample_drill()
     (north, abe) = (add_leader("north", 1), add_resident("abe", 1))
     _ = worlds.secretly(owner: north, outsiders: [abe, add_leader("south", 2)], () => {
+      // Abe's own details are hidden too, from the leader of Chiba, whom Abe calls.
+      expect admin().patch("/households/1", new_details).status() == 200
       expect admin().patch("/households/6", new_details).status() == 200
       expect knock(north, 7, "needs_help").status() == 200
       expect call(admin(), 2, 4, "no_answer").status() == 200

@@ -59,12 +59,12 @@ def wait_for_server(port):
     raise SystemExit("the server didn't start")
 
 
-def made_up_household(rng, blocks):
+def made_up_household(rng, blocks, number):
     return {
-        "name": "佐藤",
+        "name": f"佐藤 {number}",
         "block_id": rng.choice(blocks),
         "address": "一丁目2-3",
-        "phone": "03-0000-0000",
+        "phone": f"03-0000-{number:04}",
         "languages": rng.choices([["ja"], ["ja", "pt"], ["pt"], ["vi"]], [90, 4, 5, 1])[0],
         "max_calls": rng.choice([0, 0, 0, 0, 3, 5]),
         "needs_assistance": rng.random() < 0.1,
@@ -78,6 +78,16 @@ def read_tree(drill):
         tree.update((item["household_id"], item) for item in page["items"])
         after = page.get("next")
     return tree
+
+
+def check_callers(items, register, tree, block=None):
+    """Each item has its own caller's details, unless it's read by the leader of another block."""
+    for item in items:
+        caller = register.get(tree[item["household_id"]].get("caller_id"))
+        if caller and block in (None, caller["block_id"]):
+            assert item["caller"] == {"name": caller["name"], "phone": caller["phone"]}
+        else:
+            assert "caller" not in item
 
 
 def check_rules(drill, register, said_safe):
@@ -99,6 +109,7 @@ def check_rules(drill, register, said_safe):
     assert {item["household_id"] for item in knocks} == tree.keys() - assigned - said_safe
     needs = [item["needs_assistance"] for item in knocks]
     assert needs == sorted(needs, reverse=True)
+    check_callers([*tree.values(), *knocks], register, tree)
     return tree
 
 
@@ -118,6 +129,8 @@ def check_leaders(drill, register, tree, leaders):
         ]
         needs = [register[item["household_id"]]["needs_assistance"] for item in knocks]
         assert needs == sorted(needs, reverse=True)
+        rows = send("GET", f"{drill}/households", token=token)["items"]
+        check_callers(rows + knocks, register, tree, block)
 
 
 def make_calls(drill, register, said_safe, rng):
@@ -146,7 +159,7 @@ def make_calls(drill, register, said_safe, rng):
 def fill_register(rng):
     """Returns the households as they were sent and as they were added, and each block's leader."""
     blocks = [send("POST", "/blocks", {"name": f"Block {n}"})["id"] for n in range(BLOCKS)]
-    homes = [made_up_household(rng, blocks) for _ in range(HOUSEHOLDS)]
+    homes = [made_up_household(rng, blocks, number) for number in range(HOUSEHOLDS)]
     homes[0].update(languages=["ja"], max_calls=10)
     for home in homes[-LARGE_BLOCK:]:
         home["block_id"] = blocks[-1]
