@@ -211,9 +211,36 @@ pub data CallerDetails is Json, Row { name: Text, phone: Text }
 // `called_by` is this caller's own caller in the open drill.
 data CallerRow is Row { id: Int, block_id: Int, called_by: Int?, details: CallerDetails }
 
+spec fn may_see_caller(account: Account, row: CallerRow) -> Bool {
+  oversees(account, row.block_id) or row.called_by is some(id) and speaks_for(account, id)
+}
+
 // Returns the details of these callers by id, if they're still registered and this member may see
 // them. Calls cross blocks, so a leader who oversees a household may not oversee its caller.
 pub fn visible_callers(member: Member, edit tx: Tx, ids: [Int]) -> Map<Int, CallerDetails> {
+  claim if succeeds {
+    any read_callers(_, asked) returned rows {
+      asked == ids
+        and (every row in rows {
+          result.has(row.id) or not may_see_caller(member.account, row)
+        })
+        and every id, details in result {
+          any row in rows {
+            row.id == id and row.details == details and may_see_caller(member.account, row)
+          }
+        }
+    }
+  }
+
+  // A leader who makes no calls never gets a name or a phone from another block.
+  claim if succeeds and member.account.role == :leader and member.account.household_id is none {
+    any read_callers(_, _) returned rows {
+      every id, _ in result {
+        any row in rows { row.id == id and member.account.block_id == row.block_id }
+      }
+    }
+  }
+
   visible = read_callers(edit tx, ids).filter(
     row => member.may_see_block(row.block_id)
       or row.called_by is some(id) and member.account.household_id == id

@@ -79,6 +79,18 @@ fn list_knocks(member: Member, edit tx: Tx, drill_id: Int, filter: Filter) -> Kn
     }
   }
 
+  // Each household has its own caller, of those that this member may see.
+  claim if succeeds {
+    any access.visible_callers(asker, _, asked) returned callers {
+      asker.account == member.account and every knock in result.items {
+        match knock.contact.value.caller_id {
+          some(id) => asked.has(id) and knock.caller == callers.get(id)
+          none => knock.caller is none
+        }
+      }
+    }
+  }
+
   contacts = access.overseen_contacts(member, edit tx, drill_id, filter.block_id)
   _ = drills.find(edit tx, drill_id)
   listed = knock_list(contacts)

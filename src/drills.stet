@@ -122,12 +122,43 @@ fn show_progress(member: Member, edit tx: Tx, drill_id: Int) -> Progress {
 }
 
 fn list_households(member: Member, edit tx: Tx, drill_id: Int, paging: Paging) -> Page<Place> {
+  // The reply is the page that was read, with nothing changed but its callers.
+  claim if succeeds {
+    any read_places(_, _, _, _) returned page {
+      result.next == page.next
+        and result.items.size == page.items.size
+        and every at, place in page.items {
+          result.items[at] == Place { ..place, caller: result.items[at].caller }
+        }
+    }
+  }
+
+  // Each household has its own caller, of those that this member may see.
+  claim if succeeds {
+    any access.visible_callers(asker, _, asked) returned callers {
+      asker.account == member.account and every place in result.items {
+        match place.caller_id {
+          some(id) => asked.has(id) and place.caller == callers.get(id)
+          none => place.caller is none
+        }
+      }
+    }
+  }
+
+  page = read_places(member, edit tx, drill_id, paging)
+  callers = access.visible_callers(member, edit tx, page.items.filter_map(place => place.caller_id))
+  items = page.items.map(place => Place {
+    ..place,
+    caller: access.caller_among(callers, place.caller_id),
+  })
+
+  Page { items, next: page.next }
+}
+
+fn read_places(member: Member, edit tx: Tx, drill_id: Int, paging: Paging) -> Page<Place> {
   places = access.overseen_places(member, drill_id)
   _ = find(edit tx, drill_id)
-  var page = tx.page<Place>(places, "household_id", paging.page())
-  callers = access.visible_callers(member, edit tx, page.items.filter_map(place => place.caller_id))
-  for edit place in page.items { place.caller = access.caller_among(callers, place.caller_id) }
-  page
+  tx.page<Place>(places, "household_id", paging.page())
 }
 
 data LoggedReport is Json, Row {
