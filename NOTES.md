@@ -4,7 +4,8 @@
 - May a leader see the name and phone of a caller who lives in another block? The ticket that added
   `caller` asks for it wherever there's a caller, but rule 7 forbids that, and the ticket doesn't name
   the rule. So it's left out there, and the leader has to ask an organizer for the number. If they
-  should see it, rule 7 needs that exception.
+  should see it, rule 7 needs that exception. In the plan for test/full_register.py's register, about
+  one call in five crosses blocks.
 
 ## Rules that must always hold
 1. Nobody is forgotten. In a drill, every household is reached, assigned to exactly one caller, or
