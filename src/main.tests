@@ -212,6 +212,36 @@ test "a drill starts from real households, and only one is open at a time" {
   })
 }
 
+// Registers two volunteers with a limit of 3, in blocks 1 and 2, and others in these blocks.
+fn add_two_blocks(others: [Int]) {
+  for name in ["North", "South"] {
+    _ = add_household(Home { name: "Sato", block_id: add_block(name), max_calls: 3 })
+  }
+
+  for block_id in others { _ = add_household(Home { name: "Ito", block_id }) }
+}
+
+test "of two callers who are down to their last call, the one in the same block is chosen" {
+  is_late = each(false, true)
+  with_server(() => {
+    add_two_blocks(if is_late { [1, 1, 2, 2][..] } else { [1, 1, 2, 2, 2, 1][..] })
+    _ = admin().post("/drills", `{"name":"September","confirmed_safe":[1,2]}`)
+    if is_late {
+      for block_id in [2, 1] { _ = add_household(Home { name: "Ito", block_id }) }
+    }
+
+    expect shown_tree() == "reached reached 1 1 2 2 2 1"
+  })
+}
+
+test "the last call that's furthest from the top is used first, even in another block" {
+  with_server(() => {
+    add_two_blocks([1, 2, 2, 1])
+    _ = admin().post("/drills", `{"name":"September","confirmed_safe":[1]}`)
+    expect shown_tree() == "reached 1 1 2 2 2"
+  })
+}
+
 // ## Calls
 
 test "a silent household's branch goes to one that has been reached" {
