@@ -615,3 +615,107 @@ test "a correction or a pause moves just the calls that it must, and former call
     }
   }
 }
+
+// ## Random choices of caller
+// The model follows NOTES.md word by word, and takes no care over speed.
+
+type Limit = Int where 0 <= it <= 4
+data Neighbor { max_calls: Limit, speaks: u8, lives_south: Bool, needs_assistance: Bool }
+type Neighbors = List<Neighbor> where it.size <= 24
+
+fn Neighbor.profile(self) -> Profile {
+  choices = ["ja", "ja", "ja", "ja pt", "pt", "pt vie", "vi", "vi vie"]
+  speaks = choices[Int(@speaks) % choices.size]
+  home(@max_calls, speaks, if @lives_south { 2 } else { 1 }, @needs_assistance)
+}
+
+fn Tree.suitable_callers(self, callee: Profile, statuses: [Status]) -> List<Int> {
+  @entries.keys().filter(id => {
+    caller = @entries[id]
+    statuses.has(caller.status)
+      and caller.calls < caller.profile.max_calls
+      and have_language_in_common(caller.profile, callee)
+  })
+}
+
+fn Tree.keep_lowest(self, edit ids: List<Int>, measure: fn(Entry) -> Int) {
+  lowest = ids.map(id => measure(@entries[id])).min()
+  ids.retain(id => measure(@entries[id]) == lowest)
+}
+
+fn is_on_last_call(caller: Entry) -> Bool {
+  caller.profile.max_calls >= 3 and caller.calls + 1 == caller.profile.max_calls
+}
+
+fn Tree.plain_choice(self, callee: Profile, statuses: [Status]) -> Int? {
+  var ids = @suitable_callers(callee, statuses)
+  @keep_lowest(edit ids, caller => caller.profile.languages.size)
+  @keep_lowest(edit ids, caller => Int(is_on_last_call(caller)))
+  @keep_lowest(edit ids, caller => if is_on_last_call(caller) { -caller.tier } else { 0 })
+  @keep_lowest(edit ids, caller => Int(caller.profile.block_id != callee.block_id))
+  @keep_lowest(edit ids, caller => caller.tier)
+  @keep_lowest(edit ids, caller => caller.calls)
+  ids.min()
+}
+
+fn plain_plan(register: Map<Int, Profile>, confirmed_safe: Set<Int>) -> Tree {
+  var tree = Tree {}
+  for id, profile in register {
+    status: Status = if confirmed_safe.has(id) { :reached } else { :no_caller }
+    tree.entries[id] = Entry { profile, status }
+  }
+
+  in_order = register.keys()
+    .sorted_by(id => (-register[id].max_calls, not register[id].needs_assistance, id))
+  for min_calls in [1, 0] {
+    loop {
+      round = in_order.filter(id => {
+        tree.entries[id].status == :no_caller
+          and register[id].max_calls >= min_calls
+          and not tree.suitable_callers(register[id], [:reached, :assigned]).is_empty()
+      })
+
+      if round.is_empty() { break }
+      for id in round {
+        caller_id = tree.plain_choice(register[id], [:reached, :assigned]) else continue
+        tier = tree.entries[caller_id].tier + 1
+        tree.entries[id] = Entry { profile: register[id], status: :assigned, caller_id, tier }
+        tree.entries[caller_id].calls += 1
+      }
+    }
+  }
+
+  tree
+}
+
+// Each neighbor who's in the plan brings some others, who make no calls, so that room runs out.
+test "the plan and each hand-over choose the caller that a plain model does" (
+  neighbors: Neighbors,
+  others: Few,
+  last_safe: Few,
+  newcomers: Neighbors,
+) {
+  var register = Map<Int, Profile>()
+  for neighbor in neighbors { register[register.size] = neighbor.profile() }
+  for neighbor in neighbors {
+    for _ in 0..others {
+      register[register.size] = Profile { ..neighbor.profile(), max_calls: 0 }
+    }
+  }
+
+  confirmed_safe = Set.of(register.keys().filter(id => id <= last_safe))
+  var tree = plan(register, confirmed_safe)
+  expect tree == plain_plan(register, confirmed_safe)
+
+  for id, entry in copy tree.entries {
+    if entry.status == :assigned { tree.after(said(id, :safe, entry.caller_id)) }
+  }
+
+  for newcomer in newcomers {
+    (id, profile) = (tree.entries.size, newcomer.profile())
+    chosen = tree.plain_choice(profile, [:reached])
+    tree.entries[id] = Entry { profile }
+    tree.after(:follow_register)
+    expect tree.entries[id].caller_id == chosen
+  }
+}
