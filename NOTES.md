@@ -70,8 +70,9 @@
 - A volunteer who loses their caller gets a new one before anyone else does, so that their branch
   can move whole. Any other household that loses one takes its turn with those that have none.
 - Of the suitable callers, the one chosen speaks the fewest languages, then isn't down to the last of
-  three or more calls, then is in the same block, then is nearest the top, then has the fewest calls.
-  Among last calls, the one furthest from the top is used first.
+  three or more calls, then is in the same block, then is nearest the top, then has the fewest calls,
+  then has the lowest id. Among last calls, the one furthest from the top is used first, and then
+  the one in the same block, with the fewest calls, and with the lowest id.
 - A caller may report their calls before they have been reached. That doesn't mark them as reached.
 - A caller may report again on a household that they called, as when it rings back. The last report
   stands, except that only `safe` at the door clears `needs_help`. So a caller's later `safe`

@@ -182,7 +182,7 @@ fn Entry.can_call(self, callee: Entry) -> Bool {
   @has_room() and share_language(@profile, callee.profile)
 }
 
-type Rank = (Int, Bool, Bool, Int, Int)
+type Rank = (Int, Bool, Int, Bool, Int, Int)
 
 // The caller with the lowest rank is chosen. Those with more languages are saved for the households
 // that need them.
@@ -191,10 +191,10 @@ fn Entry.rank_as_caller(self, callee: Entry) -> Rank {
   is_last_call = @profile.max_calls >= 3 and @calls == @profile.max_calls - 1
 
   // Those near the top are reached first, so theirs are the most useful last calls to save.
-  if is_last_call { return (@profile.languages.size, true, false, -@tier, 0) }
+  furthest_first = if is_last_call { -@tier } else { 0 }
 
   is_in_other_block = @profile.block_id != callee.profile.block_id
-  (@profile.languages.size, false, is_in_other_block, @tier, @calls)
+  (@profile.languages.size, is_last_call, furthest_first, is_in_other_block, @tier, @calls)
 }
 
 // Returns the best caller for `callee` among the households that have one of these statuses.
