@@ -44,7 +44,7 @@ def running_server(port):
         server = subprocess.Popen([os.environ["PROGRAM"]], env=env, stderr=log)
     try:
         wait_for_server(port)
-        yield
+        yield server
     finally:
         server.terminate()
         server.wait()
