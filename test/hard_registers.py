@@ -3,13 +3,16 @@
 import os
 import sys
 from concurrent.futures import ThreadPoolExecutor
+from itertools import product
 from pathlib import Path
+from string import ascii_lowercase
 
 sys.dont_write_bytecode = True
 from full_register import HOUSEHOLDS, PORT, running_server, send
 
 HALF = HOUSEHOLDS // 2
 MAX_CPU_SECONDS = 1.5  # Half of a request's limit.
+CODES = ["".join(letters) for letters in product(ascii_lowercase, repeat=3)]
 
 
 def household(languages, max_calls):
@@ -17,10 +20,40 @@ def household(languages, max_calls):
     return {**details, "languages": languages, "max_calls": max_calls}
 
 
+# Planning goes in rounds, and in each it searches the callers for every household that's waiting.
+# These registers make the most of each of those, and some can't be handed over cheaply either.
+# Each returns its households and the ids that are confirmed safe. Everyone else can get a caller.
+
+
 def two_groups():
     """Every search for one of the second group passes over all of the first, who have room."""
     first, second = ([f"z{group}{letter}" for letter in "abcdefghij"] for group in "ab")
     return [household(first, 100)] * HALF + [household(second, 1)] * HALF, [1, HOUSEHOLDS]
+
+
+def many_idle():
+    """Half are reached and have room, and can't talk to the rest, who form a single chain."""
+    homes = [household(CODES[:10], 1)] * HALF + [household(CODES[10:20], 100)] * HALF
+    return homes, [1, *range(HALF + 1, HOUSEHOLDS + 1)]
+
+
+def most_rounds():
+    """Each household can talk only to the one before and the one after, so a round places one."""
+    return [household(CODES[3 * at : 3 * at + 4], 100) for at in range(HOUSEHOLDS)], [1]
+
+
+def rounds_beside_idle():
+    """There are many rounds, and in each there are many callers and languages to look through."""
+    links = [household(CODES[6 * at : 6 * at + 10], 100) for at in range(HALF)]
+    return links + [household(CODES[-10:], 100)] * HALF, [1, *range(HALF + 1, HOUSEHOLDS + 1)]
+
+
+def crowd_in_vain():
+    """Round after round, a crowd's language is on offer, but a volunteer takes that one call."""
+    links = [CODES[at : at + 2] for at in range(HOUSEHOLDS // 2)]
+    homes = [household(link + ["ja"] * (at % 2), 1) for at, link in enumerate(links)]
+    crowd = [household([*CODES[-9:], "ja"], 1)] * HALF
+    return homes[::2] + crowd + homes[1::2][::-1], [1]
 
 
 def cpu_seconds(server):
@@ -50,8 +83,14 @@ def run_drills(server):
     for _ in range(HOUSEHOLDS):
         send("POST", "/households", household(["ja"], 0))
 
-    drill = start(server, "two groups", *two_groups())
-    assert send("GET", drill)["households"] == {"reached": 2, "assigned": 4998, "door_knock": 0}
+    for register in [two_groups, many_idle, most_rounds, rounds_beside_idle, crowd_in_vain]:
+        homes, confirmed_safe = register()
+        drill = start(server, register.__name__, homes, confirmed_safe)
+        reached = len(confirmed_safe)
+        counts = {"reached": reached, "assigned": HOUSEHOLDS - reached, "door_knock": 0}
+        assert send("GET", drill)["households"] == counts
+        post_with_time_to_spare(server, "  pausing its top", f"{drill}/callers/1/pause")
+        send("POST", f"{drill}/end")
 
 
 if __name__ == "__main__":
