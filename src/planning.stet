@@ -88,15 +88,26 @@ fn Tree.place_each(edit self, ids: [Int]) -> Bool {
   claim if result { count_uncalled(self) < count_uncalled(old self) }
   claim result or every id in ids { not is_overlooked(self, @entries[id], [:reached, :assigned]) }
 
-  var has_placed = false
+  // A search that finds nobody shows that some language has run out. Noting which saves a search
+  // for each of the others who wait for it, in each round.
+  var on_offer = LanguageSet.full(), has_placed = false
   for at, id in ids {
+    invariant covers_callers(on_offer, self, [:reached, :assigned])
     invariant has_placed or every done in ids[..at] {
       not is_overlooked(self, @entries[done], [:reached, :assigned])
     }
 
-    if @entries[id].status != :no_caller { continue }
-    caller_id = @best_caller(@entries[id], [:reached, :assigned]) else continue
+    if @entries[id].status != :no_caller or not on_offer.has_any_of(@entries[id].profile) {
+      continue
+    }
+
+    caller_id = @best_caller(@entries[id], [:reached, :assigned]) else {
+      on_offer = @languages_on_offer([:reached, :assigned])
+      continue
+    }
+
     @place(id, caller_id)
+    on_offer.add_all_of(@entries[id].profile)
     has_placed = true
   }
 
@@ -112,6 +123,12 @@ fn Tree.place(edit self, id: Int, caller_id: Int) {
     and caller.status is :reached | :assigned
   claim is_sound(self) and tiers_fit(self) and only_placed(old self, self)
   claim count_uncalled(self) == count_uncalled(old self) - 1
+  claim every other, now in @entries {
+    other == id
+      or (old @entries).get(other) is some(was)
+        and now.status == was.status
+        and now.calls >= was.calls
+  }
 
   @entries[id].tier = @entries[caller_id].tier + 1
   prove count_uncalled(self) == count_uncalled(old self)

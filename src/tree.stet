@@ -1,5 +1,5 @@
 // One drill's calling tree, as a plain value. Nothing here reads the database or the clock.
-part changes, checking, correcting, deadlines, handover, pausing, planning, reporting
+part changes, checking, correcting, deadlines, handover, languages, pausing, planning, reporting
 
 import json { Json }
 import sql { Row }
@@ -23,7 +23,13 @@ pub Pause is Json
 pub Pause is Row
 
 // What the register says of a household.
-pub data Profile { block_id: Int, languages: List<Text>, max_calls: Size, needs_assistance: Bool }
+pub data Profile {
+  block_id: Int,
+  languages: List<Language>,
+  max_calls: Size,
+  needs_assistance: Bool,
+}
+
 pub Profile is Row
 
 // A household's place in the tree.
@@ -207,14 +213,19 @@ fn Tree.best_caller(self, callee: Entry, statuses: [Status]) -> Int? {
     }
   }
 
+  var spoken = LanguageSet {}
+  spoken.add_all_of(callee.profile)
+
   var best: (Rank, Int)? = none
   for id, caller in @entries {
     if not (caller.has_room() and statuses.has(caller.status)) { continue }
     candidate = (caller.rank_as_caller(callee), id)
     if best is some(earlier) and earlier < candidate { continue }
 
-    // This is the slowest test, so it comes last.
-    if share_language(caller.profile, callee.profile) { best = candidate }
+    // These are the slowest tests, so they come last.
+    if spoken.has_any_of(caller.profile) and share_language(caller.profile, callee.profile) {
+      best = candidate
+    }
   }
 
   best.map(found => found.1)
@@ -243,7 +254,21 @@ fn Tree.in_order_of_need(self, test: pure fn(Entry) -> Bool) -> List<Int> {
 
   claim is_in_order_of_need(self, result)
 
-  @entries.keys().filter(id => test(@entries[id])).sorted_by(id => {
+  var ids = List<Int>()
+  for id, entry in @entries {
+    invariant every other: Int {
+      ids.count(found => found == other)
+        == if not _rest.has(other) and @entries.get(other) is some(done) and test(done) {
+          1
+        } else {
+          0
+        }
+    }
+
+    if test(entry) { ids.push(id) }
+  }
+
+  ids.sorted_by(id => {
     entry = @entries[id]
     (-entry.limit(), not entry.profile.needs_assistance, id)
   })
@@ -261,24 +286,23 @@ fn Tree.callable(self, statuses: [Status], min_calls: Int = 0) -> List<Int> {
 
   on_offer = @languages_on_offer(statuses)
   @in_order_of_need(entry => {
-    entry.status == :no_caller
-      and entry.limit() >= min_calls
-      and entry.profile.languages.any(language => on_offer.has(language))
+    entry.status == :no_caller and entry.limit() >= min_calls and on_offer.has_any_of(entry.profile)
   })
 }
 
-fn Tree.languages_on_offer(self, statuses: [Status]) -> Set<Text> {
-  claim every _, caller in @entries {
-    if caller.has_room() and statuses.has(caller.status) {
-      every language in caller.profile.languages { result.has(language) }
-    }
+// The set has every language of each caller who has one of these statuses, and room.
+spec fn covers_callers(languages: LanguageSet, tree: Tree, statuses: [Status]) -> Bool {
+  every _, caller in tree.entries {
+    if caller.has_room() and statuses.has(caller.status) { has_all_of(languages, caller.profile) }
   }
+}
 
-  var languages = Set<Text>()
+fn Tree.languages_on_offer(self, statuses: [Status]) -> LanguageSet {
+  claim covers_callers(result, self, statuses)
+
+  var languages = LanguageSet {}
   for _, caller in @entries {
-    if caller.has_room() and statuses.has(caller.status) {
-      languages.extend(caller.profile.languages)
-    }
+    if caller.has_room() and statuses.has(caller.status) { languages.add_all_of(caller.profile) }
   }
 
   languages

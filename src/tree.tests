@@ -8,7 +8,7 @@ fn home(
 ) -> Profile {
   Profile {
     block_id,
-    languages: speaks.words().map(word => copy word),
+    languages: speaks.words().map(word => Language(word)),
     max_calls,
     needs_assistance,
   }
@@ -59,6 +59,13 @@ test "when calls are short, a household that needs assistance gets one first" {
 test "a thousand households with a volunteer in every three are at most ten calls deep" {
   tree = planned(List.filled_by(1000, id => home(if id % 3 == 0 { 5 } else { 0 }, "ja", id / 20)))
   expect tree.entries.all((_, entry) => not entry.status.needs_knock and entry.tier <= 10)
+}
+
+test "each language that the register accepts has a slot of its own" {
+  letters = "abcdefghijklmnopqrstuvwxyz".char_list()
+  pairs = letters.flat_map(first => letters.map(second => "{first}{second}"))
+  codes = pairs + pairs.flat_map(pair => letters.map(third => "{pair}{third}"))
+  expect Set.of(codes.map(code => Language(code).slot)).size == codes.size
 }
 
 // ## Handing over

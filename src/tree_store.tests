@@ -6,7 +6,7 @@ import server/db { Db, Schema }
 import server/row
 import server/test_db
 import ./database
-import ./tree { Outcome }
+import ./tree { Language, Outcome }
 
 with fake_net.Network = test_db.network(), Net = fake_net.FakeNet {}
 with test_db.TestDb = test_db.new(database.Migrations.steps)
@@ -21,9 +21,10 @@ data Step { pick: u8, outcome: Outcome, is_at_door: Bool, seconds_later: Few }
 type Steps = List<Step> where it.size <= 8
 
 fn Resident.profile(self) -> Profile {
+  codes: List<Text> = if @speaks == :both { ["pt", "ja"] } else { [@speaks.name] }
   Profile {
     block_id: if @lives_south { 2 } else { 1 },
-    languages: if @speaks == :both { ["pt", "ja"] } else { [@speaks.name] },
+    languages: codes.map(code => Language(code)),
     max_calls: @max_calls,
     needs_assistance: @needs_assistance,
   }
