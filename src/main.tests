@@ -393,6 +393,55 @@ test "a drill that began before former callers were stored has them from then on
   })
 }
 
+// ## Repeated reports
+
+// Abe is to call Baba, and can make no other call.
+fn start_pair() -> TestClient {
+  _ = add_household(Home { name: "Abe", block_id: add_block("North"), max_calls: 1 })
+  _ = add_household(Home { name: "Baba" })
+  _ = admin().post("/drills", `{"name":"September","confirmed_safe":[1]}`)
+  add_resident("abe", 1)
+}
+
+fn keyed(client: TestClient, key: Str) -> TestClient { client.with_header("idempotency-key", key) }
+
+test "a refused safe that's resent with its key doesn't clear a later silence at the door" {
+  with_server(() => {
+    abe = start_pair()
+    _ = call(abe, 1, 2, "needs_help")
+    first = call(keyed(abe, "k1"), 1, 2, "safe")
+    expect first.status() == 409 and first.text_at("code") == "needs_a_visit"
+    for outcome in ["safe", "no_answer"] { expect knock(admin(), 2, outcome).status() == 200 }
+
+    before = stored_rows()
+    for _ in 0..2 {
+      again = call(keyed(abe, "k1"), 1, 2, "safe")
+      expect again.status() == 409 and again.body == first.body
+      expect admin().get("/drills/1/door-knocks").text_at("items.0.status") == "no_answer"
+      expect stored_rows() == before
+      kill()
+      start([])
+    }
+  })
+}
+
+test "a report that was refused during a pause is taken only with a new key, or none" {
+  key = each(some("k2"), none)
+  with_server(() => {
+    abe = start_pair()
+    _ = pause(abe, 1)
+    expect call(keyed(abe, "k1"), 1, 2, "safe").text_at("code") == "not_your_call"
+    _ = resume(abe, 1)
+
+    again = call(keyed(abe, "k1"), 1, 2, "safe")
+    expect again.status() == 409 and again.text_at("code") == "not_your_call"
+    expect shown_tree() == "reached 1"
+
+    expect call(key.map(text => keyed(abe, text)) else abe, 1, 2, "safe").status() == 200
+    expect shown_tree() == "reached reached"
+  })
+}
+
 // ## Door knocks
 
 test "a leader sees who needs a knock in their block, with those needing assistance first" {
