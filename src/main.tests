@@ -6,7 +6,7 @@ import tasks
 import server/access_test { Customer }
 import server/db { Db, Schema }
 import server/request_search
-import server/scenarios { TestClient, anonymous, kill, set_peer, start, wait }
+import server/scenarios { Reply, TestClient, anonymous, kill, set_peer, start, wait }
 import server/test_db
 import server/two_worlds
 import ./scene {
@@ -439,6 +439,49 @@ test "a report that was refused during a pause is taken only with a new key, or 
 
     expect call(key.map(text => keyed(abe, text)) else abe, 1, 2, "safe").status() == 200
     expect shown_tree() == "reached reached"
+  })
+}
+
+type Outcome = safe | needs_help | no_answer
+type KeyNumber = Int where 1 <= it <= 3
+data Sent { key: KeyNumber, outcome: Outcome, is_at_door: Bool }
+type Happening = send(Sent) | visit(Outcome) | pause(key: KeyNumber?) | resume | end
+type Happenings = List<Happening> where it.size <= 10
+
+fn Sent.send(self) -> Reply {
+  client = keyed(admin(), "k{@key}")
+  if @is_at_door { knock(client, 2, @outcome.name) } else { call(client, 1, 2, @outcome.name) }
+}
+
+// A key may also be used for other requests in between, though no client should do that.
+test "whatever happens, a report that's resent with its key gets the same reply and changes nothing" (
+  happenings: Happenings,
+) {
+  set_time_limit(120s)
+  with_server(() => {
+    _ = start_pair()
+    var first_replies = Map<Sent, (Int, Text)>()
+    for happening in happenings {
+      match happening {
+        :send(sent) => {
+          reply = sent.send()
+          expect reply.status() is 200 | 409
+          _ = first_replies.get_or_insert(sent, (reply.status(), reply.body))
+        }
+        :visit(outcome) => _ = knock(admin(), 2, outcome.name)
+        :pause(key) => _ = pause(key.map(number => keyed(admin(), "k{number}")) else admin(), 1)
+        :resume => _ = resume(admin(), 1)
+        :end => _ = admin().post("/drills/1/end", "")
+      }
+
+      before = stored_rows()
+      for sent, first in first_replies {
+        again = sent.send()
+        expect (again.status(), again.body) == first
+      }
+
+      expect stored_rows() == before
+    }
   })
 }
 
