@@ -29,6 +29,8 @@
     anyone reached.
 13. A `caller` that's shown is always that household's own caller, as the register has it now. No
     list loses, gains or reorders a household because of its `caller`.
+14. Resending a report with its key changes nothing while that key lasts, once the report has been
+    taken or has got 409.
 
 ## Other rules
 - Only one drill is open at a time, and the service is for one association.

@@ -5,8 +5,9 @@ import server/http
 import server/verbs { Verbs }
 import ./access { Bearer, Call, Member, Standing }
 import ./drills
+import ./resending { Answer }
 import ./tree { Outcome, Pause, Report }
-import ./tree_store { Caller, Recorded }
+import ./tree_store { Caller }
 
 pub fn add_routes(edit router: http.Router<Bearer>) {
   router.query("GET /drills/:drill_id/callers/:caller_id/calls", list_calls)
@@ -44,12 +45,15 @@ fn report_call(
   drill_id: Int,
   caller_id: Int,
   new: NewReport,
-) -> Recorded {
-  access.check_speaks_for(member, caller_id)
-  drills.check_open(edit tx, drill_id)
+  request: http.Request,
+) -> Answer {
+  resending.answer(edit tx, request, same => {
+    access.check_speaks_for(member, caller_id)
+    drills.check_open(edit same, drill_id)
 
-  report = Report { household_id: new.household_id, outcome: new.outcome, caller_id }
-  tree_store.record(edit tx, drill_id, report, member.account.id.value)
+    report = Report { household_id: new.household_id, outcome: new.outcome, caller_id }
+    tree_store.record(edit same, drill_id, report, member.account.id.value)
+  })
 }
 
 fn pause(member: Member, edit tx: Tx, drill_id: Int, caller_id: Int) -> Caller {

@@ -6,8 +6,9 @@ import server/http
 import server/verbs { Verbs }
 import ./access { Bearer, CallerDetails, Contact, Member }
 import ./drills
+import ./resending { Answer }
 import ./tree { Outcome, Report }
-import ./tree_store { Recorded }
+import ./tree_store
 
 pub fn add_routes(edit router: http.Router<Bearer>) {
   router.query("GET /drills/:drill_id/door-knocks", list_knocks)
@@ -107,11 +108,19 @@ data NewReport is Json { household_id: Int, outcome: Outcome }
 
 // The household needn't be on the list. So a leader can correct a mistaken report, or say that a
 // volunteer has gone silent since they were reached.
-fn report_knock(member: Member, edit tx: Tx, drill_id: Int, new: NewReport) -> Recorded {
-  access.check_is_overseer(member)
-  drills.check_open(edit tx, drill_id)
-  access.check_oversees(member, edit tx, drill_id, new.household_id)
+fn report_knock(
+  member: Member,
+  edit tx: Tx,
+  drill_id: Int,
+  new: NewReport,
+  request: http.Request,
+) -> Answer {
+  resending.answer(edit tx, request, same => {
+    access.check_is_overseer(member)
+    drills.check_open(edit same, drill_id)
+    access.check_oversees(member, edit same, drill_id, new.household_id)
 
-  report = Report { household_id: new.household_id, outcome: new.outcome, caller_id: none }
-  tree_store.record(edit tx, drill_id, report, member.account.id.value)
+    report = Report { household_id: new.household_id, outcome: new.outcome, caller_id: none }
+    tree_store.record(edit same, drill_id, report, member.account.id.value)
+  })
 }

@@ -17,6 +17,7 @@ import ./calls
 import ./drills
 import ./accounts
 import ./households
+import ./resending
 import ./tree_store
 
 // A tree is written only by the function that's proved to keep its rules, except that a household
@@ -65,6 +66,20 @@ fn add_routes(edit router: http.Router<Bearer>) {
   router.health("/healthz", () => true)
 }
 
+data Steps {}
+
+// Every request but a health check comes here.
+Steps is http.Order<Bearer> {
+  fn answer(
+    self,
+    edit arrived: http.Arrived<Bearer>,
+    steps: http.OrderSteps<Bearer>,
+  ) -> http.Response {
+    arrived.require_path()
+    resending.as_sent(arrived.run(steps, arrived.require_route()))
+  }
+}
+
 // HOSTS lists the names that the server answers to, and DATABASE_URL names the database.
 fn main() {
   system.private_file_modes()  // so that this machine's other users can't read what it saves
@@ -100,6 +115,7 @@ fn main() {
         request => access.sign_in(request, admin_token),
         http.json_errors,
         add_routes,
+        order: Steps {},
       )
     }
   })

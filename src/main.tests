@@ -6,7 +6,7 @@ import tasks
 import server/access_test { Customer }
 import server/db { Db, Schema }
 import server/request_search
-import server/scenarios { Reply, TestClient, anonymous, kill, set_peer, start, wait }
+import server/scenarios { Reply, TestClient, anonymous, kill, move_clock, set_peer, start, wait }
 import server/test_db
 import server/two_worlds
 import ./scene {
@@ -439,6 +439,50 @@ test "a report that was refused during a pause is taken only with a new key, or 
 
     expect call(key.map(text => keyed(abe, text)) else abe, 1, 2, "safe").status() == 200
     expect shown_tree() == "reached reached"
+  })
+}
+
+test "a key lasts a day from its first use" {
+  with_server(() => {
+    abe = keyed(start_pair(), "k1")
+    _ = pause(admin(), 1)
+    expect call(abe, 1, 2, "safe").status() == 409
+    _ = resume(admin(), 1)
+
+    move_clock(24h - 1m)
+    expect call(abe, 1, 2, "safe").status() == 409
+    move_clock(2m)
+    expect call(abe, 1, 2, "safe").status() == 200
+  })
+}
+
+test "a report that got 500, or another write that was refused, runs again with its key" {
+  with_server(() => {
+    abe = keyed(start_pair(), "k1")
+    _ = run_sql("update household set max_calls = 0 where id = 1")
+    expect call(abe, 1, 2, "safe").status() == 500
+    correct(1, `{"max_calls":1}`)
+    expect call(abe, 1, 2, "safe").status() == 200
+
+    expect keyed(admin(), "k1").delete("/households/2").status() == 409
+    _ = admin().post("/drills/1/end", "")
+    expect keyed(admin(), "k1").delete("/households/2").status() == 204
+  })
+}
+
+test "a refused report that's sent twice at once, as its caller resumes, gets one answer" {
+  with_server(() => {
+    abe = keyed(start_pair(), "k1")
+    _ = pause(admin(), 1)
+    statuses = simulate(only: [], () => {
+      tasks.map_index(
+        3,
+        at => (if at == 1 { resume(admin(), 1) } else { call(abe, 1, 2, "safe") }).status(),
+      )
+    })
+
+    expect (statuses, shown_tree()) is ([409, 200, 409], "reached 1")
+      | ([200, 200, 200], "reached reached")
   })
 }
 
