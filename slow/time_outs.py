@@ -70,8 +70,9 @@ def idle_volunteers(register):
     assert {id for id, item in tree.items() if item.get("paused") == "overdue"} == busy
 
 
-with running_server(PORT), running_server(PORT + 1):
-    _, added, _ = fill_register(random.Random(1))
-    register = {home["id"]: home for home in added}
-    idle_top(register, added[0]["id"])
-    idle_volunteers(register)
+if __name__ == "__main__":
+    with running_server(PORT), running_server(PORT + 1):
+        _, added, _ = fill_register(random.Random(1))
+        register = {home["id"]: home for home in added}
+        idle_top(register, added[0]["id"])
+        idle_volunteers(register)

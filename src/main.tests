@@ -6,7 +6,9 @@ import tasks
 import server/access_test { Customer }
 import server/db { Db, Schema }
 import server/request_search
-import server/scenarios { Reply, TestClient, anonymous, kill, move_clock, set_peer, start, wait }
+import server/scenarios {
+  Reply, TestClient, anonymous, checkpoint, kill, move_clock, set_peer, start, wait,
+}
 import server/test_db
 import server/two_worlds
 import ./scene {
@@ -1026,6 +1028,45 @@ test "nobody is paused once the drill has ended" {
     expect admin().post("/drills/1/end", "").status() == 200
     wait_until(8)
     expect shown_pauses() == "- - - -"
+  })
+}
+
+// ## Deadlines on a busy service
+// A slow database stands in for a full register. slow/busy_deadlines.py has the real size.
+
+fn slow_down_database(delay: Duration) { set_peer("sql", :slow(delay)) }
+
+fn scene_time() -> Moment { Moment.from_ms(checkpoint().at) }
+
+// Starts a drill in which each of this many households is reached, and all are due at once. Each
+// household n of those is to call n + `callers`, with whom nobody else can talk. Returns that time.
+fn start_callers(callers: Int) -> Moment {
+  _ = add_block("North")
+  languages = List.filled_by(callers, at => "z{Char(u8(97 + at))}")
+  for max_calls in [1, 0] {
+    for language in languages {
+      _ = add_household(Home { name: "Sato", languages: [language], max_calls })
+    }
+  }
+
+  new_drill = json.object().put("name", "September").put("call_seconds", 20)
+  _ = admin().post(
+    "/drills",
+    new_drill.put("confirmed_safe", List.filled_by(callers, at => at + 1)).finish(),
+  )
+  scene.drill_start() + 20s
+}
+
+fn sleep_until(time: Moment) { _ = tasks.sleep(time - scene_time()) }
+
+test "reports that arrive in time are taken, however long they wait" {
+  with_server(() => {
+    due = start_callers(12)
+    slow_down_database(100ms)
+    sleep_until(due - 1s)
+    statuses = tasks.map_index(12, at => call(admin(), at + 1, at + 13, "safe").status())
+    expect statuses == List.filled(12, 200) and scene_time() > due + 1s
+    expect not shown_pauses().contains("overdue") and not shown_tree().contains("no_caller")
   })
 }
 
