@@ -5,18 +5,19 @@ That's real time, so it needs the machine to itself. Run it as time_outs.py says
 """
 import sys
 import time
+import uuid
 from concurrent.futures import ThreadPoolExecutor
 from pathlib import Path
 
 sys.dont_write_bytecode = True
 sys.path.append(str(Path(__file__).resolve().parent.parent / "test"))
 from full_register import HOUSEHOLDS, PORT, read_tree, running_server, send
-from time_outs import due_time
+from time_outs import due_time, wait_for_pause
 
 
-def register(ids, max_calls):
+def register(count, max_calls):
     home = {"name": "佐藤", "block_id": 1, "address": "1-2-3", "phone": "03", "languages": ["ja"]}
-    for _ in ids:
+    for _ in range(count):
         send("POST", "/households", {**home, "max_calls": max_calls})
 
 
@@ -50,10 +51,39 @@ def reports_in_time(tokens, early):
     send("POST", f"{drill}/end")
 
 
+def refused_reports(households, token, has_keys):
+    """The top is idle, while the last household keeps sending a report that's refused."""
+    drill = start([1], 5)
+    is_done = False
+
+    def keep_reporting():
+        while not is_done:
+            body = {"household_id": 1, "outcome": "safe"}
+            key = str(uuid.uuid4()) if has_keys else None
+            reply = send("POST", f"{drill}/callers/{households}/calls", body, [409], token, key=key)
+            assert reply["code"] == "not_your_call"
+
+    with ThreadPoolExecutor(4) as pool:
+        reporting = [pool.submit(keep_reporting) for _ in range(4)]
+        try:
+            wait_for_pause(f"refusals on {households}", drill, 1, due_time(drill, 1))
+            assert len(send("GET", f"{drill}/door-knocks")["items"]) == households - 1
+        finally:
+            is_done = True
+    for task in reporting:
+        task.result()
+    send("POST", f"{drill}/end")
+
+
 with running_server(PORT):
     send("POST", "/blocks", {"name": "一丁目"})
-    register(range(400), 100)
-    register(range(400, HOUSEHOLDS), 0)
+    for added, households in [(1000, 1000), (HOUSEHOLDS - 1000, HOUSEHOLDS)]:
+        register(added, 3)
+        for has_keys in [False, True]:
+            refused_reports(households, add_resident(households), has_keys)
+
+    for id in range(1, HOUSEHOLDS + 1):
+        send("PATCH", f"/households/{id}", {"max_calls": 100 if id <= 400 else 0})
     tokens = {id: add_resident(id) for id in range(1, 401)}
     for early in [5, 0.5]:
         reports_in_time(tokens, early)

@@ -1070,6 +1070,46 @@ test "reports that arrive in time are taken, however long they wait" {
   })
 }
 
+// It reads the table, since a request would have to wait for the slow database.
+fn is_overdue(id: Int) -> Bool {
+  test_db.rows("select household_id from entry where paused = 'overdue'").has([some("{id}")])
+}
+
+// Sends again as soon as it's answered, until `end`, and returns the statuses that it got.
+fn keep_sending(end: Moment, send: fn(Int) -> Reply) -> List<Int> {
+  var statuses = List<Int>()
+  while scene_time() < end { statuses.push(send(statuses.size).status()) }
+  statuses
+}
+
+test "refused reports don't hold off a time-out" {
+  (connections, has_keys) = (each(4, 100), each(false, true))
+  set_time_limit(120s)
+  with_server(() => {
+    due = start_callers(1)
+    resident = add_resident("ito", 2)
+    slow_down_database(30ms)
+    sleep_until(due + 10ms)
+    (statuses, is_paused) = tasks.all(
+      () => tasks.map_index(connections, connection => keep_sending(due + 5s, count => {
+        call(
+          if has_keys { keyed(resident, "{connection}-{count}") } else { resident },
+          2,
+          1,
+          "safe",
+        )
+      })),
+      () => {
+        sleep_until(due + 5s)
+        is_overdue(1)
+      },
+    )
+
+    expect is_paused and listed(admin().get("/drills/1/door-knocks")) == [2]
+    expect statuses.all(sent => sent.all(status => status == 409))
+  })
+}
+
 // ## A household's caller
 
 test "each row has its caller's name and phone, however the list is paged" {

@@ -19,9 +19,11 @@ TOKEN = "the admin's token for this script"
 PORT = int(os.environ["PORT"])
 
 
-def send(method, path, body=None, expect=(200, 201), token=TOKEN, port=PORT):
+def send(method, path, body=None, expect=(200, 201), token=TOKEN, port=PORT, key=None):
     connection = http.client.HTTPConnection("127.0.0.1", port, timeout=60)
     headers = {"authorization": f"Bearer {token}", "content-type": "application/json"}
+    if key:
+        headers["idempotency-key"] = key
     connection.request(method, path, None if body is None else json.dumps(body), headers)
     response = connection.getresponse()
     text = response.read()
