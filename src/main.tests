@@ -1110,6 +1110,79 @@ test "refused reports don't hold off a time-out" {
   })
 }
 
+// Each of these times is in quarters of a second after the callers are due.
+type Quarters = Int where -8 <= it <= 4
+type Connections = Int where 1 <= it <= 12
+type Traffic = refused | refused_with_key | forbidden | stranger | knock | resume | read | slow_body
+data Load { traffic: Traffic, from: Quarters, connections: Connections }
+type Loads = List<Load> where it.size <= 3
+type Reporters = List<(Quarters, Outcome)> where it.size <= 6
+
+// None of these moves a call or a clock. The resident has no calls to make.
+fn Traffic.send(self, resident: TestClient, own_id: Int, key: Str) -> Reply {
+  match self {
+    :refused => call(resident, own_id, 1, "safe")
+    :refused_with_key => call(keyed(resident, key), own_id, 1, "safe")
+    :forbidden => pause(resident, 1)
+    :stranger => pause(with_token("eve", "a guess that's long enough"), 1)
+    :knock => knock(admin(), 1, "safe")
+    :resume => resume(resident, own_id)
+    :read => admin().get("/drills/1/door-knocks")
+    :slow_body => call(resident.with_slow_body(10s), own_id, 1, "safe")
+  }
+}
+
+// Returns when the last of its requests that had arrived by `due` was answered.
+fn Load.run(self, resident: TestClient, own_id: Int, due: Moment) -> Moment {
+  sleep_until(due + 250ms * @from)
+  answered = tasks.map_index(@connections, connection => {
+    var last = due
+    while scene_time() < due + 6s {
+      is_in_time = scene_time() <= due and @traffic != :slow_body
+      reply = @traffic.send(resident, own_id, "{connection}-{scene_time().ms()}")
+      expect reply.status() < 500
+      if is_in_time { last = max(last, scene_time()) }
+      _ = tasks.sleep(500ms)
+    }
+
+    last
+  })
+
+  answered.max() else due
+}
+
+// Household 1 is idle. The other callers report at the times that are drawn.
+test "under any load, a report in time is taken, and a time-out waits only for what came before" (
+  reporters: Reporters,
+  loads: Loads,
+) {
+  set_time_limit(5m)
+  with_server(() => {
+    callers = reporters.size + 1
+    due = start_callers(callers)
+    resident = add_resident("ito", callers + 1)
+    sleep_until(due - 3s)
+    slow_down_database(80ms)
+    (reported, loaded, paused_at) = tasks.all(
+      () => tasks.map_index(reporters.size, at => {
+        (quarters, outcome) = reporters[at]
+        sleep_until(due + 250ms * quarters)
+        status = call(admin(), at + 2, at + 2 + callers, outcome.name).status()
+        expect status == 200 or status == 409 and quarters >= 0
+        expect is_overdue(at + 2) == (status == 409)
+        if quarters <= 0 { scene_time() } else { due }
+      }),
+      () => tasks.map(loads, load => load.run(resident, callers + 1, due)),
+      () => {
+        while not is_overdue(1) and scene_time() < due + 60s { _ = tasks.sleep(250ms) }
+        scene_time()
+      },
+    )
+
+    expect due <= paused_at <= max(due, (reported + loaded).max() else due) + 5s
+  })
+}
+
 // ## A household's caller
 
 test "each row has its caller's name and phone, however the list is paged" {
