@@ -31,6 +31,8 @@
     list loses, gains or reorders a household because of its `caller`.
 14. Resending a report with its key changes nothing while that key lasts, once the report has been
     taken or has got 409.
+15. A caller who reports in time never loses that report to a time-out. README.md has the limits.
+16. Nobody can keep an overdue caller from being paused by sending requests that are refused.
 
 ## Other rules
 - Only one drill is open at a time, and the service is for one association.
@@ -60,10 +62,15 @@
 - A clock restarts only when one of that caller's unmade calls is reported in their name. If one
   change takes their last unmade call and hands them another, their clock runs on.
 - A caller whose time runs out is paused within 5 seconds, or within 5 seconds of the service
-  starting. Until then their reports are taken as usual, so a late one still restarts their clock.
-  Any change to the drill that's taken after they're due pauses them once it has been made.
-- All who are overdue are paused before any of their calls is handed over. A clock that this starts
-  runs from the hand-over. Times are the database's, so every copy of the service agrees.
+  starting. The time-out first waits for the writes that arrived before it was due, and then has its
+  5 seconds. Until then their reports are taken as usual, so a late one may still restart their clock.
+- A clock that a report restarts runs from when the report is taken, and not from when it arrived.
+- All who were due by the time that a time-out goes by are paused before any of their calls is handed
+  over. A clock that this starts runs from the hand-over. Times are the database's, so every copy of
+  the service agrees.
+- Each copy takes writes to the register and to drills one at a time, in the order that they arrived
+  whole. One that's waiting is carried out even if its client hangs up, and gets 503 after 45 seconds.
+  Writes to accounts and blocks don't wait for those.
 - A different `call_seconds` starts every clock afresh, and lifts no pause. The same value changes
   nothing. Ending a drill stops every clock.
 - Volunteers get callers first, those with the highest limit before the rest, and then households

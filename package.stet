@@ -9,3 +9,6 @@ limits src/main.stet
   only src/access may use server/tables
   only src/tree_store may use src/access.drills_for_tree, src/access.entries_for_tree, src/access.households_for_tree, src/access.reports_for_tree
   nobody may use db.unchecked
+
+  // Every other write may change a tree, so it has to wait for its turn (src/tree_routes.stet).
+  only src/accounts, src/blocks may use verbs.Verbs.change

@@ -11,7 +11,7 @@ from pathlib import Path
 
 sys.dont_write_bytecode = True
 sys.path.append(str(Path(__file__).resolve().parent.parent / "test"))
-from full_register import HOUSEHOLDS, PORT, read_tree, running_server, send
+from full_register import HOUSEHOLDS, PORT, read_tree, running_server, send, timed
 from time_outs import due_time, wait_for_pause
 
 
@@ -75,6 +75,20 @@ def refused_reports(households, token, has_keys):
     send("POST", f"{drill}/end")
 
 
+def load(callers, calls_each):
+    """With no deadline, callers all begin at once, and each waits for a reply before the next call."""
+    drill = start(list(range(1, 401)), None)
+    calls = [(item["caller_id"], id) for id, item in read_tree(drill).items() if "caller_id" in item]
+
+    def make_calls(first):
+        for caller, id in calls[first::callers][:calls_each]:
+            send("POST", f"{drill}/callers/{caller}/calls", {"household_id": id, "outcome": "safe"})
+
+    with ThreadPoolExecutor(callers) as pool:
+        timed(f"{calls_each} each from {callers}", lambda: list(pool.map(make_calls, range(callers))))
+    send("POST", f"{drill}/end")
+
+
 with running_server(PORT):
     send("POST", "/blocks", {"name": "一丁目"})
     for added, households in [(1000, 1000), (HOUSEHOLDS - 1000, HOUSEHOLDS)]:
@@ -87,3 +101,5 @@ with running_server(PORT):
     tokens = {id: add_resident(id) for id in range(1, 401)}
     for early in [5, 0.5]:
         reports_in_time(tokens, early)
+    load(1000, 1)
+    load(200, 12)

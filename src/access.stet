@@ -8,7 +8,6 @@ import sql { Row }
 import server/auth
 import server/db { Tx }
 import server/http { SignedIn, Staff }
-import server/jobs_sql
 import server/row_ids { Id }
 import server/tables
 import server/verbs
@@ -22,7 +21,8 @@ pub Role is Json
 pub Role is Row
 
 // Who a request's token belongs to. The admin's token is a setting, so it has no stored hash.
-pub type Bearer { account_id: Int, token_hash: [u8; 32]? }
+// `lookup_time` is how long the request waited for its token to be looked up.
+pub type Bearer { account_id: Int, token_hash: [u8; 32]?, pub readonly lookup_time: Duration = 0s }
 
 // A token is looked up before its request's body has arrived, and may be revoked in between. So
 // each of the callers below looks it up again, in the handler's transaction.
@@ -53,6 +53,17 @@ pub Organizer is verbs.Caller<Bearer> {
   }
 }
 
+// A caller of a route that may change a tree.
+pub trait Writer: verbs.Caller<Bearer> { bearer(by: Self.By) -> Bearer }
+
+pub Member is Writer {
+  fn bearer(by: SignedIn<Bearer>) -> Bearer { by.id }
+}
+
+pub Organizer is Writer {
+  fn bearer(by: Staff<Bearer>) -> Bearer { by.id }
+}
+
 // A migration adds this account, which is an organizer's.
 const admin_id = 1
 
@@ -72,8 +83,10 @@ pub fn sign_in(request: http.SignInRequest, admin_token: keys.Key) -> auth.SignI
 }
 
 fn find_bearer(take hash: [u8; 32]) -> auth.LookupResult<Bearer> {
+  began_at = Clock.monotonic()
   owner = Accounts.whole().find_by_token<TokenOwner>("token_hash", hash) else return :unknown
-  :found(Bearer { account_id: owner.id, token_hash: hash }, Int(owner.role))
+  lookup_time = Clock.monotonic() - began_at
+  :found(Bearer { account_id: owner.id, token_hash: hash, lookup_time }, Int(owner.role))
 }
 
 fn name_of(bearer: Bearer) -> Text { "{bearer.account_id}" }
@@ -182,11 +195,6 @@ pub fn drills() -> sql.Rows<Drills> { Drills.rows().read_only() }
 
 pub fn drills_to_edit(organizer: Organizer) -> sql.Writable<Drills, sql.Everyone> {
   Drills.whole().for_staff(organizer.staff)
-}
-
-// When each drill next has a caller whose time runs out.
-pub fn drill_deadlines() -> jobs_sql.Times<Drills, tables.Nobody> {
-  jobs_sql.times(Drills.whole(), "next_due_at", key: "id")
 }
 
 pub type Entries {}

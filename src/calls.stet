@@ -7,13 +7,14 @@ import ./access { Bearer, Call, Member, Standing }
 import ./drills
 import ./resending { Answer }
 import ./tree { Outcome, Pause, Report }
+import ./tree_routes
 import ./tree_store { Caller }
 
 pub fn add_routes(edit router: http.Router<Bearer>) {
   router.query("GET /drills/:drill_id/callers/:caller_id/calls", list_calls)
-  router.change("POST /drills/:drill_id/callers/:caller_id/calls", report_call)
-  router.change("POST /drills/:drill_id/callers/:caller_id/pause", pause)
-  router.change("POST /drills/:drill_id/callers/:caller_id/resume", resume)
+  tree_routes.change(edit router, "POST /drills/:drill_id/callers/:caller_id/calls", report_call)
+  tree_routes.change(edit router, "POST /drills/:drill_id/callers/:caller_id/pause", pause)
+  tree_routes.change(edit router, "POST /drills/:drill_id/callers/:caller_id/resume", resume)
 }
 
 data Calls is Json { items: List<Call>, paused: Pause?, due_at: Moment? }

@@ -9,7 +9,7 @@ pub type Change =
   | pause(household_id: Int)
   | resume(household_id: Int)
   | set_deadline(call_seconds: Int?)
-  | time_out
+  | time_out(due_by: Moment)
   | end
 
 // The household whose calls needn't fit the register before this change.
@@ -25,7 +25,7 @@ spec fn may_change(tree: Tree, change: Change) -> Bool {
     :report(report) => may_report(tree, report)
     :correct(id) => may_correct(tree, id)
     :pause(id) | :resume(id) => tree.entries.has(id)
-    :follow_register | :set_deadline(_) | :time_out | :end => true
+    :follow_register | :set_deadline(_) | :time_out(_) | :end => true
   }
 }
 
@@ -51,7 +51,7 @@ pub spec fn is_result_of(change: Change, before: Tree, after: Tree, now: Moment)
     :pause(id) => is_pause_set(before, after, id, :asked)
     :resume(id) => is_pause_set(before, after, id, none)
     :set_deadline(_) => identical(after.entries, before.entries)
-    :time_out => is_timed_out(before, after, now)
+    :time_out(due_by) => is_timed_out(before, after, min(due_by, now))
     :end => only_released(before, after)
       and every _, entry in after.entries { entry.status != :assigned }
   }
@@ -123,7 +123,7 @@ pub fn Tree.apply(edit self, change: Change, now: Moment) {
   claim if succeeds { does_no_harm(change, old self, self) }
   claim if succeeds { pauses_stand(change, old self, self, now) }
   claim if succeeds { keeps_time(change, old self, self, now) }
-  claim if succeeds and change is :pause(_) | :resume(_) | :set_deadline(_) | :time_out {
+  claim if succeeds and change is :pause(_) | :resume(_) | :set_deadline(_) | :time_out(_) {
     leaves_reports_alone(old self, self)
   }
 
@@ -145,7 +145,7 @@ fn Tree.change_entries(edit self, change: Change, now: Moment) {
   claim if succeeds { is_result_of(change, old self, self, now) }
   claim if succeeds { does_no_harm(change, old self, self) }
   claim if succeeds { pauses_stand(change, old self, self, now) }
-  claim if succeeds and change is :pause(_) | :resume(_) | :set_deadline(_) | :time_out {
+  claim if succeeds and change is :pause(_) | :resume(_) | :set_deadline(_) | :time_out(_) {
     leaves_reports_alone(old self, self)
   }
 
@@ -162,7 +162,7 @@ fn Tree.change_entries(edit self, change: Change, now: Moment) {
     :pause(id) => @set_paused(id, :asked)
     :resume(id) => @set_paused(id, none)
     :set_deadline(_) => {}
-    :time_out => @time_out(now)
+    :time_out(due_by) => @time_out(min(due_by, now))
     :end => @stop_calling()
   }
 }

@@ -42,9 +42,9 @@ spec fn is_overdue(tree: Tree, id: Int, now: Moment) -> Bool {
   is_on_the_clock(tree, id) and tree.due_at.get(id) is some(due) and due <= now
 }
 
-// All who are overdue are paused before any of their calls is handed over.
-spec fn is_timed_out(before: Tree, after: Tree, now: Moment) -> Bool {
-  overdue = before.entries.keys().filter(id => is_overdue(before, id, now))
+// All who were due by then are paused before any of their calls is handed over.
+spec fn is_timed_out(before: Tree, after: Tree, due_by: Moment) -> Bool {
+  overdue = before.entries.keys().filter(id => is_overdue(before, id, due_by))
   if overdue.is_empty() {
     identical(after.entries, before.entries)
   } else {
@@ -70,9 +70,15 @@ pub proof fn a_clock_is_running(change: Change, before: Tree, tree: Tree, now: M
   }
 }
 
-pub proof fn an_overdue_caller_is_paused(before: Tree, after: Tree, now: Moment, id: Int) {
-  require is_sound(before) and is_overdue(before, id, now)
-  require is_result_of(:time_out, before, after, now)
+pub proof fn an_overdue_caller_is_paused(
+  before: Tree,
+  after: Tree,
+  due_by: Moment,
+  now: Moment,
+  id: Int,
+) {
+  require is_sound(before) and is_overdue(before, id, due_by) and due_by <= now
+  require is_result_of(:time_out(due_by), before, after, now)
   claim before.entries[id].paused is none and after.entries.get(id)?.paused == :overdue
 }
 
@@ -113,17 +119,17 @@ fn Tree.callers_on_the_clock(self) -> Set<Int> {
   callers
 }
 
-fn Tree.time_out(edit self, now: Moment) {
+fn Tree.time_out(edit self, due_by: Moment) {
   proved require is_sound(self)
-  claim is_sound(self) and is_timed_out(old self, self, now)
+  claim is_sound(self) and is_timed_out(old self, self, due_by)
   claim harms_no_call(old self, self)
-  claim pauses_stand(:time_out, old self, self, now)
+  claim pauses_stand(:time_out(due_by), old self, self, due_by)
   claim terminates
   claim never panics
 
   on_the_clock = @callers_on_the_clock()
   overdue = @entries.keys()
-    .filter(id => on_the_clock.has(id) and @due_at.get(id) is some(due) and due <= now)
+    .filter(id => on_the_clock.has(id) and @due_at.get(id) is some(due) and due <= due_by)
   if not overdue.is_empty() { @mark_then_settle(overdue, :overdue) }
 }
 

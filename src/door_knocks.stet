@@ -8,11 +8,12 @@ import ./access { Bearer, CallerDetails, Contact, Member }
 import ./drills
 import ./resending { Answer }
 import ./tree { Outcome, Report }
+import ./tree_routes
 import ./tree_store
 
 pub fn add_routes(edit router: http.Router<Bearer>) {
   router.query("GET /drills/:drill_id/door-knocks", list_knocks)
-  router.change("POST /drills/:drill_id/door-knocks", report_knock)
+  tree_routes.change(edit router, "POST /drills/:drill_id/door-knocks", report_knock)
 }
 
 spec fn is_urgent(contact: Contact) -> Bool {

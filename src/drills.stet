@@ -10,6 +10,7 @@ import server/verbs { Verbs }
 import ./access { Bearer, Drills, Member, Organizer, Place }
 import ./fields { CallSeconds, Name, Paging }
 import ./tree { Outcome, Status }
+import ./tree_routes
 import ./tree_store
 
 pub fn add_routes(edit router: http.Router<Bearer>) {
@@ -17,10 +18,9 @@ pub fn add_routes(edit router: http.Router<Bearer>) {
   router.query("GET /drills/:drill_id", show_progress)
   router.query("GET /drills/:drill_id/households", list_households)
   router.query("GET /drills/:drill_id/reports", list_reports)
-  router.change("POST /drills", start_drill)
-  router.change("PATCH /drills/:drill_id", edit_drill)
-  router.change("POST /drills/:drill_id/end", end_drill)
-  router.background(() => access.drill_deadlines().when_due(time_out))
+  tree_routes.change(edit router, "POST /drills", start_drill)
+  tree_routes.change(edit router, "PATCH /drills/:drill_id", edit_drill)
+  tree_routes.change(edit router, "POST /drills/:drill_id/end", end_drill)
 }
 
 pub data Drill is Json, Row {
@@ -81,12 +81,6 @@ fn edit_drill(_: Organizer, edit tx: Tx, drill_id: Int, changes: DrillChanges) -
   }
 
   find(edit tx, drill_id)
-}
-
-fn time_out(_owner: Text, edit tx: Tx, drill_id: Str) {
-  claim never uses access.reports_for_tree
-
-  tree_store.time_out(edit tx, drill_id.to_int() else panic("a drill's id is a number"))
 }
 
 fn end_drill(organizer: Organizer, edit tx: Tx, drill_id: Int) -> Drill {

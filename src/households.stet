@@ -11,14 +11,15 @@ import ./access { Bearer, Block, Households, Organizer }
 import ./blocks
 import ./drills
 import ./fields { Address, Languages, MaxCalls, Name, Paging, Phone }
+import ./tree_routes
 import ./tree_store
 
 pub fn add_routes(edit router: http.Router<Bearer>) {
   router.read("GET /households", list_households)
   router.read("GET /households/:id", show_household)
-  router.change("POST /households", add_household)
-  router.change("PATCH /households/:id", edit_household)
-  router.change("DELETE /households/:id", remove_household)
+  tree_routes.change(edit router, "POST /households", add_household)
+  tree_routes.change(edit router, "PATCH /households/:id", edit_household)
+  tree_routes.change(edit router, "DELETE /households/:id", remove_household)
 }
 
 // A drill is planned and changed as a whole, so this bounds the work of one request.

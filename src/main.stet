@@ -6,6 +6,7 @@ import cores
 import keys
 import settings
 import system
+import server/auth
 import server/config
 import server/db { Db, Tx }
 import server/http
@@ -17,8 +18,9 @@ import ./calls
 import ./drills
 import ./accounts
 import ./households
-import ./resending
+import ./time_outs
 import ./tree_store
+import ./turns { Line }
 
 // A tree is written only by the function that's proved to keep its rules, except that a household
 // which joins an open drill is first added to it with no caller.
@@ -51,6 +53,9 @@ claim before tree_store.set_paused(_, drill_id, household_id, _) inside db.chang
     and access.check_may_pause(_, _, household_id) returned _
 }
 
+// Only the job times anyone out, since only it knows which reports are still in line.
+claim never uses tree_store.time_out except [time_outs.pause_overdue]
+
 fn add_routes(edit router: http.Router<Bearer>) {
   blocks.add_routes(edit router)
   accounts.add_routes(edit router)
@@ -63,21 +68,14 @@ fn add_routes(edit router: http.Router<Bearer>) {
     door_knocks.add_routes(edit group)
   })
 
+  router.background(time_outs.keep_time)
   router.health("/healthz", () => true)
 }
 
-data Steps {}
-
-// Every request but a health check comes here.
-Steps is http.Order<Bearer> {
-  fn answer(
-    self,
-    edit arrived: http.Arrived<Bearer>,
-    steps: http.OrderSteps<Bearer>,
-  ) -> http.Response {
-    arrived.require_path()
-    resending.as_sent(arrived.run(steps, arrived.require_route()))
-  }
+// Looking up a write's token can wait for the database, so its place in line is kept meanwhile.
+fn sign_in(request: http.SignInRequest, admin_token: keys.Key) -> auth.SignIn<Bearer> {
+  if request.without_body().method == "GET" { return access.sign_in(request, admin_token) }
+  turns.hold_place(Clock.monotonic(), () => access.sign_in(request, admin_token))
 }
 
 // HOSTS lists the names that the server answers to, and DATABASE_URL names the database.
@@ -99,24 +97,25 @@ fn main() {
   // handler has checked is still true when it commits.
   var opened = db.open_from_settings(db.all_serializable())
 
-  // Reports pile up behind a large time-out, and then conflict more often than the usual 16 tries.
+  // A change can conflict with another copy's more often than the usual 16 tries.
   opened.max_attempts = 100
   opened.migrate<database.Migrations>()
 
   // Up to four cores serve requests. They share what's created above, and the database's
   // connections. Each has its own copy of anything that's created inside this call
   // (`stet doc SERVICE.cores`).
-  cores.each(config.core_count(port), _ => {
-    with Db = opened {
-      http.serve(
-        host,
-        port,
-        http_config,
-        request => access.sign_in(request, admin_token),
-        http.json_errors,
-        add_routes,
-        order: Steps {},
-      )
-    }
-  })
+  with Line = turns.Waiting.new() {
+    cores.each(config.core_count(port), _ => {
+      with Db = opened {
+        http.serve(
+          host,
+          port,
+          http_config,
+          request => sign_in(request, admin_token),
+          http.json_errors,
+          add_routes,
+        )
+      }
+    })
+  }
 }

@@ -1070,6 +1070,80 @@ test "reports that arrive in time are taken, however long they wait" {
   })
 }
 
+test "a report that's in line is taken even if its client hangs up, but not if its token is revoked" {
+  with_server(() => {
+    due = start_callers(12)
+    (leaver, thief) = (add_resident("leaver", 11), add_resident("thief", 12))
+    slow_down_database(100ms)
+    sleep_until(due - 3s)
+    (_, left, (revoked, _)) = tasks.all(
+      () => tasks.map_index(10, at => call(admin(), at + 1, at + 13, "safe").status()),
+      () => {
+        sleep_until(due - 2s)
+        call(leaver.with_timeout(1s), 11, 23, "safe").end is not :status(_)
+      },
+      () => {
+        sleep_until(due - 2s)
+        tasks.all(
+          () => call(thief, 12, 24, "safe").status(),
+          () => {
+            sleep_until(due - 1s)
+            expect admin().delete("/accounts/3").status() == 204
+          },
+        )
+      },
+    )
+
+    wait(5s)
+    expect left and revoked == 401
+    expect shown_tree() == "reached ".repeat(23) + "no_caller"
+  })
+}
+
+test "a report that waits too long gets 503, and runs again with its key" {
+  with_server(() => {
+    _ = start_pair()
+    slow_down_database(500ms)
+    statuses = tasks.map_index(30, at => knock(keyed(admin(), "k{at}"), 2, "safe").status())
+    expect statuses.has(503) and statuses.all(status => status is 200 | 503)
+
+    set_peer("sql", :ok)
+    expect listed(admin().get("/drills/1/reports")).size
+      == 1 + statuses.count(status => status == 200)
+    for at in 0..30 {
+      expect knock(keyed(admin(), "k{at}"), 2, "safe").status() == 200
+    }
+
+    expect listed(admin().get("/drills/1/reports")).size == 31
+  })
+}
+
+test "a report that arrives in time is taken, though its token can't be looked up until later" {
+  with_server(() => {
+    due = start_callers(2)
+    sato = add_resident("sato", 2)
+    sleep_until(due - 2s)
+    (_, status) = tasks.all(
+      () => with db.Pool = db.new_pool(), Db = test_db.of_scene() {
+        db.transaction_no_retry(tx => {
+          _ = tx.execute_and_count("lock table account")
+          for _ in 0..8 {
+            _ = tasks.sleep(1s)
+            _ = tx.one<Int>("select 1")
+          }
+        })
+      },
+      () => {
+        sleep_until(due - 1s)
+        call(sato, 2, 4, "safe").status()
+      },
+    )
+
+    wait(5s)
+    expect status == 200 and shown_pauses() == "overdue - - -"
+  })
+}
+
 // It reads the table, since a request would have to wait for the slow database.
 fn is_overdue(id: Int) -> Bool {
   test_db.rows("select household_id from entry where paused = 'overdue'").has([some("{id}")])
@@ -1168,8 +1242,11 @@ test "under any load, a report in time is taken, and a time-out waits only for w
         (quarters, outcome) = reporters[at]
         sleep_until(due + 250ms * quarters)
         status = call(admin(), at + 2, at + 2 + callers, outcome.name).status()
-        expect status == 200 or status == 409 and quarters >= 0
-        expect is_overdue(at + 2) == (status == 409)
+        is_paused = is_overdue(at + 2)
+        expect quarters >= 0 or not is_paused
+
+        // A paused caller may still ask for help.
+        expect status == if is_paused and outcome != :needs_help { 409 } else { 200 }
         if quarters <= 0 { scene_time() } else { due }
       }),
       () => tasks.map(loads, load => load.run(resident, callers + 1, due)),
@@ -1613,6 +1690,25 @@ test "reports are taken again once a damaged tree is repaired" {
   })
 }
 
+test "time-outs come back once a damaged tree is repaired" {
+  is_by_sql = each(false, true)
+  with_server(() => {
+    start_small_drill(call_seconds: 2)
+    _ = run_sql("update household set languages = array['vi'] where id = 4")
+    wait(70s)
+    expect shown_pauses() == "- - - -"
+
+    if is_by_sql {
+      _ = run_sql("update household set languages = array['ja'] where id = 4")
+    } else {
+      correct(4, `{"languages":["ja"]}`)
+    }
+
+    wait(5s)
+    expect shown_pauses() == "overdue - - -"
+  })
+}
+
 // ## Races and failures
 
 test "two branches that are stranded at once don't both take the last free call" {
@@ -1678,9 +1774,9 @@ test "two callers who pause at once don't leave their calls with each other" {
   })
 }
 
-// The job looks twice a second, so these reports come before it, beside it and after it.
+// The pause comes half a second to a second late, so these come before it, beside it and after it.
 test "a late report is either taken and restarts the clock, or is refused after the pause" {
-  late = each(0ms, 125ms, 250ms, 375ms, 500ms, 625ms)
+  late = each(0ms, 125ms, 250ms, 375ms, 500ms, 625ms, 750ms, 875ms, 1s, 1125ms)
   with_server(() => {
     start_small_drill(call_seconds: 10)
     wait_until(10)
@@ -1757,7 +1853,7 @@ test "an overdue caller is paused and their calls are handed over together, what
     _ = knock(admin(), 2, "safe")
     _ = pause(admin(), 3)
     _ = set_deadline(admin(), "1")
-    simulate(() => wait(1600ms))
+    simulate(() => wait(2100ms))
 
     kill()
     start([])

@@ -37,9 +37,9 @@ pub spec fn pauses_stand(change: Change, before: Tree, after: Tree, now: Moment)
         none => change is :resume(resumed) and resumed == id
         some(:asked) => was.paused is none and change is :pause(asked) and asked == id
         some(:overdue) => was.paused is none
-          and change is :time_out
+          and change is :time_out(due_by)
           and before.due_at.get(id) is some(due)
-          and due <= now
+          and due <= min(due_by, now)
       }
     }
   }

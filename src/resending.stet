@@ -41,7 +41,7 @@ pub inline fn answer(
   :taken(recorded)
 }
 
-// Every response goes through this.
+// Gives a saved refusal its own status back. tree_routes.stet passes each response through this.
 pub fn as_sent(take response: http.Response) -> http.Response {
   if response.status == status_while_saved { http.json(409, text_of(response)) } else { response }
 }

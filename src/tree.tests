@@ -302,6 +302,8 @@ fn said(household_id: Int, outcome: Outcome, caller_id: Int?) -> Change {
   :report(Report { household_id, outcome, caller_id })
 }
 
+fn time_out(due_by: Int) -> Change { :time_out(Moment.from_seconds(due_by)) }
+
 test "any outcome of an unmade call restarts its caller's clock" {
   var tree = timed([home(2), home(), home()])
   tree.after(said(1, each(Outcome.all), 0), at: 20)
@@ -333,10 +335,11 @@ test "a caller who isn't reached has no clock, even once they've begun their cal
 test "a caller is paused from the moment that they're due, and asking doesn't change why" {
   var tree = timed([home(1), home()])
   before = copy tree
-  tree.apply(:time_out, Moment.from_seconds(60) - 1us)
+  tree.apply(time_out(60), Moment.from_seconds(60) - 1us)
+  tree.apply(:time_out(Moment.from_seconds(60) - 1us), Moment.from_seconds(90))
   expect tree == before
 
-  expect tree.after(:time_out, at: 60) == "reached no_caller"
+  expect tree.after(time_out(60), at: 60) == "reached no_caller"
   tree.after(:pause(0), at: 61)
   expect tree.entries[0].paused == :overdue and tree.due_times() == "- -"
 }
@@ -344,7 +347,7 @@ test "a caller is paused from the moment that they're due, and asking doesn't ch
 test "a late report is taken until its caller is paused" {
   var tree = timed([home(2), home(), home()])
   tree.after(said(1, :safe, 0), at: 62)
-  expect tree.after(:time_out, at: 63) == "reached reached 0" and tree.due_times() == "122 - -"
+  expect tree.after(time_out(63), at: 63) == "reached reached 0" and tree.due_times() == "122 - -"
 }
 
 // ## Random drills
@@ -411,7 +414,7 @@ type Deed =
   | pause(pick: u8)
   | resume(pick: u8)
   | set_deadline(tens: Few)
-  | time_out
+  | time_out(tens_behind: Few)
 
 data Watch {
   now: Int = 0,
@@ -425,7 +428,7 @@ fn Tree.unmade_calls(self, caller_id: Int) -> List<Int> {
     .filter(id => @entries[id].status == :assigned and @entries[id].caller_id == caller_id)
 }
 
-fn Deed.as_change(self, tree: Tree) -> Change {
+fn Deed.as_change(self, tree: Tree, now: Int) -> Change {
   size = tree.entries.size
   match self {
     :make_call(pick, outcome) =>
@@ -434,7 +437,7 @@ fn Deed.as_change(self, tree: Tree) -> Change {
     :pause(pick) => :pause(Int(pick) % size)
     :resume(pick) => :resume(Int(pick) % size)
     :set_deadline(tens) => :set_deadline(if tens == 0 { none } else { tens * 10 })
-    :time_out => :time_out
+    :time_out(tens_behind) => time_out(now - tens_behind * 10)
   }
 }
 
@@ -459,8 +462,8 @@ fn Watch.follow(edit self, edit tree: Tree, change: Change) {
       @call_seconds = call_seconds
       @started.clear()
     }
-    :time_out => for id in @started.keys() {
-      if @due(id) is some(due) and due <= @now { @paused[id] = :overdue }
+    :time_out(due_by) => for id in @started.keys() {
+      if @due(id) is some(due) and due <= due_by.seconds() { @paused[id] = :overdue }
     }
     else => {}
   }
@@ -488,14 +491,14 @@ test "clocks and pauses match a plain model, and once reports stop, nobody is le
   watch.follow(edit tree, :follow_register)
   for (tens, deed) in deeds {
     watch.now += tens * 10
-    watch.follow(edit tree, deed.as_change(tree))
+    watch.follow(edit tree, deed.as_change(tree, watch.now))
   }
 
   watch.follow(edit tree, :set_deadline(10))
   reached = tree.entries.filter((_, entry) => entry.status == :reached).keys()
   for _ in reached {
     watch.now += 10
-    watch.follow(edit tree, :time_out)
+    watch.follow(edit tree, time_out(watch.now))
   }
 
   for id, entry in tree.entries {

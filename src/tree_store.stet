@@ -81,30 +81,24 @@ pub fn set_deadline(edit tx: Tx, drill_id: Int, call_seconds: Int?) {
   _ = update(edit tx, drill_id, :set_deadline(call_seconds))
 }
 
-// Pauses every caller whose time has run out.
-pub fn time_out(edit tx: Tx, drill_id: Int) { _ = update(edit tx, drill_id, :time_out) }
+// Pauses every caller whose time had run out by `due_by`.
+pub fn time_out(edit tx: Tx, drill_id: Int, due_by: Moment) {
+  _ = update(edit tx, drill_id, :time_out(due_by))
+}
 
 pub fn stop_calling(edit tx: Tx, drill_id: Int) { _ = update(edit tx, drill_id, :end) }
 
-// Makes a change, and returns the tree that it led to. If anyone is then overdue, it pauses them
-// too, since on a busy service the job that does that can lose every conflict with requests.
+// Makes a change, and returns the tree that it led to.
 fn update(edit tx: Tx, drill_id: Int, change: Change) -> Tree {
   claim if succeeds { apply(_, drill_id, change, _) returned _ }
 
-  take_turn(edit tx, drill_id)
-  now = database_time(edit tx)
-  changed = apply(edit tx, drill_id, change, now)
-  if changed.next_due_at() is some(due) and due <= now {
-    _ = apply(edit tx, drill_id, :time_out, now)
-  }
-
-  changed
+  lock_drill(edit tx, drill_id)
+  apply(edit tx, drill_id, change, database_time(edit tx))
 }
 
-// In a drill with a deadline, a change first writes the drill's row, which the job also locks. So
-// only one transaction at a time works on a time-out, and quicker ones can't overtake or deadlock
-// it.
-fn take_turn(edit tx: Tx, drill_id: Int) {
+// In a drill with a deadline, a change first writes the drill's row. So another copy's quicker
+// changes can't overtake a time-out, or deadlock it.
+fn lock_drill(edit tx: Tx, drill_id: Int) {
   tx.execute("""
     update {access.drills_for_tree()} set next_due_at = next_due_at
     where id = {drill_id} and call_seconds is not null

@@ -80,15 +80,16 @@ test "after each change, the tree that's loaded is the one that was saved" (
         _ = tasks.sleep(Duration.from_seconds(step.seconds_later))
         now = db.transaction(tx => {
           _ = record(edit tx, drill_id, report, account_id: 1)
-          database_time(edit tx)
+          began_at = database_time(edit tx)
+          time_out(edit tx, drill_id, began_at)
+          began_at
         }) catch error.Error { status: 409, .. } {
           expect in_memory.apply(:report(report), started_at) fails :needs_a_visit
           continue
         }
 
-        // No job runs here, so it's the report's own transaction that pauses those who are overdue.
         in_memory.apply(:report(report), now)
-        in_memory.apply(:time_out, now)
+        in_memory.apply(:time_out(now), now)
         expect db.snapshot(tx => load(edit tx, drill_id)) == in_memory
       }
 
@@ -106,8 +107,7 @@ test "after each change, the tree that's loaded is the one that was saved" (
   })
 }
 
-// The first write gives the overdue caller a call, and the second takes it away again.
-test "a report that hands a call to an overdue caller is saved along with their pause" {
+test "a report pauses nobody, and a call that it hands to an overdue caller goes at the time-out" {
   test_db.connect(connection => with db.Pool = db.new_pool(), Db = connection {
     db.transaction(tx => {
       _ = register(edit tx, [1, 2, 2, 0].map(max_calls => {
@@ -126,6 +126,9 @@ test "a report that hands a call to an overdue caller is saved along with their 
     _ = tasks.sleep(5s)
     silence = Report { household_id: 2, outcome: :no_answer, caller_id: none }
     _ = db.transaction(tx => record(edit tx, 1, silence, account_id: 1))
+    expect db.snapshot(tx => load(edit tx, 1)).entries[4].caller_id == 1
+
+    db.transaction(tx => time_out(edit tx, 1, database_time(edit tx)))
     saved = db.snapshot(tx => load(edit tx, 1))
     expect saved.entries[1].paused == :overdue and saved.due_at.is_empty()
     expect saved.entries[4].status == :no_caller and saved.entries[4].former_callers == [2, 1]

@@ -1,0 +1,50 @@
+// The kind of route that may change a tree. It's `router.change`, but waits for its turn first.
+import error
+import type_parts
+import server/db { Tx }
+import server/http { Input }
+import server/marks
+import server/repeats
+import server/row_ids { Searchable }
+import server/verbs
+import ./access { Bearer, Writer }
+import ./resending
+import ./turns
+
+// A route with a time limit of its own waits without one of the server's slots. Those would run
+// out, and leave later reports with no place in line. It's carried out even if its client hangs up.
+const options = http.Options { time_limit: turns.time_limit, slow: :finish }
+
+pub fn change<W: Writer, A: record of Input, O: Searchable + verbs.Outcome of db.Recorded>(
+  edit router: http.Router<Bearer>,
+  route: Route<W, A>,
+  handler: pure fn(W, edit Tx, ..A) -> O fails error.Error allowing marks.InTx,
+) {
+  from handler
+
+  use = router.use_of_keys<O>(:optional)
+  router.with(options, group => group.writes(route.planned, call => {
+    // This runs once the body has arrived, so a request that's sent slowly holds nobody up.
+    arrived_at = Clock.monotonic() - W.bearer(call.by).lookup_time
+    key = repeats.key_sent(call, use)
+    resending.as_sent(turns.in_turn(arrived_at, () => {
+      verbs.change_once<http.Router<Bearer>, W, A, O, error.Error>(call, key, use, (caller, tx) => {
+        handler(caller, edit tx, ..call.inputs<A>())
+      })
+    }))
+  }))
+}
+
+// A method and a path. It doesn't compile unless the handler reads each `:name`.
+pub type Route<W: Writer, A> { planned: read http.Planned<http.Writes, W.By> }
+
+pub Route<W: Writer, A: record of Input> is FromLiteral<()> {
+  fn plan(pieces: [Str], _known: [type_parts.Nothing?]) -> http.Planned<http.Writes, W.By>
+      fails type_parts.Refused {
+    http.plan<http.Writes, Bearer, W.By>(pieces[0], W.checks, http.taken_by<A>, role: W.role)
+  }
+
+  fn fill(plan: http.Planned<http.Writes, W.By>, .._holes: ()) -> Route<W, A> {
+    Route { planned: plan }
+  }
+}
