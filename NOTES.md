@@ -1,11 +1,7 @@
 # Notes
 
 ## Open questions
-- May a leader see the name and phone of a caller who lives in another block? The ticket that added
-  `caller` asks for it wherever there's a caller, but rule 7 forbids that, and the ticket doesn't name
-  the rule. So it's left out there, and the leader has to ask an organizer for the number. If they
-  should see it, rule 7 needs that exception. In the plan for test/full_register.py's register, about
-  one call in five crosses blocks.
+None.
 
 ## Rules that must always hold
 1. Nobody is forgotten. In a drill, every household is reached, assigned to exactly one caller, or
@@ -18,7 +14,8 @@
 5. A branch moves whole, and nobody is left without a caller while a suitable one has room. A
    paused household isn't suitable.
 6. A block leader sees everyone in the block who needs a knock, with those needing assistance first.
-7. A household's details are seen only by organizers, its block's leaders and its caller.
+7. A household's details are seen only by organizers, its block's leaders and its caller. There's no
+   exception for a caller in another block.
 8. A correction to the register never changes what was reported, or makes anyone reached.
 9. While a drill is open, a request for help from anyone who has had that call in it puts the
    household on the door-knock list, until it's found safe at the door.
@@ -82,6 +79,8 @@
   three or more calls, then is in the same block, then is nearest the top, then has the fewest calls,
   then has the lowest id. Among last calls, the one furthest from the top is used first, and then
   the one in the same block, with the fewest calls, and with the lowest id.
+- How near the top a household is goes by the plan. One that had no place in the plan, because it
+  got no caller there or was registered later, counts as being at the top when a caller is chosen.
 - A caller may report their calls before they have been reached. That doesn't mark them as reached.
 - A caller may report again on a household that they called, as when it rings back. The last report
   stands, except that only `safe` at the door clears `needs_help`. So a caller's later `safe`
@@ -120,8 +119,11 @@
   three letters, and a limit of 0 to 100 calls. A language that's listed twice is stored once.
 - Removing an account or replacing its token also stops its writes that are still arriving or
   waiting. One whose transaction has begun may finish.
-- Each report reads the whole tree, so on a full register a burst of more than about 1,200 gets some
-  503s, which have to be sent again. No account has a rate limit.
+- Each report reads the whole tree, so a full register takes about 30 to 40 a second on four cores.
+  Of 1,000 sent at once, none gets 503, and the last waits about 30 seconds. Nor does any of 2,400
+  from 200 callers who each wait for their reply, with no deadline. A burst of more than about 1,200
+  may get some 503s, which have to be sent again, and so may a smaller one on a slower or busier
+  machine. No account has a rate limit.
 - A leader learns of another block only what the calls between blocks show: the id of a household's
   caller, how many calls a household has, and whether it has a caller. So they can sometimes tell
   that someone elsewhere went silent or was paused, or from a `due_at` when a call was made. Ids are
@@ -129,5 +131,6 @@
 - If another program damages a saved tree, its lists can still be read. But reports, pauses and
   changes to the drill get 500, changes to the register get 409, and nobody times out, until someone
   repairs the rows. Changing a household's languages or limit is such a repair, if the only damage is
-  calls that don't fit those.
+  calls that don't fit those. After another program repairs them, time-outs may take a minute to
+  come back.
 - The admin's account isn't listed, can't be removed, and has no token but `ADMIN_TOKEN`.
