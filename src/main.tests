@@ -13,14 +13,14 @@ import server/test_db
 import server/two_worlds
 import ./scene {
   Home, add_block, add_calling_leader, add_household, add_leader, add_organizer, add_resident,
-  admin, call, due_times, knock, listed, loads, pause, resume, set_deadline, shown_callers,
+  admin, call, correct, drill_start, keyed, run_sql, scene_time, start_pair, stored_rows,
+  with_server, due_times, knock, listed, loads, pause, resume, set_deadline, shown_callers,
   shown_pauses, shown_tree, start_sample_drill, start_small_drill, wait_until, with_token,
 }
+import ./tree { Outcome }
 
 with scenarios
 with Keys, KeyChecks = scene.fake_keys()
-
-fn with_server(steps: fn()) { test_db.run(main, database.Migrations.steps, steps) }
 
 // ## The register
 
@@ -397,16 +397,6 @@ test "a drill that began before former callers were stored has them from then on
 
 // ## Repeated reports
 
-// Abe is to call Baba, and can make no other call.
-fn start_pair() -> TestClient {
-  _ = add_household(Home { name: "Abe", block_id: add_block("North"), max_calls: 1 })
-  _ = add_household(Home { name: "Baba" })
-  _ = admin().post("/drills", `{"name":"September","confirmed_safe":[1]}`)
-  add_resident("abe", 1)
-}
-
-fn keyed(client: TestClient, key: Str) -> TestClient { client.with_header("idempotency-key", key) }
-
 test "a refused safe that's resent with its key doesn't clear a later silence at the door" {
   with_server(() => {
     abe = start_pair()
@@ -488,7 +478,6 @@ test "a refused report that's sent twice at once, as its caller resumes, gets on
   })
 }
 
-type Outcome = safe | needs_help | no_answer
 type KeyNumber = Int where 1 <= it <= 3
 data Sent { key: KeyNumber, outcome: Outcome, is_at_door: Bool }
 type Happening = send(Sent) | visit(Outcome) | pause(key: KeyNumber?) | resume | end
@@ -670,10 +659,6 @@ test "a change to a household counts at once" {
     _ = admin().patch("/households/8", `{"block_id":1,"needs_assistance":true}`)
     expect listed(add_leader("north", 1).get("/drills/1/door-knocks")) == [8, 7, 2, 4, 6]
   })
-}
-
-fn correct(id: Int, body: Str) {
-  expect admin().patch("/households/{id}", body).status() == 200
 }
 
 test "a household whose language is corrected waits for a caller that it can talk to" {
@@ -873,13 +858,13 @@ fn leave_baba_idle() {
   start_small_drill(call_seconds: 60)
   abe = add_resident("abe", 1)
   expect due_times() == [60, none, none, none]
-  for second in [20, 30] {
-    wait_until(second)
+  for elapsed in [20s, 30s] {
+    wait_until(drill_start() + elapsed)
     expect call(abe, 1, 2, "safe").status() == 200
     expect due_times() == [80, 80, none, none]
   }
 
-  wait_until(40)
+  wait_until(drill_start() + 40s)
   expect call(abe, 1, 3, "safe").status() == 200
   expect due_times() == [none, 80, none, none]
 }
@@ -899,7 +884,7 @@ test "a caller sees when they're due, until they have no call to make or the dri
 test "a correction doesn't restart a clock, and nor does being handed another call" {
   with_server(() => {
     start_small_drill(call_seconds: 60)
-    wait_until(10)
+    wait_until(drill_start() + 10s)
     correct(1, `{"max_calls":4}`)
     _ = add_household(Home { name: "Endo" })
     _ = pause(admin(), 2)
@@ -911,11 +896,11 @@ test "an organizer changes the deadline, which starts the clocks afresh, and the
   with_server(() => {
     start_small_drill(call_seconds: 60)
     north = add_leader("north", 1)
-    wait_until(30)
+    wait_until(drill_start() + 30s)
     _ = knock(north, 2, "no_answer")
     expect shown_tree() == "reached no_answer 1 1" and due_times() == [60, none, none, none]
 
-    wait_until(40)
+    wait_until(drill_start() + 40s)
     changed = set_deadline(admin(), "120")
     expect changed.int_at("call_seconds") == 120
     expect changed.body == admin().get("/drills/1").json_at("drill")
@@ -923,10 +908,10 @@ test "an organizer changes the deadline, which starts the clocks afresh, and the
     expect set_deadline(north, "90").status() == 403
     expect due_times() == [160, none, none, none]
 
-    wait_until(50)
+    wait_until(drill_start() + 50s)
     removed = set_deadline(admin(), "null")
     expect removed.status() == 200 and not removed.contains("call_seconds")
-    wait_until(200)
+    wait_until(drill_start() + 200s)
     expect shown_pauses() == "- - - -" and due_times() == [none, none, none, none]
   })
 }
@@ -935,10 +920,10 @@ test "a deadline can be added to an open drill, and setting it again changes not
   with_server(() => {
     start_small_drill()
     _ = pause(admin(), 3)
-    wait_until(5)
+    wait_until(drill_start() + 5s)
     expect set_deadline(admin(), "60").status() == 200
 
-    wait_until(10)
+    wait_until(drill_start() + 10s)
     expect set_deadline(admin(), "60").status() == 200
     expect admin().patch("/drills/1", "\{}").int_at("call_seconds") == 60
     expect admin().patch("/drills/1", `{"name":"March"}`).status() == 400
@@ -954,10 +939,10 @@ test "a deadline can be added to an open drill, and setting it again changes not
 test "a caller whose time runs out is paused, and the next one's clock starts" {
   with_server(() => {
     leave_baba_idle()
-    wait_until(79)
+    wait_until(drill_start() + 79s)
     expect shown_pauses() == "- - - -"
 
-    wait_until(85)
+    wait_until(drill_start() + 85s)
     expect shown_pauses() == "- overdue - -" and shown_tree() == "reached reached reached 1"
     expect due_times() is [some(140..=144), none, none, none]
     expect admin().get("/drills/1/callers/2/calls").body == `{"items":[],"paused":"overdue"}`
@@ -967,7 +952,7 @@ test "a caller whose time runs out is paused, and the next one's clock starts" {
 test "with no request at all, a call passes from one idle caller to the next, and to the door" {
   with_server(() => {
     leave_baba_idle()
-    wait_until(220)
+    wait_until(drill_start() + 220s)
     expect shown_pauses() == "overdue overdue overdue -"
     expect shown_tree() == "reached reached reached no_caller"
     expect listed(admin().get("/drills/1/reports")) == [1, 2, 2, 3]
@@ -977,14 +962,14 @@ test "with no request at all, a call passes from one idle caller to the next, an
 test "callers who fall due while the service is stopped are paused together" {
   with_server(() => {
     start_small_drill(call_seconds: 60)
-    wait_until(20)
+    wait_until(drill_start() + 20s)
     _ = call(admin(), 1, 2, "safe")
-    wait_until(30)
+    wait_until(drill_start() + 30s)
     kill()
     wait(70s)
     start([])
 
-    wait_until(105)
+    wait_until(drill_start() + 105s)
     expect shown_pauses() == "overdue overdue - -"
     expect shown_tree() == "reached reached no_caller no_caller"
     for refused in [call(admin(), 1, 4, "needs_help"), call(admin(), 2, 3, "needs_help")] {
@@ -992,7 +977,7 @@ test "callers who fall due while the service is stopped are paused together" {
     }
 
     expect pause(admin(), 2).text_at("paused") == "overdue"
-    wait_until(110)
+    wait_until(drill_start() + 110s)
     expect resume(admin(), 2).status() == 200
     expect shown_tree() == "reached reached 2 2" and due_times() == [none, 170, none, none]
   })
@@ -1026,7 +1011,7 @@ test "nobody is paused once the drill has ended" {
   with_server(() => {
     start_small_drill(call_seconds: 2)
     expect admin().post("/drills/1/end", "").status() == 200
-    wait_until(8)
+    wait_until(drill_start() + 8s)
     expect shown_pauses() == "- - - -"
   })
 }
@@ -1035,8 +1020,6 @@ test "nobody is paused once the drill has ended" {
 // A slow database stands in for a full register. slow/busy_deadlines.py has the real size.
 
 fn slow_down_database(delay: Duration) { set_peer("sql", :slow(delay)) }
-
-fn scene_time() -> Moment { Moment.from_ms(checkpoint().at) }
 
 // Starts a drill in which each of this many households is reached, and all are due at once. Each
 // household n of those is to call n + `callers`, with whom nobody else can talk. Returns that time.
@@ -1054,16 +1037,14 @@ fn start_callers(callers: Int) -> Moment {
     "/drills",
     new_drill.put("confirmed_safe", List.filled_by(callers, at => at + 1)).finish(),
   )
-  scene.drill_start() + 20s
+  drill_start() + 20s
 }
-
-fn sleep_until(time: Moment) { _ = tasks.sleep(time - scene_time()) }
 
 test "reports that arrive in time are taken, however long they wait" {
   with_server(() => {
     due = start_callers(12)
     slow_down_database(100ms)
-    sleep_until(due - 1s)
+    wait_until(due - 1s)
     statuses = tasks.map_index(12, at => call(admin(), at + 1, at + 13, "safe").status())
     expect statuses == List.filled(12, 200) and scene_time() > due + 1s
     expect not shown_pauses().contains("overdue") and not shown_tree().contains("no_caller")
@@ -1075,19 +1056,19 @@ test "a report that's in line is taken even if its client hangs up, but not if i
     due = start_callers(12)
     (leaver, thief) = (add_resident("leaver", 11), add_resident("thief", 12))
     slow_down_database(100ms)
-    sleep_until(due - 3s)
+    wait_until(due - 3s)
     (_, left, (revoked, _)) = tasks.all(
       () => tasks.map_index(10, at => call(admin(), at + 1, at + 13, "safe").status()),
       () => {
-        sleep_until(due - 2s)
+        wait_until(due - 2s)
         call(leaver.with_timeout(1s), 11, 23, "safe").end is not :status(_)
       },
       () => {
-        sleep_until(due - 2s)
+        wait_until(due - 2s)
         tasks.all(
           () => call(thief, 12, 24, "safe").status(),
           () => {
-            sleep_until(due - 1s)
+            wait_until(due - 1s)
             expect admin().delete("/accounts/3").status() == 204
           },
         )
@@ -1122,7 +1103,7 @@ test "a report that arrives in time is taken, though its token can't be looked u
   with_server(() => {
     due = start_callers(2)
     sato = add_resident("sato", 2)
-    sleep_until(due - 2s)
+    wait_until(due - 2s)
     (_, status) = tasks.all(
       () => with db.Pool = db.new_pool(), Db = test_db.of_scene() {
         db.transaction_no_retry(tx => {
@@ -1134,7 +1115,7 @@ test "a report that arrives in time is taken, though its token can't be looked u
         })
       },
       () => {
-        sleep_until(due - 1s)
+        wait_until(due - 1s)
         call(sato, 2, 4, "safe").status()
       },
     )
@@ -1163,7 +1144,7 @@ test "refused reports don't hold off a time-out" {
     due = start_callers(1)
     resident = add_resident("ito", 2)
     slow_down_database(30ms)
-    sleep_until(due + 10ms)
+    wait_until(due + 10ms)
     (statuses, is_paused) = tasks.all(
       () => tasks.map_index(connections, connection => keep_sending(due + 5s, count => {
         call(
@@ -1174,7 +1155,7 @@ test "refused reports don't hold off a time-out" {
         )
       })),
       () => {
-        sleep_until(due + 5s)
+        wait_until(due + 5s)
         is_overdue(1)
       },
     )
@@ -1208,7 +1189,7 @@ fn Traffic.send(self, resident: TestClient, own_id: Int, key: Str) -> Reply {
 
 // Returns when the last of its requests that had arrived by `due` was answered.
 fn Load.run(self, resident: TestClient, own_id: Int, due: Moment) -> Moment {
-  sleep_until(due + 250ms * @from)
+  wait_until(due + 250ms * @from)
   answered = tasks.map_index(@connections, connection => {
     var last = due
     while scene_time() < due + 6s {
@@ -1235,12 +1216,12 @@ test "under any load, a report in time is taken, and a time-out waits only for w
     callers = reporters.size + 1
     due = start_callers(callers)
     resident = add_resident("ito", callers + 1)
-    sleep_until(due - 3s)
+    wait_until(due - 3s)
     slow_down_database(80ms)
     (reported, loaded, paused_at) = tasks.all(
       () => tasks.map_index(reporters.size, at => {
         (quarters, outcome) = reporters[at]
-        sleep_until(due + 250ms * quarters)
+        wait_until(due + 250ms * quarters)
         status = call(admin(), at + 2, at + 2 + callers, outcome.name).status()
         is_paused = is_overdue(at + 2)
         expect quarters >= 0 or not is_paused
@@ -1404,11 +1385,10 @@ test "a leader is shown a caller from another block while it's on their own list
 
 type Few = Int where 0 <= it <= 3
 data Resident { max_calls: Few, speaks_pt: Bool, lives_south: Bool, needs_assistance: Bool }
-type Said = safe | needs_help | no_answer
 
 type Action =
-  | phone(pick: u8, said: Said)
-  | visit(pick: u8, said: Said)
+  | phone(pick: u8, said: Outcome)
+  | visit(pick: u8, said: Outcome)
   | move_block(pick: u8)
   | change_assistance(pick: u8)
   | change_details(pick: u8)
@@ -1419,7 +1399,7 @@ type Actions = List<Action> where it.size <= 8
 // Each is keyed by the household's id. `callers` has only the calls that are still to be made.
 data Model {
   homes: Map<Int, Home> = Map(),
-  said: Map<Int, Said> = Map(),
+  said: Map<Int, Outcome> = Map(),
   callers: Map<Int, Int> = Map(),
 }
 
@@ -1436,7 +1416,7 @@ fn Model.register(edit self, resident: Resident) {
   @homes[add_household(home)] = home
 }
 
-fn Model.hear(edit self, id: Int, said: Said) {
+fn Model.hear(edit self, id: Int, said: Outcome) {
   if not (said == :no_answer and @said.get(id) == :needs_help) { @said[id] = said }
 }
 
@@ -1572,10 +1552,6 @@ test "a leader's list has all of their block who are neither safe nor waiting fo
 
 // ## Writes that go round the service
 
-fn run_sql(statement: sql.Statement) -> Int {
-  with db.Pool = db.new_pool(), Db = test_db.of_scene() { db.execute(statement) }
-}
-
 fn expect_broken_rule(statement: sql.Statement) {
   expect run_sql(statement) fails error.Error { status: 500, .. }
 }
@@ -1650,13 +1626,6 @@ fn Damage.inflict(self) {
   }
 
   expect changed == 1
-}
-
-fn stored_rows() -> List<List<Text?>> {
-  test_db.rows("select * from household order by id")
-    + test_db.rows("select * from drill")
-    + test_db.rows("select * from entry order by household_id")
-    + test_db.rows("select * from report order by id")
 }
 
 test "a damaged tree takes no report or change, and its door-knock list can still be read" {
@@ -1779,7 +1748,7 @@ test "a late report is either taken and restarts the clock, or is refused after 
   late = each(0ms, 125ms, 250ms, 375ms, 500ms, 625ms, 750ms, 875ms, 1s, 1125ms)
   with_server(() => {
     start_small_drill(call_seconds: 10)
-    wait_until(10)
+    wait_until(drill_start() + 10s)
     wait(late)
     status = simulate(only: [], () => call(admin(), 1, 3, "safe").status())
     wait(5s)
@@ -1832,7 +1801,7 @@ test "a report and its hand-over are saved together and once, whatever fails" {
   set_time_limit(5m)
   with_server(() => {
     start_sample_drill()
-    abe = add_resident("abe", 1).with_header("idempotency-key", "k")
+    abe = keyed(add_resident("abe", 1), "k")
     _ = simulate(() => call(abe, 1, 3, "no_answer"))
 
     kill()

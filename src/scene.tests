@@ -1,8 +1,18 @@
-// Helpers for tests that run the real server beside an empty database, on a simulated network.
+// What the scenes share. A scene runs the real server beside an empty database, on a simulated
+// network and clock. A helper that only one subject needs is beside that subject's tests.
 import json { Json }
 import keys { FakeKeys }
+import sql
 import time
+import server/db { Db, Schema }
 import server/scenarios { Reply, TestClient, as_user, checkpoint, wait }
+import server/test_db
+import ./database
+import ./main as service
+
+// ## The server and its clients
+
+pub fn with_server(steps: fn()) { test_db.run(service.main, database.Migrations.steps, steps) }
 
 const admin_token: Str = "the admin's token for tests"
 
@@ -16,6 +26,12 @@ pub fn with_token(name: Str, token: Str) -> TestClient {
 }
 
 pub fn admin() -> TestClient { with_token("admin", admin_token) }
+
+pub fn keyed(client: TestClient, key: Str) -> TestClient {
+  client.with_header("idempotency-key", key)
+}
+
+// ## The register and accounts
 
 pub fn add_block(name: Str) -> Int {
   admin().post("/blocks", json.object().put("name", name).finish()).int_at("id")
@@ -33,6 +49,10 @@ pub data Home is Json {
 
 pub fn add_household(home: Home) -> Int {
   admin().post("/households", json.encode(home)).int_at("id")
+}
+
+pub fn correct(id: Int, body: Str) {
+  expect admin().patch("/households/{id}", body).status() == 200
 }
 
 fn add_account(name: Str, take fields: json.Writer) -> TestClient {
@@ -57,6 +77,10 @@ pub fn add_calling_leader(name: Str, block_id: Int, household_id: Int) -> TestCl
   add_account(name, fields.put("household_id", household_id))
 }
 
+// ## Starting a drill
+
+data NewDrill is Json { name: Text, confirmed_safe: List<Int>, call_seconds: Int? }
+
 // Registers this neighborhood, where those in [brackets] live in block 2, and starts drill 1.
 //
 //     1 Abe ─┬─ 2 Baba ─── 4 Doi ─┬─ 6 Fujii
@@ -79,8 +103,6 @@ pub fn start_sample_drill() {
   expect admin().post("/drills", `{"name":"September","confirmed_safe":[1]}`).int_at("id") == 1
 }
 
-data NewDrill is Json { name: Text, confirmed_safe: List<Int>, call_seconds: Int? }
-
 // Registers one block, where all speak Japanese and Chiba Portuguese too, and starts drill 1.
 //
 //     1 Abe ─┬─ 2 Baba ─── 4 Doi
@@ -99,6 +121,16 @@ pub fn start_small_drill(call_seconds: Int? = none) {
   expect admin().post("/drills", json.encode(new_drill)).int_at("id") == 1
   expect shown_tree() == "reached 1 1 2"
 }
+
+// Starts drill 1, in which Abe is to call Baba and can make no other call. Returns Abe's account.
+pub fn start_pair() -> TestClient {
+  _ = add_household(Home { name: "Abe", block_id: add_block("North"), max_calls: 1 })
+  _ = add_household(Home { name: "Baba" })
+  _ = admin().post("/drills", `{"name":"September","confirmed_safe":[1]}`)
+  add_resident("abe", 1)
+}
+
+// ## Changing drill 1
 
 fn report_body(household_id: Int, outcome: Str) -> Text {
   json.object().put("household_id", household_id).put("outcome", outcome).finish()
@@ -119,6 +151,12 @@ pub fn pause(client: TestClient, caller_id: Int) -> Reply {
 pub fn resume(client: TestClient, caller_id: Int) -> Reply {
   client.post("/drills/1/callers/{caller_id}/resume", "")
 }
+
+pub fn set_deadline(client: TestClient, value: Str) -> Reply {
+  client.patch("/drills/1", "\{\"call_seconds\":{value}}")
+}
+
+// ## Reading a drill
 
 // Returns the `household_id` of each of a list's items.
 pub fn listed(reply: Reply) -> List<Int> {
@@ -154,26 +192,39 @@ pub fn shown_pauses(drill_id: Int = 1) -> Text {
   page.at("items").items().map(item => item.at("paused").opt_text() else "-").join(" ")
 }
 
+// ## Time
+
+pub fn scene_time() -> Moment { Moment.from_ms(checkpoint().at) }
+
+pub fn wait_until(moment: Moment) { wait(moment - scene_time()) }
+
 fn moment_of(text: Str) -> Moment { time.parse(text) else panic("that isn't a time") }
 
-// Times are counted from the start of drill 1.
+// Returns when drill 1 started.
 pub fn drill_start() -> Moment {
   moment_of(admin().get("/drills/1").text_at("drill.started_at"))
 }
 
-pub fn set_deadline(client: TestClient, value: Str) -> Reply {
-  client.patch("/drills/1", "\{\"call_seconds\":{value}}")
-}
-
-pub fn wait_until(seconds: Int) {
-  wait(drill_start() + Duration.from_seconds(seconds) - Moment.from_ms(checkpoint().at))
-}
-
-// Returns the second in which each household is due, if its clock is running.
+// Returns the second of drill 1 in which each household is due, if its clock is running.
 pub fn due_times() -> List<Int?> {
   started_at = drill_start()
   page = json.parse(admin().get("/drills/1/households").body)
   page.at("items").items().map(item => {
     item.at("due_at").opt_text().map(due => (moment_of(due) - started_at).seconds())
   })
+}
+
+// ## Going round the service
+
+// Returns how many rows the statement changed.
+pub fn run_sql(statement: sql.Statement) -> Int {
+  with db.Pool = db.new_pool(), Db = test_db.of_scene() { db.execute(statement) }
+}
+
+// Returns all that's stored of the register and the drills, to show that a request changed nothing.
+pub fn stored_rows() -> List<List<Text?>> {
+  test_db.rows("select * from household order by id")
+    + test_db.rows("select * from drill")
+    + test_db.rows("select * from entry order by household_id")
+    + test_db.rows("select * from report order by id")
 }
