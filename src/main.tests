@@ -13,9 +13,10 @@ import server/test_db
 import server/two_worlds
 import ./scene {
   Home, add_block, add_calling_leader, add_household, add_leader, add_organizer, add_resident,
-  admin, call, correct, drill_start, keyed, run_sql, scene_time, start_pair, stored_rows,
-  with_server, due_times, knock, listed, loads, pause, resume, set_deadline, shown_callers,
-  shown_pauses, shown_tree, start_sample_drill, start_small_drill, wait_until, with_token,
+  admin, ask_to_start, start_drill, call, correct, drill_start, keyed, run_sql, scene_time,
+  start_pair, stored_rows, with_server, due_times, knock, listed, loads, pause, resume,
+  set_deadline, shown_callers, shown_pauses, shown_tree, start_sample_drill, start_small_drill,
+  wait_until, with_token,
 }
 import ./tree { Outcome }
 
@@ -90,7 +91,7 @@ test "a language that's listed twice counts once" {
     }
 
     // Silva is saved for the household that speaks only Portuguese.
-    _ = admin().post("/drills", `{"name":"September","confirmed_safe":[1,2]}`)
+    start_drill([1, 2])
     expect shown_tree() == "reached reached 2 1"
     expect admin().get("/households/2").json_at("languages") == `["ja"]`
   })
@@ -198,19 +199,16 @@ test "a drill starts with everyone reached, assigned or on the door-knock list" 
     expect leader.get("/drills/1/households").text_at("items.1.name") == "Endo"
     expect endo.get("/drills").text_at("items.0.name") == "September"
     expect endo.get("/drills/1/households").status() == 403
-    expect leader.post("/drills", `{"name":"Mine","confirmed_safe":[3]}`).status() == 403
+    expect ask_to_start(leader, [3]).status() == 403
   })
 }
 
 test "a drill starts from real households, and only one is open at a time" {
   with_server(() => {
     _ = add_household(Home { name: "Sato", block_id: add_block("North") })
-    expect admin().post("/drills", `{"name":"a","confirmed_safe":[]}`).status() == 400
-    expect admin().post("/drills", `{"name":"a","confirmed_safe":[1,2]}`).status() == 400
-
-    body = `{"name":"a","confirmed_safe":[1]}`
-    expect tasks.map_index(3, _ => admin().post("/drills", body).status()).sorted()
-      == [201, 409, 409]
+    expect ask_to_start(admin(), []).status() == 400
+    expect ask_to_start(admin(), [1, 2]).status() == 400
+    expect tasks.map_index(3, _ => ask_to_start(admin(), [1]).status()).sorted() == [201, 409, 409]
   })
 }
 
@@ -227,7 +225,7 @@ test "of two callers who are down to their last call, the one in the same block 
   is_late = each(false, true)
   with_server(() => {
     add_two_blocks(if is_late { [1, 1, 2, 2][..] } else { [1, 1, 2, 2, 2, 1][..] })
-    _ = admin().post("/drills", `{"name":"September","confirmed_safe":[1,2]}`)
+    start_drill([1, 2])
     if is_late {
       for block_id in [2, 1] { _ = add_household(Home { name: "Ito", block_id }) }
     }
@@ -239,7 +237,7 @@ test "of two callers who are down to their last call, the one in the same block 
 test "the last call that's furthest from the top is used first, even in another block" {
   with_server(() => {
     add_two_blocks([1, 2, 2, 1])
-    _ = admin().post("/drills", `{"name":"September","confirmed_safe":[1]}`)
+    start_drill()
     expect shown_tree() == "reached 1 1 2 2 2"
   })
 }
@@ -365,7 +363,7 @@ test "having had a call counts only in that drill, while it's open" {
     _ = admin().post("/drills/1/end", "")
     expect call(admin(), 1, 4, "needs_help").text_at("code") == "drill_ended"
 
-    _ = admin().post("/drills", `{"name":"March","confirmed_safe":[1]}`)
+    start_drill()
     reply = admin().post("/drills/2/callers/1/calls", `{"household_id":4,"outcome":"needs_help"}`)
     expect reply.text_at("code") == "not_your_call"
   })
@@ -599,7 +597,7 @@ test "when a drill ends, everyone who wasn't reached is left on the door-knock l
     for reply in refused { expect reply.text_at("code") == "drill_ended" }
 
     // The next drill begins afresh, and leaves this one as it was.
-    expect admin().post("/drills", `{"name":"March","confirmed_safe":[1]}`).status() == 201
+    start_drill()
     expect shown_tree(2) == "reached 1 1 2 3 4 4 no_caller"
     expect shown_tree(1) == "reached reached no_answer" + " no_caller".repeat(5)
   })
@@ -827,7 +825,7 @@ test "a pause is for the household, its leaders and organizers to make, and last
     }
 
     expect pause(outsiders[0], 2).status() == 403
-    _ = admin().post("/drills", `{"name":"March","confirmed_safe":[1]}`)
+    start_drill()
     expect shown_pauses(2) == "- - - -" and shown_tree(2) == "reached 1 1 2"
   })
 }
@@ -1032,11 +1030,7 @@ fn start_callers(callers: Int) -> Moment {
     }
   }
 
-  new_drill = json.object().put("name", "September").put("call_seconds", 20)
-  _ = admin().post(
-    "/drills",
-    new_drill.put("confirmed_safe", List.filled_by(callers, at => at + 1)).finish(),
-  )
+  start_drill(List.filled_by(callers, at => at + 1), call_seconds: 20)
   drill_start() + 20s
 }
 
@@ -1528,7 +1522,7 @@ test "a leader's list has all of their block who are neither safe nor waiting fo
 
     for resident in residents { model.register(resident) }
     leaders = blocks.map(id => add_calling_leader("leader {id}", id, id))
-    expect admin().post("/drills", `{"name":"a","confirmed_safe":[1]}`).status() == 201
+    start_drill()
     model.said[1] = :safe
     model.callers = model.read_callers()
     model.check_lists(leaders)
@@ -1684,7 +1678,7 @@ test "two branches that are stranded at once don't both take the last free call"
   with_server(() => {
     _ = add_block("North")
     for max_calls in [3, 1, 1, 0, 0] { _ = add_household(Home { name: "Sato", max_calls }) }
-    _ = admin().post("/drills", `{"name":"September","confirmed_safe":[1]}`)
+    start_drill()
     expect shown_tree() == "reached 1 1 2 3"
 
     statuses = simulate(only: [], () => {
@@ -1701,7 +1695,7 @@ test "if a request for help races a knock that finds them safe, the last in the 
   with_server(() => {
     _ = add_block("North")
     for max_calls in [1, 0] { _ = add_household(Home { name: "Sato", max_calls }) }
-    _ = admin().post("/drills", `{"name":"September","confirmed_safe":[1]}`)
+    start_drill()
 
     // The second request changes no entry, so only the log shows that the two reports overlap.
     _ = call(admin(), 1, 2, "needs_help")
@@ -1781,16 +1775,14 @@ test "a request for help gets through as its call is being taken away" {
 test "a household that's registered as a drill starts is in that drill" {
   with_server(() => {
     _ = add_household(Home { name: "Abe", block_id: add_block("North"), max_calls: 1 })
-    requests = [
-      ("/drills", copy `{"name":"September","confirmed_safe":[1]}`),
-      ("/households", json.encode(Home { name: "Baba" })),
-    ]
-
     statuses = simulate(only: [], () => {
-      tasks.map_index(2, at => admin().post(requests[at].0, requests[at].1).status())
+      tasks.all(
+        () => ask_to_start(admin(), [1]).status(),
+        () => admin().post("/households", json.encode(Home { name: "Baba" })).status(),
+      )
     })
 
-    expect statuses == [201, 201]
+    expect statuses == (201, 201)
 
     // A transaction that's run again uses up an id.
     expect shown_tree(admin().get("/drills").int_at("items.0.id")) == "reached 1"
@@ -1904,7 +1896,7 @@ test "a call that crosses blocks shows a leader an id or a count, and no details
 fn with_open_drill(steps: fn()) {
   with_server(() => {
     _ = add_household(Home { name: "Chair", block_id: add_block("Center") })
-    _ = admin().post("/drills", `{"name":"September","confirmed_safe":[1]}`)
+    start_drill()
     steps()
   })
 }
@@ -2024,8 +2016,7 @@ fn set_up_past_drill(name: Str) -> Customer {
   block = add_neighbors(name)
   _ = admin().delete("/households/{add_household(private_home("{name}'s lodger", block.block_id))}")
 
-  new_drill = json.object().put("name", "September").put("confirmed_safe", [block.volunteer])
-  drill_id = admin().post("/drills", new_drill.finish()).int_at("id")
+  drill_id = start_drill([block.volunteer])
   _ = block.leader.post("/drills/{drill_id}/callers/{block.uncalled}/pause", "")
   _ = admin().post("/drills/{drill_id}/end", "")
   _ = block.leader.get("/drills/{drill_id}/door-knocks")

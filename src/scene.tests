@@ -81,6 +81,17 @@ pub fn add_calling_leader(name: Str, block_id: Int, household_id: Int) -> TestCl
 
 data NewDrill is Json { name: Text, confirmed_safe: List<Int>, call_seconds: Int? }
 
+pub fn ask_to_start(client: TestClient, confirmed_safe: [Int], call_seconds: Int? = none) -> Reply {
+  client.post("/drills", json.encode(NewDrill { name: "September", confirmed_safe, call_seconds }))
+}
+
+// Returns the new drill's id.
+pub fn start_drill(confirmed_safe: [Int] = [1], call_seconds: Int? = none) -> ignorable Int {
+  started = ask_to_start(admin(), confirmed_safe, call_seconds)
+  expect started.status() == 201
+  started.int_at("id")
+}
+
 // Registers this neighborhood, where those in [brackets] live in block 2, and starts drill 1.
 //
 //     1 Abe ─┬─ 2 Baba ─── 4 Doi ─┬─ 6 Fujii
@@ -100,7 +111,7 @@ pub fn start_sample_drill() {
   ]
 
   for home in homes { _ = add_household(home) }
-  expect admin().post("/drills", `{"name":"September","confirmed_safe":[1]}`).int_at("id") == 1
+  expect start_drill() == 1
 }
 
 // Registers one block, where all speak Japanese and Chiba Portuguese too, and starts drill 1.
@@ -117,8 +128,7 @@ pub fn start_small_drill(call_seconds: Int? = none) {
   ]
 
   for home in homes { _ = add_household(home) }
-  new_drill = NewDrill { name: "September", confirmed_safe: [1], call_seconds }
-  expect admin().post("/drills", json.encode(new_drill)).int_at("id") == 1
+  expect start_drill([1], call_seconds) == 1
   expect shown_tree() == "reached 1 1 2"
 }
 
@@ -126,7 +136,7 @@ pub fn start_small_drill(call_seconds: Int? = none) {
 pub fn start_pair() -> TestClient {
   _ = add_household(Home { name: "Abe", block_id: add_block("North"), max_calls: 1 })
   _ = add_household(Home { name: "Baba" })
-  _ = admin().post("/drills", `{"name":"September","confirmed_safe":[1]}`)
+  start_drill()
   add_resident("abe", 1)
 }
 
