@@ -1,186 +1,27 @@
 // These tests run the real server beside an empty database, on a simulated network and clock.
 import error
 import json
+import keys { KeyChecks }
 import sql
 import tasks
 import server/access_test { Customer }
 import server/db { Db, Schema }
 import server/request_search
-import server/scenarios {
-  Reply, TestClient, anonymous, checkpoint, kill, move_clock, set_peer, start, wait,
-}
+import server/scenarios { Reply, TestClient, kill, move_clock, set_peer, start, wait }
 import server/test_db
 import server/two_worlds
-import ./scene {
-  Home, add_block, add_calling_leader, add_household, add_leader, add_organizer, add_resident,
-  admin, ask_to_start, start_drill, call, correct, drill_start, keyed, run_sql, scene_time,
-  start_pair, stored_rows, with_server, due_times, knock, listed, loads, pause, resume,
-  set_deadline, shown_callers, shown_pauses, shown_tree, start_sample_drill, start_small_drill,
-  wait_until, with_token,
-}
+import ./database
 import ./tree { Outcome }
+import ./scenes/scene {
+  Home, add_block, add_calling_leader, add_household, add_leader, add_resident, admin, ask_to_start,
+  call, correct, drill_start, due_times, keyed, knock, listed, loads, pause, resume, run_sql,
+  scene_time, set_deadline, shown_callers, shown_pauses, shown_tree, start_drill, start_pair,
+  start_sample_drill, start_small_drill, stored_rows, wait_until, with_open_drill, with_server,
+  with_token,
+}
 
 with scenarios
 with Keys, KeyChecks = scene.fake_keys()
-
-// ## The register
-
-test "an organizer adds blocks, each with a name of its own" {
-  with_server(() => {
-    expect add_block("一丁目") == 1
-    expect admin().post("/blocks", `{"name":"一丁目"}`).text_at("code") == "name_taken"
-    expect admin().post("/blocks", `{"name":"\u3000"}`).status() == 400
-    expect anonymous().post("/blocks", `{"name":"二丁目"}`).status() == 401
-    expect with_token("eve", "a guess").post("/blocks", `{"name":"二丁目"}`).status() == 401
-    expect admin().get("/blocks").json_at("items") == `[{"id":1,"name":"一丁目"}]`
-  })
-}
-
-test "an organizer records, changes and removes households" {
-  with_server(() => {
-    (north, south) = (add_block("North"), add_block("South"))
-    id = add_household(Home { name: "佐藤", block_id: north, needs_assistance: true })
-    _ = add_household(Home { name: "Silva", block_id: north, languages: ["pt", "ja"] })
-
-    changed = admin().patch("/households/{id}", `{"block_id":2,"max_calls":3}`)
-    expect changed.int_at("max_calls") == 3 and changed.json_at("needs_assistance") == "true"
-    expect admin().get("/households/{id}").body == changed.body
-
-    in_south = admin().get("/households?block_id={south}")
-    expect in_south.int_at("items.size") == 1 and in_south.text_at("items.0.name") == "佐藤"
-
-    expect admin().delete("/households/{id}").status() == 204
-    expect admin().get("/households/{id}").status() == 404
-    expect admin().get("/households").json_at("items.0.languages") == `["pt","ja"]`
-  })
-}
-
-test "a household needs a real block, a language and a sensible limit" {
-  with_server(() => {
-    id = add_household(Home { name: "Sato", block_id: add_block("North") })
-    refused = [
-      Home { name: "Ito", block_id: 9 },
-      Home { name: "Ito", languages: [] },
-      Home { name: "Ito", languages: ["JA"] },
-      Home { name: "Ito", languages: ["ja-JP"] },
-      Home { name: "Ito", max_calls: -1 },
-      Home { name: "Ito", max_calls: 101 },
-      Home { name: "Ito", phone: "" },
-    ]
-
-    for home in refused {
-      expect admin().post("/households", json.encode(home)).status() == 400
-      expect admin().patch("/households/{id}", json.encode(home)).status() == 400
-    }
-  })
-}
-
-test "a language that's listed twice counts once" {
-  is_patched = each(false, true)
-  with_server(() => {
-    _ = add_block("North")
-    _ = add_household(Home { name: "Silva", languages: ["ja", "pt"], max_calls: 1 })
-    sato = Home { name: "Sato", languages: ["ja", "ja"], max_calls: 1 }
-    _ = add_household(if is_patched { Home { name: "Sato" } } else { sato })
-    if is_patched {
-      expect admin().patch("/households/2", json.encode(sato)).status() == 200
-    }
-
-    for language in ["ja", "pt"] {
-      _ = add_household(Home { name: "Ito", languages: [language] })
-    }
-
-    // Silva is saved for the household that speaks only Portuguese.
-    start_drill([1, 2])
-    expect shown_tree() == "reached reached 2 1"
-    expect admin().get("/households/2").json_at("languages") == `["ja"]`
-  })
-}
-
-// ## Accounts
-
-test "only organizers keep the register and hand out tokens" {
-  with_server(() => {
-    home = add_household(Home { name: "Sato", block_id: add_block("North") })
-    (sato, leader) = (add_resident("sato", home), add_leader("leader", 1))
-    expect sato.get("/me").int_at("household_id") == home
-    expect leader.get("/me").int_at("block_id") == 1
-
-    for client in [sato, leader] {
-      expect client.get("/blocks").status() == 200
-      for path in ["/households", "/households/1", "/accounts"] {
-        expect client.get(path).status() == 403
-      }
-
-      for path in ["/blocks", "/households", "/accounts", "/accounts/2/token"] {
-        expect client.post(path, "").status() == 403
-      }
-
-      expect client.patch("/households/1", `{"max_calls":9}`).status() == 403
-      expect client.delete("/households/1").status() == 403
-      expect client.delete("/accounts/2").status() == 403
-    }
-  })
-}
-
-test "a token ends when it's replaced, or its account or household is removed" {
-  with_server(() => {
-    home = add_household(Home { name: "Sato", block_id: add_block("North") })
-    clients = ["replaced", "removed", "moved"].map(name => add_resident(name, home))
-    expect admin().post("/accounts/2/token", "").status() == 201
-    expect admin().delete("/accounts/3").status() == 204
-    expect clients.map(client => client.get("/me").status()) == [401, 401, 200]
-
-    expect admin().delete("/households/{home}").status() == 204
-    expect clients[2].get("/me").status() == 401
-
-    expect admin().delete("/accounts/1").status() == 404
-    expect admin().post("/accounts/1/token", "").status() == 404
-  })
-}
-
-// Sends a request slowly, and has the admin send another before all of it has arrived.
-fn overtaken(client: TestClient, request: (Str, Str), by_admin: (Str, Str)) -> Int {
-  (status, _) = tasks.all(
-    () => client.with_slow_body(1s).call(request.0, request.1, `{      }`).status(),
-    () => {
-      _ = tasks.sleep(500ms)
-      expect admin().call(by_admin.0, by_admin.1, "").status() is 201 | 204
-    },
-  )
-  status
-}
-
-test "an organizer who's removed can't get another's token by a request that they had begun" {
-  with_server(() => {
-    (leaver, chair) = (add_organizer("leaver"), add_organizer("chair"))
-    expect overtaken(leaver, ("POST", "/accounts/3/token"), ("DELETE", "/accounts/2")) == 401
-    expect chair.get("/me").status() == 200
-  })
-}
-
-test "a token that's replaced can't get the next one by a request that it had begun" {
-  with_server(() => {
-    renew = ("POST", "/accounts/2/token")
-    expect overtaken(add_organizer("thief"), renew, renew) == 401
-  })
-}
-
-test "a resident needs a household, and a leader a block" {
-  with_server(() => {
-    _ = add_block("North")
-    refused = [
-      `{"name":"a","role":"resident"}`,
-      `{"name":"a","role":"resident","household_id":1}`,
-      `{"name":"a","role":"leader"}`,
-      `{"name":"a","role":"leader","block_id":2}`,
-      `{"name":"a","role":"organizer","block_id":1}`,
-    ]
-
-    for body in refused { expect admin().post("/accounts", body).status() == 400 }
-    expect admin().post("/accounts", `{"name":"a","role":"organizer"}`).status() == 201
-  })
-}
 
 // ## Drills
 
@@ -1893,14 +1734,6 @@ test "a call that crosses blocks shows a leader an id or a count, and no details
 
 // ## Every route
 
-fn with_open_drill(steps: fn()) {
-  with_server(() => {
-    _ = add_household(Home { name: "Chair", block_id: add_block("Center") })
-    start_drill()
-    steps()
-  })
-}
-
 fn private_home(name: Str, block_id: Int) -> Home {
   Home { name, block_id, address: "{name}'s house", phone: "{name}'s phone" }
 }
@@ -1970,27 +1803,6 @@ fn set_up_block(name: Str) -> Customer {
   _ = block.resident.get("/drills/1/callers/{block.volunteer}/calls")
   _ = block.leader.get("/drills/1/door-knocks")
   block.as_customer()
-}
-
-// This finds each route by itself. An organizer may use them all, so only the token is at fault.
-test "no route takes a write whose token was revoked while it was arriving" {
-  (method, suffix) = each(("DELETE", ""), ("POST", "/token"))
-  with_open_drill(() => {
-    writes = scenarios.served_routes().filter(route => route.0 != "GET")
-    expect not writes.is_empty()
-
-    var let_in = List<Text>()
-    for (verb, pattern) in writes {
-      organizer = add_organizer("organizer")
-      revoke = "/accounts/{organizer.get("/me").int_at("id")}{suffix}"
-      path = scenarios.fill_in_path(pattern, ["1"])[0]
-      if overtaken(organizer, (verb, path), (method, revoke)) != 401 {
-        let_in.push("{verb} {pattern}")
-      }
-    }
-
-    expect let_in == []
-  })
 }
 
 // This finds each route by itself, and fails if one block's people can see or change another's.

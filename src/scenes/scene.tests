@@ -7,8 +7,8 @@ import time
 import server/db { Db, Schema }
 import server/scenarios { Reply, TestClient, as_user, checkpoint, wait }
 import server/test_db
-import ./database
-import ./main as service
+import ../database
+import ../main as service
 
 // ## The server and its clients
 
@@ -138,6 +138,15 @@ pub fn start_pair() -> TestClient {
   _ = add_household(Home { name: "Baba" })
   start_drill()
   add_resident("abe", 1)
+}
+
+// Runs a scene in which a drill is already open, on a register of one household.
+pub fn with_open_drill(steps: fn()) {
+  with_server(() => {
+    _ = add_household(Home { name: "Chair", block_id: add_block("Center") })
+    start_drill()
+    steps()
+  })
 }
 
 // ## Changing drill 1
