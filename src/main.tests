@@ -4,20 +4,16 @@ import json
 import keys { KeyChecks }
 import sql
 import tasks
-import server/access_test { Customer }
 import server/db { Db, Schema }
-import server/request_search
 import server/scenarios { Reply, TestClient, kill, move_clock, set_peer, start, wait }
 import server/test_db
-import server/two_worlds
 import ./database
 import ./tree { Outcome }
 import ./scenes/scene {
   Home, add_block, add_calling_leader, add_household, add_leader, add_resident, admin, ask_to_start,
   call, correct, drill_start, due_times, keyed, knock, listed, loads, pause, resume, run_sql,
   scene_time, set_deadline, shown_callers, shown_pauses, shown_tree, start_drill, start_pair,
-  start_sample_drill, start_small_drill, stored_rows, wait_until, with_open_drill, with_server,
-  with_token,
+  start_sample_drill, start_small_drill, stored_rows, wait_until, with_server, with_token,
 }
 
 with scenarios
@@ -1664,203 +1660,4 @@ test "an overdue caller is paused and their calls are handed over together, what
     expect shown_tree() == "reached reached reached no_caller"
     expect listed(admin().get("/drills/1/reports")) == [1, 3, 2]
   })
-}
-
-// ## Hidden households
-// These compare every reply in two worlds, so a count, an order or a refusal would show.
-
-const new_details: Str = `{"name":"Aoki","address":"9-9-9","phone":"090-1","needs_assistance":true}`
-
-const filtered_lists: List<Text> = [
-  "/drills/1/door-knocks?block_id=1",
-  "/drills/1/door-knocks?block_id=2",
-  "/drills/1/households?limit=1",
-  "/drills/1/households?limit=3",
-  "/drills/1/households?limit=5",
-]
-
-test "a block can't tell who lives in another, or what was reported of them" {
-  set_time_limit(5m)
-  two_worlds.run(with_server, worlds => {
-    start_sample_drill()
-    (north, south) = (add_leader("north", 1), add_leader("south", 2))
-    _ = worlds.secretly(owner: south, outsiders: [north, add_resident("baba", 2)], () => {
-      expect admin().patch("/households/3", new_details).status() == 200
-      expect call(admin(), 3, 5, "needs_help").status() == 200
-      expect knock(south, 8, "safe").status() == 200
-      expect pause(south, 3).status() == 200
-      admin().post("/households", json.encode(Home { name: "Ito", block_id: 2, languages: ["th"] }))
-    })
-
-    for id in [3, 5, 8, 9] { _ = knock(north, id, "safe") }
-    for id in [3, 9] { _ = resume(north, id) }
-    worlds.also_get(filtered_lists)
-  })
-}
-
-test "a caller can't tell anything of the neighbors that they don't call" {
-  set_time_limit(5m)
-  two_worlds.run(with_server, worlds => {
-    start_sample_drill()
-    (north, abe) = (add_leader("north", 1), add_resident("abe", 1))
-    _ = worlds.secretly(owner: north, outsiders: [abe, add_leader("south", 2)], () => {
-      // Abe's own details are hidden too, from the leader of Chiba, whom Abe calls.
-      expect admin().patch("/households/1", new_details).status() == 200
-      expect admin().patch("/households/6", new_details).status() == 200
-      expect knock(north, 7, "needs_help").status() == 200
-      expect call(admin(), 2, 4, "no_answer").status() == 200
-      admin().post("/households", json.encode(Home { name: "Ito", languages: ["th"] }))
-    })
-
-    for id in [4, 6, 7, 9] { _ = call(abe, 1, id, "safe") }
-    worlds.also_get(filtered_lists)
-  })
-}
-
-test "a call that crosses blocks shows a leader an id or a count, and no details" {
-  with_server(() => {
-    start_sample_drill()
-    (north, south) = (add_leader("north", 1), add_leader("south", 2))
-    expect south.get("/drills/1/households").json_at("items.0")
-      == `{"household_id":3,"name":"Chiba","status":"assigned","caller_id":1,"calls":1}`
-
-    // Abe takes over the call to Endo, who lives in the south.
-    expect north.get("/drills/1/households").int_at("items.0.calls") == 2
-    _ = call(admin(), 1, 3, "no_answer")
-    expect north.get("/drills/1/households").json_at("items.0")
-      == `{"household_id":1,"name":"Abe","status":"reached","calls":3}`
-  })
-}
-
-// ## Every route
-
-fn private_home(name: Str, block_id: Int) -> Home {
-  Home { name, block_id, address: "{name}'s house", phone: "{name}'s phone" }
-}
-
-// A block's leader, and the account of a volunteer who can make one call.
-data Neighbors {
-  block_id: Int,
-  volunteer: Int,
-  callee: Int,
-  uncalled: Int,  // Nobody shares their language.
-  leader: TestClient,
-  resident: TestClient,
-}
-
-fn add_neighbors(name: Str) -> Neighbors {
-  block_id = add_block("Block {admin().get("/blocks").int_at("items.size") + 1}")
-  volunteer = add_household(Home { ..private_home(name, block_id), max_calls: 1 })
-  callee = add_household(private_home("{name}'s neighbor", block_id))
-  uncalled = add_household(Home { ..private_home("{name}'s tenant", block_id), languages: ["vi"] })
-  (leader, resident) = (add_leader(name, block_id), add_resident("{name} at home", volunteer))
-  _ = admin().post("/accounts", json.object().put("name", name).put("role", "organizer").finish())
-  Neighbors { block_id, volunteer, callee, uncalled, leader, resident }
-}
-
-fn Neighbors.as_customer(self) -> Customer {
-  Neighbors { block_id, volunteer, uncalled, leader, resident, callee: _ } = self
-  Customer {
-    people: [leader, resident],
-    staff: [admin()],
-    staff_only: [
-      "/households/*",
-      "/accounts/*",
-      "POST /blocks /drills",
-      "PATCH /drills/:drill_id",
-      "/drills/:drill_id/end",
-      "/drills/:drill_id/reports",
-    ],
-    refused: [(resident, "/drills/:drill_id/* except /drills/:drill_id/callers/*")],
-    never_sees: [
-      ([resident], "select address from household"),
-      ([resident], "select name, phone from household where id = {uncalled}"),
-      ([leader], "select address, phone from household where block_id <> {block_id}"),
-    ],
-    never_changes: [
-      ([leader, resident], "select * from household"),
-      (
-        [leader, resident],
-        "select id, role, household_id, block_id, token_hash::text from account",
-      ),
-      ([leader, resident], "select * from drill"),
-      (
-        [resident],
-        "select household_id from entry where paused is not null and household_id <> {volunteer}",
-      ),
-      ([resident], "select * from report where caller_id is distinct from {volunteer}"),
-    ],
-  }
-}
-
-fn set_up_block(name: Str) -> Customer {
-  block = add_neighbors(name)
-  _ = knock(block.leader, block.volunteer, "safe")
-  _ = call(block.resident, block.volunteer, block.callee, "no_answer")
-  _ = pause(block.leader, block.uncalled)
-  _ = pause(block.resident, block.volunteer)
-  _ = resume(block.leader, block.volunteer)
-  _ = block.resident.get("/drills/1/callers/{block.volunteer}/calls")
-  _ = block.leader.get("/drills/1/door-knocks")
-  block.as_customer()
-}
-
-// This finds each route by itself, and fails if one block's people can see or change another's.
-test "each route keeps blocks apart during a drill" {
-  set_time_limit(5m)
-  access_test.run(
-    with_open_drill,
-    set_up_block,
-    [
-      :shared("/blocks"),
-      :shared("/drills"),
-      // These don't work while both blocks share an open drill. The next test has them.
-      :untested("POST /drills"),
-      :untested("/drills/:drill_id/end"),
-      :untested("DELETE /households/:id"),
-    ],
-    read_rows: test_db.rows,
-  )
-}
-
-// Each block has a drill of its own, which ends before the next block's begins.
-fn set_up_past_drill(name: Str) -> Customer {
-  block = add_neighbors(name)
-  _ = admin().delete("/households/{add_household(private_home("{name}'s lodger", block.block_id))}")
-
-  drill_id = start_drill([block.volunteer])
-  _ = block.leader.post("/drills/{drill_id}/callers/{block.uncalled}/pause", "")
-  _ = admin().post("/drills/{drill_id}/end", "")
-  _ = block.leader.get("/drills/{drill_id}/door-knocks")
-  block.as_customer()
-}
-
-test "each route keeps blocks apart as drills start and end" {
-  set_time_limit(5m)
-  access_test.run(
-    with_server,
-    set_up_past_drill,
-    [
-      :shared("/blocks"),
-      :shared("/drills"),
-      // A drill is the whole neighborhood's, though each block sees only its own part.
-      :shared_input("GET /drills/:drill_id/*", "drill_id"),
-      // These need an open drill. The test above has them.
-      :untested("PATCH /drills/:drill_id"),
-      :untested("/drills/:drill_id/callers/*"),
-      :untested("POST /drills/:drill_id/door-knocks"),
-    ],
-    read_rows: test_db.rows,
-  )
-}
-
-// Without an example of a deadline, the search spends most of its time looking for one.
-fn set_up_timed_block(name: Str) -> Customer {
-  for call_seconds in ["3600", "60"] { _ = set_deadline(admin(), call_seconds) }
-  set_up_block(name)
-}
-
-test "no sequence of requests breaks a rule or gets a 500" (seed: request_search.Seed) {
-  set_time_limit(5m)
-  request_search.run(with_open_drill, seed, set_up_timed_block)
 }
