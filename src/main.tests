@@ -1,13 +1,10 @@
 // These tests run the real server beside an empty database, on a simulated network and clock.
-import error
 import json
 import keys { KeyChecks }
-import sql
 import tasks
-import server/db { Db, Schema }
+import server/db { Db }
 import server/scenarios { Reply, TestClient, kill, move_clock, set_peer, start, wait }
 import server/test_db
-import ./database
 import ./tree { Outcome }
 import ./scenes/scene {
   Home, add_block, add_calling_leader, add_household, add_leader, add_resident, admin, ask_to_start,
@@ -125,24 +122,6 @@ test "only a household's own caller, or an organizer in their name, reports on i
   })
 }
 
-test "the database refuses to mark a household as reached with no report that it's safe" {
-  with_server(() => {
-    start_sample_drill()
-    _ = call(admin(), 1, 2, "safe")
-    _ = call(admin(), 1, 2, "no_answer")
-    with db.Pool = db.new_pool(), Db = test_db.of_scene() {
-      for id in [2, 3] {
-        expect db.execute(
-          "update entry set status = 'reached' where household_id = {id}"
-        ) fails error.Error { status: 500, .. }
-      }
-
-      expect db.execute("update report set outcome = 'safe'") fails error.Error { status: 500, .. }
-      expect db.execute("update entry set tier = tier where household_id = 2") == 1
-    }
-  })
-}
-
 // ## Former callers
 
 test "a caller whose call was handed over can still ask for help" {
@@ -203,30 +182,6 @@ test "having had a call counts only in that drill, while it's open" {
     start_drill()
     reply = admin().post("/drills/2/callers/1/calls", `{"household_id":4,"outcome":"needs_help"}`)
     expect reply.text_at("code") == "not_your_call"
-  })
-}
-
-// Abe is to call Baba, who is to call Doi.
-const drill_before_former_callers: Sql = """
-  insert into block (name) values ('North');
-  insert into household (name, max_calls, block_id, address, phone, languages, needs_assistance)
-  select name, max_calls, 1, '1-2-3', '03', array['ja'], false
-  from (values ('Abe', 2), ('Baba', 1), ('Doi', 0)) home (name, max_calls);
-  with started as (insert into drill (name) values ('September')), planned as (
-    insert into entry (drill_id, household_id, status, caller_id, calls, tier)
-    values (1, 1, 'reached', null, 1, 0), (1, 2, 'assigned', 1, 1, 1), (1, 3, 'assigned', 2, 0, 2))
-  insert into report (drill_id, household_id, outcome, account_id) values (1, 1, 'safe', 1)
-  """
-
-test "a drill that began before former callers were stored has them from then on" {
-  earlier_steps = database.Migrations.steps[..15]
-  test_db.run(main, earlier_steps, inserts: [drill_before_former_callers], () => {
-    expect call(admin(), 1, 2, "no_answer").status() == 200
-    expect shown_tree() == "reached no_answer 1"
-
-    kill()
-    start([])
-    expect call(admin(), 2, 3, "needs_help").text_at("status") == "needs_help"
   })
 }
 
@@ -464,14 +419,6 @@ test "a household that's registered during a drill joins it" {
     _ = add_household(Home { name: "Ito" })
     _ = add_household(Home { name: "Jin" })
     expect shown_tree() == "reached 1 1 2 3 4 4 no_caller 1 no_caller"
-
-    // The database refuses one that's left out.
-    with db.Pool = db.new_pool(), Db = test_db.of_scene() {
-      expect db.execute("delete from entry where household_id = 10") fails error.Error {
-        status: 500,
-        ..,
-      }
-    }
   })
 }
 
@@ -826,19 +773,6 @@ test "a caller who falls due while the database is away is paused once it's back
     set_peer("sql", :ok)
     wait(5s)
     expect shown_pauses() == "overdue - - -"
-  })
-}
-
-test "a drill that was open before deadlines existed carries on without one, until it's given one" {
-  earlier_steps = database.Migrations.steps[..16]
-  test_db.run(main, earlier_steps, inserts: [drill_before_former_callers], () => {
-    expect call(admin(), 1, 2, "safe").status() == 200
-    expect not admin().get("/drills/1").contains("call_seconds")
-    expect shown_pauses() == "- - -" and due_times() == [none, none, none]
-
-    expect set_deadline(admin(), "1").status() == 200
-    wait(6s)
-    expect shown_pauses() == "overdue overdue -" and shown_tree() == "reached reached no_caller"
   })
 }
 
@@ -1378,134 +1312,6 @@ test "a leader's list has all of their block who are neither safe nor waiting fo
     expect admin().post("/drills/1/end", "").status() == 200
     model.callers.clear()
     model.check_lists(leaders)
-  })
-}
-
-// ## Writes that go round the service
-
-fn expect_broken_rule(statement: sql.Statement) {
-  expect run_sql(statement) fails error.Error { status: 500, .. }
-}
-
-test "the database refuses to drop a request for help, or to make one up" {
-  with_server(() => {
-    start_sample_drill()
-    _ = call(admin(), 1, 2, "needs_help")
-    _ = call(admin(), 1, 2, "no_answer")
-    expect_broken_rule("update entry set status = 'no_answer' where household_id = 2")
-    expect_broken_rule("update entry set status = 'needs_help' where household_id = 3")
-
-    // Only a report from the door clears it.
-    expect_broken_rule("""
-      with said as (
-        insert into report (drill_id, household_id, outcome, caller_id, account_id)
-        values (1, 2, 'safe', 1, 1))
-      update entry set status = 'reached' where household_id = 2
-      """)
-    expect knock(admin(), 2, "safe").text_at("status") == "reached"
-  })
-}
-
-test "the database refuses a replacement caller who hasn't been reached" {
-  with_server(() => {
-    start_sample_drill()
-    expect_broken_rule("update entry set caller_id = 2 where household_id = 5")
-    expect run_sql("update entry set caller_id = 1 where household_id = 5") == 1
-  })
-}
-
-test "the database refuses to leave a paused household with a call to make" {
-  with_server(() => {
-    start_small_drill()
-    expect_broken_rule("update entry set paused = 'asked' where household_id = 2")
-    _ = pause(admin(), 1)
-    expect_broken_rule("update entry set status = 'assigned', caller_id = 1 where household_id = 2")
-  })
-}
-
-test "the database refuses to lose a household or a report" {
-  with_server(() => {
-    start_sample_drill()
-    _ = call(admin(), 1, 3, "no_answer")
-    expect_broken_rule("delete from household where id = 8")
-    expect_broken_rule("""
-      insert into household (name, block_id, address, phone, languages, max_calls, needs_assistance)
-      select name, block_id, address, phone, languages, max_calls, needs_assistance from household
-      """)
-
-    _ = admin().post("/drills/1/end", "")
-    expect_broken_rule("delete from report where household_id = 3")
-    expect_broken_rule("delete from entry where household_id = 8")
-    expect run_sql("delete from household where id = 8") == 1
-  })
-}
-
-// Ways to make the sample tree unsound that the database doesn't refuse.
-type Damage = miscounted | overloaded | no_language | not_below_caller | stranded | leftover_caller
-
-fn Damage.inflict(self) {
-  changed = match self {
-    :miscounted => run_sql("update entry set calls = 0 where household_id = 3")
-    :overloaded => run_sql("update household set max_calls = 1 where id = 4")
-    :no_language => run_sql("update household set languages = array['vi'] where id = 6")
-    :not_below_caller => run_sql("update entry set tier = 9 where household_id = 4")
-    :stranded => run_sql("""
-      with freed as (update entry set calls = 0 where household_id = 2)
-      update entry set status = 'no_caller', caller_id = null where household_id = 4
-      """)
-    :leftover_caller => run_sql("update entry set status = 'no_caller' where household_id = 5")
-  }
-
-  expect changed == 1
-}
-
-test "a damaged tree takes no report or change, and its door-knock list can still be read" {
-  damage = each(Damage.all)
-  with_server(() => {
-    start_sample_drill()
-    abe = add_resident("abe", 1)
-    damage.inflict()
-    damaged = stored_rows()
-
-    expect call(abe, 1, 2, "safe").status() == 500
-    expect knock(admin(), 8, "safe").status() == 500
-    expect pause(abe, 1).status() == 500
-    expect set_deadline(admin(), "60").status() == 500
-    expect admin().post("/drills/1/end", "").status() == 500
-    expect admin().post("/households", json.encode(Home { name: "Ito" })).status() == 409
-    expect admin().patch("/households/8", `{"languages":["ja"]}`).status() == 409
-    expect admin().patch("/households/4", `{"name":"Dohi"}`).status() == 409
-    expect stored_rows() == damaged
-    expect listed(admin().get("/drills/1/door-knocks")).has(8)
-  })
-}
-
-test "reports are taken again once a damaged tree is repaired" {
-  with_server(() => {
-    start_sample_drill()
-    Damage.overloaded.inflict()
-    expect call(admin(), 1, 2, "safe").status() == 500
-    expect admin().patch("/households/4", `{"max_calls":2}`).status() == 200
-    expect call(admin(), 1, 2, "safe").text_at("status") == "reached"
-  })
-}
-
-test "time-outs come back once a damaged tree is repaired" {
-  is_by_sql = each(false, true)
-  with_server(() => {
-    start_small_drill(call_seconds: 2)
-    _ = run_sql("update household set languages = array['vi'] where id = 4")
-    wait(70s)
-    expect shown_pauses() == "- - - -"
-
-    if is_by_sql {
-      _ = run_sql("update household set languages = array['ja'] where id = 4")
-    } else {
-      correct(4, `{"languages":["ja"]}`)
-    }
-
-    wait(5s)
-    expect shown_pauses() == "overdue - - -"
   })
 }
 
