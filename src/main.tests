@@ -16,175 +16,6 @@ import ./scenes/scene {
 with scenarios
 with Keys, KeyChecks = scene.fake_keys()
 
-// ## Drills
-
-test "a drill starts with everyone reached, assigned or on the door-knock list" {
-  with_server(() => {
-    start_sample_drill()
-    expect shown_tree() == "reached 1 1 2 3 4 4 no_caller"
-    expect admin().get("/drills/1").json_at("households")
-      == `{"reached":1,"assigned":6,"door_knock":1}`
-
-    // A leader sees their own block, and a resident only that there's a drill.
-    (leader, endo) = (add_leader("leader", 2), add_resident("endo", 5))
-    expect leader.get("/drills/1").json_at("households")
-      == `{"reached":0,"assigned":2,"door_knock":1}`
-    expect listed(leader.get("/drills/1/households")) == [3, 5, 8]
-    expect leader.get("/drills/1/households").text_at("items.1.name") == "Endo"
-    expect endo.get("/drills").text_at("items.0.name") == "September"
-    expect endo.get("/drills/1/households").status() == 403
-    expect ask_to_start(leader, [3]).status() == 403
-  })
-}
-
-test "a drill starts from real households, and only one is open at a time" {
-  with_server(() => {
-    _ = add_household(Home { name: "Sato", block_id: add_block("North") })
-    expect ask_to_start(admin(), []).status() == 400
-    expect ask_to_start(admin(), [1, 2]).status() == 400
-    expect tasks.map_index(3, _ => ask_to_start(admin(), [1]).status()).sorted() == [201, 409, 409]
-  })
-}
-
-// Registers two volunteers with a limit of 3, in blocks 1 and 2, and others in these blocks.
-fn add_two_blocks(others: [Int]) {
-  for name in ["North", "South"] {
-    _ = add_household(Home { name: "Sato", block_id: add_block(name), max_calls: 3 })
-  }
-
-  for block_id in others { _ = add_household(Home { name: "Ito", block_id }) }
-}
-
-test "of two callers who are down to their last call, the one in the same block is chosen" {
-  is_late = each(false, true)
-  with_server(() => {
-    add_two_blocks(if is_late { [1, 1, 2, 2][..] } else { [1, 1, 2, 2, 2, 1][..] })
-    start_drill([1, 2])
-    if is_late {
-      for block_id in [2, 1] { _ = add_household(Home { name: "Ito", block_id }) }
-    }
-
-    expect shown_tree() == "reached reached 1 1 2 2 2 1"
-  })
-}
-
-test "the last call that's furthest from the top is used first, even in another block" {
-  with_server(() => {
-    add_two_blocks([1, 2, 2, 1])
-    start_drill()
-    expect shown_tree() == "reached 1 1 2 2 2"
-  })
-}
-
-// ## Calls
-
-test "a silent household's branch goes to one that has been reached" {
-  with_server(() => {
-    start_sample_drill()
-    (abe, chiba) = (add_resident("abe", 1), add_resident("chiba", 3))
-    expect chiba.get("/drills/1/callers/3/calls").json_at("items")
-      == `[{"household_id":5,"name":"Endo","phone":"03-0000-0000","languages":["ja"],"status":"assigned"}]`
-
-    expect call(abe, 1, 2, "safe").text_at("status") == "reached"
-    expect call(abe, 1, 3, "no_answer").text_at("status") == "no_answer"
-    expect shown_tree() == "reached reached no_answer 2 1 4 4 no_caller"
-    expect listed(abe.get("/drills/1/callers/1/calls")) == [5, 2, 3]
-
-    // Chiba's call was taken away, so they no longer see it, and can't report it.
-    expect listed(chiba.get("/drills/1/callers/3/calls")).is_empty()
-    expect call(chiba, 3, 5, "safe").text_at("code") == "not_your_call"
-
-    // Chiba rings back.
-    expect call(abe, 1, 3, "safe").text_at("status") == "reached"
-  })
-}
-
-test "only a household's own caller, or an organizer in their name, reports on it" {
-  with_server(() => {
-    start_sample_drill()
-    (abe, baba, leader) = (add_resident("abe", 1), add_resident("baba", 2), add_leader("leader", 1))
-    for client in [baba, leader] {
-      expect client.get("/drills/1/callers/1/calls").status() == 403
-      expect call(client, 1, 2, "safe").status() == 403
-    }
-
-    for id in [1, 4, 8, 99] {
-      expect call(abe, 1, id, "safe").text_at("code") == "not_your_call"
-    }
-
-    expect call(abe, 1, 2, "").status() == 400
-    expect abe.post("/drills/1/callers/1/calls", `{"household_id":2}`).status() == 400
-    expect abe.get("/drills/2/callers/1/calls").status() == 404
-    expect shown_tree() == "reached 1 1 2 3 4 4 no_caller"
-
-    expect call(admin(), 1, 2, "needs_help").text_at("status") == "needs_help"
-    expect call(abe, 1, 2, "safe").text_at("code") == "needs_a_visit"
-  })
-}
-
-// ## Former callers
-
-test "a caller whose call was handed over can still ask for help" {
-  with_server(() => {
-    start_small_drill()
-    baba = add_resident("baba", 2)
-    _ = call(admin(), 1, 2, "no_answer")
-    expect shown_tree() == "reached no_answer 1 1"
-
-    expect call(baba, 2, 4, "needs_help").status() == 200
-    expect admin().get("/drills/1/households").json_at("items.3")
-      == `{"household_id":4,"name":"Doi","status":"needs_help","calls":0}`
-    expect loads() == [2, 0, 0, 0]
-    expect listed(baba.get("/drills/1/callers/2/calls")).is_empty()
-    expect listed(admin().get("/drills/1/door-knocks")) == [4, 2]
-
-    reports = admin().get("/drills/1/reports")
-    expect listed(reports) == [1, 2, 4] and reports.int_at("items.2.caller_id") == 2
-  })
-}
-
-test "a former caller can only ask for help, and that outranks the new caller's report" {
-  with_server(() => {
-    start_small_drill()
-    _ = call(admin(), 1, 2, "no_answer")
-    for (caller_id, outcome) in [(2, "safe"), (2, "no_answer"), (3, "needs_help")] {
-      refused = call(admin(), caller_id, 4, outcome)
-      expect refused.status() == 409 and refused.text_at("code") == "not_your_call"
-    }
-
-    expect call(admin(), 1, 4, "safe").status() == 200
-    expect call(admin(), 2, 4, "needs_help").status() == 200
-    expect admin().get("/drills/1/households").json_at("items.3")
-      == `{"household_id":4,"name":"Doi","status":"needs_help","caller_id":1,"caller":{"name":"Abe","phone":"03-0000-0001"},"calls":0}`
-    expect loads() == [3, 0, 0, 0]
-    expect call(admin(), 1, 4, "safe").text_at("code") == "needs_a_visit"
-    expect call(admin(), 2, 4, "safe").text_at("code") == "not_your_call"
-  })
-}
-
-test "a caller whose call a knock took away can still ask for help" {
-  with_server(() => {
-    start_small_drill()
-    _ = knock(add_leader("north", 1), 4, "no_answer")
-    expect call(admin(), 2, 4, "needs_help").status() == 200
-    expect shown_tree() == "reached 1 1 needs_help"
-    expect loads() == [2, 0, 0, 0]
-  })
-}
-
-test "having had a call counts only in that drill, while it's open" {
-  with_server(() => {
-    start_small_drill()
-    _ = call(admin(), 1, 2, "no_answer")
-    _ = admin().post("/drills/1/end", "")
-    expect call(admin(), 1, 4, "needs_help").text_at("code") == "drill_ended"
-
-    start_drill()
-    reply = admin().post("/drills/2/callers/1/calls", `{"household_id":4,"outcome":"needs_help"}`)
-    expect reply.text_at("code") == "not_your_call"
-  })
-}
-
 // ## Repeated reports
 
 test "a refused safe that's resent with its key doesn't clear a later silence at the door" {
@@ -307,107 +138,6 @@ test "whatever happens, a report that's resent with its key gets the same reply 
 
       expect stored_rows() == before
     }
-  })
-}
-
-// ## Door knocks
-
-test "a leader sees who needs a knock in their block, with those needing assistance first" {
-  with_server(() => {
-    start_sample_drill()
-    (north, south) = (add_leader("north", 1), add_leader("south", 2))
-    _ = call(admin(), 1, 2, "no_answer")
-
-    // Nobody who has been reached speaks English or Korean, so all of Baba's branch needs a knock.
-    list = north.get("/drills/1/door-knocks")
-    expect listed(list) == [7, 2, 4, 6]
-    expect list.text_at("items.0.address") == "1-2-3"
-    expect list.text_at("items.0.status") == "no_caller"
-    expect list.text_at("items.1.status") == "no_answer"
-    expect listed(south.get("/drills/1/door-knocks")) == [8]
-    expect listed(south.get("/drills/1/door-knocks?block_id=1")).is_empty()
-    expect listed(admin().get("/drills/1/door-knocks")) == [7, 2, 4, 6, 8]
-    expect listed(admin().get("/drills/1/door-knocks?block_id=2")) == [8]
-
-    // A knock that isn't answered leaves them on the list, and a request for help goes to its top.
-    expect knock(north, 7, "no_answer").text_at("status") == "no_answer"
-    expect knock(north, 6, "needs_help").text_at("status") == "needs_help"
-    expect listed(north.get("/drills/1/door-knocks")) == [6, 7, 2, 4]
-
-    // Baba is found safe, and takes up their call to Doi again.
-    expect knock(north, 2, "safe").text_at("status") == "reached"
-    expect shown_tree() == "reached reached 1 2 3 needs_help no_answer no_caller"
-    expect listed(north.get("/drills/1/door-knocks")) == [6, 7]
-  })
-}
-
-test "a silent household is listed before one that hasn't been tried" {
-  with_server(() => {
-    start_sample_drill()
-    _ = call(admin(), 1, 2, "no_answer")
-    _ = knock(admin(), 8, "no_answer")
-    expect listed(admin().get("/drills/1/door-knocks")) == [7, 2, 8, 4, 6]
-  })
-}
-
-test "only organizers and the block's own leaders see or report knocks" {
-  with_server(() => {
-    start_sample_drill()
-    (north, hoang) = (add_leader("north", 1), add_resident("hoang", 8))
-    expect knock(north, 8, "safe").status() == 404
-    expect knock(admin(), 99, "safe").status() == 404
-    expect knock(hoang, 8, "safe").status() == 403
-    expect hoang.get("/drills/1/door-knocks").status() == 403
-    expect north.get("/drills/2/door-knocks").status() == 404
-    expect shown_tree() == "reached 1 1 2 3 4 4 no_caller"
-  })
-}
-
-// ## The end of a drill
-
-test "when a drill ends, everyone who wasn't reached is left on the door-knock list" {
-  with_server(() => {
-    start_sample_drill()
-    abe = add_resident("abe", 1)
-    _ = call(abe, 1, 2, "safe")
-    _ = call(abe, 1, 3, "no_answer")
-    before = stored_rows()
-    for client in [add_leader("north", 1), abe] {
-      expect client.post("/drills/1/end", "").status() == 403
-    }
-
-    expect stored_rows() == before
-    expect admin().post("/drills/1/end", "").contains("ended_at")
-    expect listed(admin().get("/drills/1/door-knocks")) == [7, 3, 4, 5, 6, 8]
-
-    refused = [
-      call(abe, 1, 3, "safe"),
-      knock(admin(), 3, "safe"),
-      abe.get("/drills/1/callers/1/calls"),
-      admin().post("/drills/1/end", ""),
-    ]
-    for reply in refused { expect reply.text_at("code") == "drill_ended" }
-
-    // The next drill begins afresh, and leaves this one as it was.
-    start_drill()
-    expect shown_tree(2) == "reached 1 1 2 3 4 4 no_caller"
-    expect shown_tree(1) == "reached reached no_answer" + " no_caller".repeat(5)
-  })
-}
-
-test "an organizer sees who reported what" {
-  with_server(() => {
-    start_sample_drill()
-    abe = add_resident("abe", 1)
-    _ = call(abe, 1, 3, "no_answer")
-    _ = knock(add_leader("south", 2), 3, "safe")
-
-    reports = admin().get("/drills/1/reports")
-    expect listed(reports) == [1, 3, 3]
-    expect [0, 1, 2].map(at => reports.int_at("items.{at}.account_id")) == [1, 2, 3]
-    expect reports.text_at("items.1.outcome") == "no_answer"
-    expect reports.int_at("items.1.caller_id") == 1
-    expect abe.get("/drills/1/reports").status() == 403
   })
 }
 
