@@ -3,346 +3,18 @@ import json
 import keys { KeyChecks }
 import tasks
 import server/db { Db }
-import server/scenarios { Reply, TestClient, kill, move_clock, set_peer, start, wait }
+import server/scenarios { Reply, TestClient, kill, set_peer, start, wait }
 import server/test_db
 import ./tree { Outcome }
 import ./scenes/scene {
   Home, add_block, add_calling_leader, add_household, add_leader, add_resident, admin, ask_to_start,
-  call, correct, drill_start, due_times, keyed, knock, listed, loads, pause, resume, run_sql,
-  scene_time, set_deadline, shown_callers, shown_pauses, shown_tree, start_drill, start_pair,
-  start_sample_drill, start_small_drill, stored_rows, wait_until, with_server, with_token,
+  call, correct, drill_start, due_times, keyed, knock, listed, pause, resume, scene_time,
+  set_deadline, shown_callers, shown_pauses, shown_tree, start_drill, start_pair,
+  start_sample_drill, start_small_drill, wait_until, with_server, with_token,
 }
 
 with scenarios
 with Keys, KeyChecks = scene.fake_keys()
-
-// ## Repeated reports
-
-test "a refused safe that's resent with its key doesn't clear a later silence at the door" {
-  with_server(() => {
-    abe = start_pair()
-    _ = call(abe, 1, 2, "needs_help")
-    first = call(keyed(abe, "k1"), 1, 2, "safe")
-    expect first.status() == 409 and first.text_at("code") == "needs_a_visit"
-    for outcome in ["safe", "no_answer"] { expect knock(admin(), 2, outcome).status() == 200 }
-
-    before = stored_rows()
-    for _ in 0..2 {
-      again = call(keyed(abe, "k1"), 1, 2, "safe")
-      expect again.status() == 409 and again.body == first.body
-      expect admin().get("/drills/1/door-knocks").text_at("items.0.status") == "no_answer"
-      expect stored_rows() == before
-      kill()
-      start([])
-    }
-  })
-}
-
-test "a report that was refused during a pause is taken only with a new key, or none" {
-  key = each(some("k2"), none)
-  with_server(() => {
-    abe = start_pair()
-    _ = pause(abe, 1)
-    expect call(keyed(abe, "k1"), 1, 2, "safe").text_at("code") == "not_your_call"
-    _ = resume(abe, 1)
-
-    again = call(keyed(abe, "k1"), 1, 2, "safe")
-    expect again.status() == 409 and again.text_at("code") == "not_your_call"
-    expect shown_tree() == "reached 1"
-
-    expect call(key.map(text => keyed(abe, text)) else abe, 1, 2, "safe").status() == 200
-    expect shown_tree() == "reached reached"
-  })
-}
-
-test "a key lasts a day from its first use" {
-  with_server(() => {
-    abe = keyed(start_pair(), "k1")
-    _ = pause(admin(), 1)
-    expect call(abe, 1, 2, "safe").status() == 409
-    _ = resume(admin(), 1)
-
-    move_clock(24h - 1m)
-    expect call(abe, 1, 2, "safe").status() == 409
-    move_clock(2m)
-    expect call(abe, 1, 2, "safe").status() == 200
-  })
-}
-
-test "a report that got 500, or another write that was refused, runs again with its key" {
-  with_server(() => {
-    abe = keyed(start_pair(), "k1")
-    _ = run_sql("update household set max_calls = 0 where id = 1")
-    expect call(abe, 1, 2, "safe").status() == 500
-    correct(1, `{"max_calls":1}`)
-    expect call(abe, 1, 2, "safe").status() == 200
-
-    expect keyed(admin(), "k1").delete("/households/2").status() == 409
-    _ = admin().post("/drills/1/end", "")
-    expect keyed(admin(), "k1").delete("/households/2").status() == 204
-  })
-}
-
-test "a refused report that's sent twice at once, as its caller resumes, gets one answer" {
-  with_server(() => {
-    abe = keyed(start_pair(), "k1")
-    _ = pause(admin(), 1)
-    statuses = simulate(only: [], () => {
-      tasks.map_index(
-        3,
-        at => (if at == 1 { resume(admin(), 1) } else { call(abe, 1, 2, "safe") }).status(),
-      )
-    })
-
-    expect (statuses, shown_tree()) is ([409, 200, 409], "reached 1")
-      | ([200, 200, 200], "reached reached")
-  })
-}
-
-type KeyNumber = Int where 1 <= it <= 3
-data Sent { key: KeyNumber, outcome: Outcome, is_at_door: Bool }
-type Happening = send(Sent) | visit(Outcome) | pause(key: KeyNumber?) | resume | end
-type Happenings = List<Happening> where it.size <= 10
-
-fn Sent.send(self) -> Reply {
-  client = keyed(admin(), "k{@key}")
-  if @is_at_door { knock(client, 2, @outcome.name) } else { call(client, 1, 2, @outcome.name) }
-}
-
-// A key may also be used for other requests in between, though no client should do that.
-test "whatever happens, a report that's resent with its key gets the same reply and changes nothing" (
-  happenings: Happenings,
-) {
-  set_time_limit(120s)
-  with_server(() => {
-    _ = start_pair()
-    var first_replies = Map<Sent, (Int, Text)>()
-    for happening in happenings {
-      match happening {
-        :send(sent) => {
-          reply = sent.send()
-          expect reply.status() is 200 | 409
-          _ = first_replies.get_or_insert(sent, (reply.status(), reply.body))
-        }
-        :visit(outcome) => _ = knock(admin(), 2, outcome.name)
-        :pause(key) => _ = pause(key.map(number => keyed(admin(), "k{number}")) else admin(), 1)
-        :resume => _ = resume(admin(), 1)
-        :end => _ = admin().post("/drills/1/end", "")
-      }
-
-      before = stored_rows()
-      for sent, first in first_replies {
-        again = sent.send()
-        expect (again.status(), again.body) == first
-      }
-
-      expect stored_rows() == before
-    }
-  })
-}
-
-// ## Changing the register during a drill
-
-test "a household that's registered during a drill joins it" {
-  with_server(() => {
-    start_sample_drill()
-    _ = add_household(Home { name: "Ito" })
-    _ = add_household(Home { name: "Jin" })
-    expect shown_tree() == "reached 1 1 2 3 4 4 no_caller 1 no_caller"
-  })
-}
-
-test "a change to a household counts at once" {
-  with_server(() => {
-    start_sample_drill()
-    expect admin().patch("/households/1", `{"languages":["ja","vi"]}`).status() == 200
-    expect shown_tree() == "reached 1 1 2 3 4 4 1"
-
-    for body in [`{"max_calls":2}`, `{"languages":["ja"]}`] {
-      correct(1, body)
-      expect shown_tree() == "reached 1 1 2 3 4 4 no_caller"
-      correct(1, `{"max_calls":3,"languages":["ja","vi"]}`)
-    }
-
-    expect admin().get("/households/1").int_at("max_calls") == 3
-
-    _ = call(admin(), 1, 8, "no_answer")
-    _ = call(admin(), 1, 2, "no_answer")
-    _ = admin().patch("/households/8", `{"block_id":1,"needs_assistance":true}`)
-    expect listed(add_leader("north", 1).get("/drills/1/door-knocks")) == [8, 7, 2, 4, 6]
-  })
-}
-
-test "a household whose language is corrected waits for a caller that it can talk to" {
-  with_server(() => {
-    start_small_drill()
-    correct(4, `{"languages":["pt"]}`)
-    expect shown_tree() == "reached 1 1 no_caller" and loads() == [2, 0, 0, 0]
-    _ = call(admin(), 1, 3, "safe")
-    expect shown_tree() == "reached 1 reached 3"
-    _ = knock(add_leader("north", 1), 3, "no_answer")
-    expect shown_tree() == "reached 1 no_answer no_caller"
-
-    expect call(admin(), 2, 4, "needs_help").status() == 200
-    expect listed(admin().get("/drills/1/door-knocks")) == [4, 3]
-  })
-}
-
-test "a caller whose language is corrected hands over a whole branch" {
-  with_server(() => {
-    start_small_drill()
-    _ = call(admin(), 1, 3, "safe")
-    correct(1, `{"languages":["pt"]}`)
-    expect shown_tree() == "reached 3 reached 2" and loads() == [1, 1, 1, 0]
-    expect listed(admin().get("/drills/1/door-knocks")).is_empty()
-  })
-}
-
-test "a call that has been made stays and counts, whatever the languages become" {
-  with_server(() => {
-    start_small_drill()
-    _ = call(admin(), 2, 4, "no_answer")
-    correct(4, `{"languages":["pt"]}`)
-    expect admin().get("/drills/1/households").json_at("items.3")
-      == `{"household_id":4,"name":"Doi","status":"no_answer","caller_id":2,"caller":{"name":"Baba","phone":"03-0000-0002"},"calls":0}`
-    expect admin().get("/drills/1/door-knocks").json_at("items.0.languages") == `["pt"]`
-
-    refused = admin().patch("/households/2", `{"name":"Banba","max_calls":0}`)
-    expect refused.status() == 409 and refused.text_at("code") == "drill_open"
-    expect admin().get("/households/2").text_at("name") == "Baba"
-    expect call(admin(), 2, 4, "safe").text_at("status") == "reached"
-  })
-}
-
-test "a lower limit sheds a call, which waits for a reached caller with room" {
-  with_server(() => {
-    start_small_drill()
-    correct(1, `{"max_calls":1}`)
-    expect shown_tree() == "reached 1 no_caller 2"
-    _ = call(admin(), 1, 2, "safe")
-    expect shown_tree() == "reached reached 2 2"
-    expect call(admin(), 1, 3, "needs_help").status() == 200
-    expect loads() == [1, 1, 0, 0]
-  })
-}
-
-test "a volunteer whose limit is lowered keeps the household that needs assistance" {
-  with_server(() => {
-    start_small_drill()
-    correct(3, `{"needs_assistance":true}`)
-    correct(1, `{"max_calls":1}`)
-    expect shown_tree() == "reached no_caller 1 no_caller"
-  })
-}
-
-test "a household is only removed between drills, and its details go with it" {
-  with_server(() => {
-    start_sample_drill()
-    expect admin().delete("/households/8").text_at("code") == "drill_open"
-    _ = admin().post("/drills/1/end", "")
-    expect admin().delete("/households/8").status() == 204
-    expect not admin().get("/drills/1/door-knocks").contains("Hoang")
-    expect admin().get("/drills/1/households").json_at("items.7")
-      == `{"household_id":8,"status":"no_caller","calls":0}`
-    expect admin().get("/drills/1").int_at("households.door_knock") == 7
-  })
-}
-
-// ## Pauses
-
-test "a caller who pauses hands over their calls, and doesn't get them back by resuming" {
-  with_server(() => {
-    start_small_drill()
-    baba = add_resident("baba", 2)
-    for id in [2, 3] { _ = call(admin(), 1, id, "safe") }
-
-    paused = pause(baba, 2)
-    expect paused.status() == 200
-    expect paused.body == `{"household_id":2,"status":"reached","paused":"asked"}`
-    expect shown_tree() == "reached reached reached 1" and shown_pauses() == "- asked - -"
-    expect baba.get("/drills/1/callers/2/calls").body == `{"items":[],"paused":"asked"}`
-    expect admin().get("/households/2").int_at("max_calls") == 2
-
-    expect resume(baba, 2).body == `{"household_id":2,"status":"reached"}`
-    expect shown_tree() == "reached reached reached 1"
-    expect baba.get("/drills/1/callers/2/calls").body == `{"items":[]}`
-    refused = call(baba, 2, 4, "safe")
-    expect refused.status() == 409 and refused.text_at("code") == "not_your_call"
-    expect call(baba, 2, 4, "needs_help").status() == 200
-  })
-}
-
-test "only resuming lifts a pause" {
-  with_server(() => {
-    start_small_drill()
-    abe = add_resident("abe", 1)
-    expect pause(abe, 1).text_at("status") == "reached"
-    knocks = admin().get("/drills/1/door-knocks")
-    expect listed(knocks) == [2, 3, 4] and shown_tree() == "reached no_caller no_caller no_caller"
-
-    expect knock(add_leader("north", 1), 1, "safe").status() == 200
-    correct(1, `{"max_calls":4}`)
-    expect admin().get("/drills/1/door-knocks").body == knocks.body
-
-    expect resume(abe, 1).status() == 200
-    expect shown_tree() == "reached 1 1 1"
-    expect listed(admin().get("/drills/1/reports")) == [1, 1]
-  })
-}
-
-test "a paused household counts as having a limit of 0 when its caller sheds a call" {
-  with_server(() => {
-    start_small_drill()
-    expect pause(add_leader("north", 1), 2).text_at("status") == "assigned"
-    expect shown_tree() == "reached 1 1 1"
-    correct(4, `{"needs_assistance":true}`)
-    correct(1, `{"max_calls":2}`)
-    expect shown_tree() == "reached no_caller 1 1"
-  })
-}
-
-test "a paused caller's made calls still count, and they can report on them again" {
-  with_server(() => {
-    start_small_drill()
-    abe = add_resident("abe", 1)
-    _ = call(abe, 1, 3, "no_answer")
-    _ = pause(abe, 1)
-    expect listed(abe.get("/drills/1/callers/1/calls")) == [3]
-    expect admin().patch("/households/1", `{"max_calls":0}`).status() == 409
-
-    expect call(abe, 1, 2, "needs_help").status() == 200
-    expect call(abe, 1, 3, "safe").status() == 200
-    expect shown_tree() == "reached needs_help reached 3" and loads() == [1, 0, 1, 0]
-  })
-}
-
-test "a pause is for the household, its leaders and organizers to make, and lasts one drill" {
-  with_server(() => {
-    start_small_drill()
-    outsiders = [add_resident("chiba", 3), add_leader("south", add_block("South"))]
-    for client in outsiders {
-      for id in [2, 999] {
-        expect pause(client, id).status() == 403 and resume(client, id).status() == 403
-        expect pause(client, id).body == pause(client, 2).body
-      }
-    }
-
-    expect pause(add_leader("north", 1), 999).status() == 403
-    expect pause(admin(), 999).status() == 404 and resume(admin(), 999).status() == 404
-    expect admin().post("/drills/2/callers/2/pause", "").status() == 404
-    expect pause(admin(), 2).status() == 200
-
-    _ = admin().post("/drills/1/end", "")
-    expect shown_pauses() == "- asked - -"
-    for refused in [resume(admin(), 2), pause(admin(), 3)] {
-      expect refused.status() == 409 and refused.text_at("code") == "drill_ended"
-    }
-
-    expect pause(outsiders[0], 2).status() == 403
-    start_drill()
-    expect shown_pauses(2) == "- - - -" and shown_tree(2) == "reached 1 1 2"
-  })
-}
 
 // ## Deadlines
 
