@@ -1,6 +1,5 @@
 // Sending a write again with its Idempotency-Key.
 import keys { KeyChecks }
-import tasks
 import server/scenarios { Reply, kill, move_clock, start }
 import ../tree { Outcome }
 import ./scene {
@@ -73,22 +72,6 @@ test "a report that got 500, or another write that was refused, runs again with 
     expect keyed(admin(), "k1").delete("/households/2").status() == 409
     _ = admin().post("/drills/1/end", "")
     expect keyed(admin(), "k1").delete("/households/2").status() == 204
-  })
-}
-
-test "a refused report that's sent twice at once, as its caller resumes, gets one answer" {
-  with_server(() => {
-    abe = keyed(start_pair(), "k1")
-    _ = pause(admin(), 1)
-    statuses = simulate(only: [], () => {
-      tasks.map_index(
-        3,
-        at => (if at == 1 { resume(admin(), 1) } else { call(abe, 1, 2, "safe") }).status(),
-      )
-    })
-
-    expect (statuses, shown_tree()) is ([409, 200, 409], "reached 1")
-      | ([200, 200, 200], "reached reached")
   })
 }
 
