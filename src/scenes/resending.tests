@@ -1,10 +1,11 @@
 // Sending a write again with its Idempotency-Key.
+import json
 import keys { KeyChecks }
 import server/scenarios { Reply, kill, move_clock, start }
 import ../tree { Outcome }
 import ./scene {
-  admin, call, correct, keyed, knock, pause, resume, run_sql, shown_tree, start_pair, stored_rows,
-  with_server,
+  Home, add_block, add_household, add_resident, admin, call, correct, keyed, knock, listed, pause,
+  resume, run_sql, shown_tree, start_drill, start_pair, stored_rows, with_server, with_token,
 }
 
 with scenarios
@@ -72,6 +73,61 @@ test "a report that got 500, or another write that was refused, runs again with 
     expect keyed(admin(), "k1").delete("/households/2").status() == 409
     _ = admin().post("/drills/1/end", "")
     expect keyed(admin(), "k1").delete("/households/2").status() == 204
+  })
+}
+
+test "a key is for one request, and belongs to its account" {
+  with_server(() => {
+    _ = add_household(Home { name: "Abe", block_id: add_block("North"), max_calls: 2 })
+    for name in ["Baba", "Chiba"] { _ = add_household(Home { name }) }
+    abe = keyed(add_resident("abe", 1), "k1")
+    start_drill()
+    expect call(abe, 1, 2, "safe").status() == 200
+
+    reused = call(abe, 1, 3, "safe")
+    expect reused.status() == 409 and reused.text_at("code") == "key_reused"
+    expect shown_tree() == "reached reached 1"
+
+    expect call(keyed(admin(), "k1"), 1, 3, "safe").status() == 200
+    expect listed(admin().get("/drills/1/reports")) == [1, 2, 3]
+  })
+}
+
+test "a report that got 404 runs again with its key" {
+  with_server(() => {
+    _ = add_household(Home { name: "Abe", block_id: add_block("North"), max_calls: 1 })
+    start_drill()
+    expect knock(keyed(admin(), "k1"), 2, "needs_help").status() == 404
+
+    expect add_household(Home { name: "Baba" }) == 2
+    expect knock(keyed(admin(), "k1"), 2, "needs_help").status() == 200
+    knocks = admin().get("/drills/1/door-knocks")
+    expect listed(knocks) == [2] and knocks.text_at("items.0.status") == "needs_help"
+  })
+}
+
+test "a household is registered once for its key, even if it has since been removed" {
+  with_server(() => {
+    home = json.encode(Home { name: "Abe", block_id: add_block("North") })
+    organizer = keyed(admin(), "k1")
+    (first, again) = (organizer.post("/households", home), organizer.post("/households", home))
+    expect first.status() == 201 and again.status() == 201 and again.body == first.body
+    expect admin().get("/households").int_at("items.size") == 1
+
+    expect admin().delete("/households/1").status() == 204
+    expect organizer.post("/households", home).status() == 409
+    expect admin().get("/households").int_at("items.size") == 0
+  })
+}
+
+test "a request for a token runs again with its key, and replaces the last" {
+  with_server(() => {
+    expect admin().post("/accounts", `{"name":"chair","role":"organizer"}`).int_at("id") == 2
+    tokens =
+      List.filled_by(2, _ => keyed(admin(), "k1").post("/accounts/2/token", "").text_at("token"))
+    expect tokens.map(token => with_token("chair", token).get("/me").status()) == [401, 200]
+    expect admin().get("/accounts").json_at("items")
+      == `[{"id":2,"name":"chair","role":"organizer"}]`
   })
 }
 
