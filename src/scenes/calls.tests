@@ -2,8 +2,8 @@
 import keys { KeyChecks }
 import server/scenarios
 import ./scene {
-  add_leader, add_resident, admin, call, knock, listed, loads, shown_tree, start_drill,
-  start_sample_drill, start_small_drill, with_server,
+  Home, add_block, add_household, add_leader, add_resident, admin, call, knock, listed, loads,
+  shown_tree, start_drill, start_sample_drill, start_small_drill, with_server,
 }
 
 with scenarios
@@ -27,6 +27,22 @@ test "a silent household's branch goes to one that has been reached" {
 
     // Chiba rings back.
     expect call(abe, 1, 3, "safe").text_at("status") == "reached"
+  })
+}
+
+test "a caller's list has unmade calls first, and then those who need assistance" {
+  with_server(() => {
+    _ = add_household(Home { name: "Abe", block_id: add_block("North"), max_calls: 4 })
+    for id in 2..=5 {
+      _ = add_household(Home { name: "Ito", needs_assistance: id is 3 | 5 })
+    }
+
+    start_drill()
+    expect listed(admin().get("/drills/1/callers/1/calls")) == [3, 5, 2, 4]
+
+    expect call(admin(), 1, 2, "safe").status() == 200
+    expect call(admin(), 1, 5, "no_answer").status() == 200
+    expect listed(admin().get("/drills/1/callers/1/calls")) == [3, 4, 5, 2]
   })
 }
 

@@ -2,8 +2,8 @@
 import keys { KeyChecks }
 import server/scenarios
 import ./scene {
-  Home, add_household, add_leader, admin, call, correct, knock, listed, loads, shown_tree,
-  start_sample_drill, start_small_drill, with_server,
+  Home, add_block, add_household, add_leader, admin, call, correct, knock, listed, loads,
+  shown_tree, start_drill, start_sample_drill, start_small_drill, with_server,
 }
 
 with scenarios
@@ -15,6 +15,21 @@ test "a household that's registered during a drill joins it" {
     _ = add_household(Home { name: "Ito" })
     _ = add_household(Home { name: "Jin" })
     expect shown_tree() == "reached 1 1 2 3 4 4 no_caller 1 no_caller"
+  })
+}
+
+test "a household that had no place in the plan counts as being at the top" {
+  with_server(() => {
+    _ = add_household(Home { name: "Abe", block_id: add_block("North"), max_calls: 1 })
+    _ = add_household(Home { name: "Baba", max_calls: 2 })
+    start_drill()
+    expect call(admin(), 1, 2, "safe").status() == 200
+    _ = add_household(Home { name: "Chiba", max_calls: 2 })
+    expect shown_tree() == "reached reached 2"
+
+    expect call(admin(), 2, 3, "safe").status() == 200
+    _ = add_household(Home { name: "Doi" })
+    expect shown_tree() == "reached reached reached 3"
   })
 }
 

@@ -59,6 +59,30 @@ test "a household needs a real block, a language and a sensible limit" {
   })
 }
 
+test "a household's fields are limited in characters, and its languages to ten" {
+  with_server(() => {
+    longest = Home {
+      name: "佐".repeat(100),
+      block_id: add_block("North"),
+      address: "町".repeat(200),
+      phone: "0".repeat(50),
+      languages: "abcdefghij".char_list().map(letter => "a{letter}"),
+    }
+
+    too_long = [
+      Home { ..longest, name: "佐".repeat(101) },
+      Home { ..longest, address: "町".repeat(201) },
+      Home { ..longest, phone: "0".repeat(51) },
+      Home { ..longest, languages: longest.languages + ["ak"] },
+    ]
+
+    expect admin().post("/households", json.encode(longest)).status() == 201
+    for home in too_long {
+      expect admin().post("/households", json.encode(home)).status() == 400
+    }
+  })
+}
+
 test "a language that's listed twice counts once" {
   is_patched = each(false, true)
   with_server(() => {
