@@ -31,6 +31,16 @@ fn Tree.shown(self) -> Text {
     .join(" ")
 }
 
+// Makes a change, this many seconds into the drill.
+fn Tree.after(edit self, change: Change, at: u16 = 0) -> ignorable Text {
+  @apply(change, Moment.from_seconds(at))
+  @shown()
+}
+
+fn said(household_id: Int, outcome: Outcome, caller_id: Int?) -> Change {
+  :report(Report { household_id, outcome, caller_id })
+}
+
 // ## Planning
 
 test "volunteers go at the top, and keep their last call free" {
@@ -85,110 +95,99 @@ fn sample() -> Tree {
   ])
 }
 
-fn Tree.report(edit self, household_id: Int, outcome: Outcome, caller_id: Int?) -> Text {
-  @record(Report { household_id, outcome, caller_id })
-  @shown()
-}
-
-// Makes a change, this many seconds into the drill.
-fn Tree.after(edit self, change: Change, at: u16 = 0) -> ignorable Text {
-  @apply(change, Moment.from_seconds(at))
-  @shown()
-}
-
 expect sample().shown() == "reached 0 0 1 2 3 3"
 
 test "a stranded branch moves whole to a reached household with room" {
   var tree = planned([home(3), home(3), home(3), home(2, "ja ko"), home(0, "ko"), home(0, "ko")])
   expect tree.shown() == "reached 0 0 1 3 3"
-  expect tree.report(1, :no_answer, 0) == "reached no_answer 0 0 3 3"
+  expect tree.after(said(1, :no_answer, 0)) == "reached no_answer 0 0 3 3"
 }
 
 test "a branch that nobody can take needs knocks, until a suitable household is reached" {
   var tree = sample()
-  expect tree.report(1, :no_answer, 0) == "reached no_answer 0 no_caller 2 no_caller no_caller"
-  expect tree.report(1, :safe, 0) == "reached reached 0 1 2 no_caller no_caller"
-  expect tree.report(3, :safe, 1) == "reached reached 0 reached 2 3 3"
+  expect tree.after(said(1, :no_answer, 0)) == "reached no_answer 0 no_caller 2 no_caller no_caller"
+  expect tree.after(said(1, :safe, 0)) == "reached reached 0 1 2 no_caller no_caller"
+  expect tree.after(said(3, :safe, 1)) == "reached reached 0 reached 2 3 3"
 }
 
 test "a call that a knock frees goes to the stranded branch, and not to one who had no caller" {
   var tree = planned([home(1), home(2), home(2), home(), home(), home(), home()])
   expect tree.shown() == "reached 0 1 1 2 2 no_caller"
-  expect tree.report(1, :no_answer, none) == "reached no_answer 0 no_caller 2 2 no_caller"
+  expect tree.after(said(1, :no_answer, none)) == "reached no_answer 0 no_caller 2 2 no_caller"
 }
 
 test "a branch below one that nobody can take gets the last call before a single household" {
   volunteers = [home(1, "ja vi"), home(2, "ja en"), home(1, "en ko"), home(1, "ko vi")]
   var tree = planned(volunteers + [home(0, "ko"), home()])
   expect tree.shown() == "reached 0 1 2 3 1"
-  expect tree.report(1, :no_answer, none) == "reached no_answer no_caller 0 3 no_caller"
+  expect tree.after(said(1, :no_answer, none)) == "reached no_answer no_caller 0 3 no_caller"
 }
 
 test "a stranded household that needs assistance gets a freed call before one that doesn't" {
   var tree = planned([home(1), home(1), home(), home(needs_assistance: true)])
   expect tree.shown() == "reached 0 no_caller 1"
-  expect tree.report(1, :no_answer, none) == "reached no_answer no_caller 0"
+  expect tree.after(said(1, :no_answer, none)) == "reached no_answer no_caller 0"
 }
 
 test "of two stranded branches, the one whose head has the higher limit gets the last call" {
   var tree = planned([home(1), home(3, "ja en"), home(1, "ja pt vi"), home(2, "ja ko th")])
   expect tree.shown() == "reached 0 1 1"
-  expect tree.report(1, :no_answer, none) == "reached no_answer no_caller 0"
+  expect tree.after(said(1, :no_answer, none)) == "reached no_answer no_caller 0"
 }
 
 test "a call that met silence counts toward its caller's limit, and one never made doesn't" {
   var tree = planned([home(1), home(), home()])
-  expect tree.report(1, :no_answer, 0) == "reached no_answer no_caller"
+  expect tree.after(said(1, :no_answer, 0)) == "reached no_answer no_caller"
 
   tree = planned([home(1), home(), home()])
-  expect tree.report(1, :no_answer, none) == "reached no_answer 0"
+  expect tree.after(said(1, :no_answer, none)) == "reached no_answer 0"
 }
 
 test "a household that isn't reached yet may make its own calls, but takes over no others" {
   var tree = planned([home(2), home(5), home(5), home(), home()])
   expect tree.shown() == "reached 0 0 1 2"
-  expect tree.report(3, :safe, 1) == "reached 0 0 reached 2"
-  expect tree.report(2, :no_answer, 0) == "reached 0 no_answer reached no_caller"
-  expect tree.report(1, :safe, 0) == "reached reached no_answer reached 1"
+  expect tree.after(said(3, :safe, 1)) == "reached 0 0 reached 2"
+  expect tree.after(said(2, :no_answer, 0)) == "reached 0 no_answer reached no_caller"
+  expect tree.after(said(1, :safe, 0)) == "reached reached no_answer reached 1"
 }
 
 test "a reached caller who then goes silent loses the calls that they haven't made" {
   var tree = sample()
-  _ = tree.report(2, :safe, 0)
-  expect tree.report(2, :no_answer, none) == "reached 0 no_answer 1 0 3 3"
-  expect tree.report(4, :safe, 2) fails :not_your_call
+  tree.after(said(2, :safe, 0))
+  expect tree.after(said(2, :no_answer, none)) == "reached 0 no_answer 1 0 3 3"
+  expect tree.after(said(4, :safe, 2)) fails :not_your_call
 }
 
 test "only a visit clears a request for help" {
   var tree = sample()
-  expect tree.report(4, :needs_help, 2) == "reached 0 0 1 needs_help 3 3"
-  expect tree.report(4, :safe, 2) fails :needs_a_visit
-  expect tree.report(4, :no_answer, none) == "reached 0 0 1 needs_help 3 3"
-  expect tree.report(4, :safe, none) == "reached 0 0 1 reached 3 3"
+  expect tree.after(said(4, :needs_help, 2)) == "reached 0 0 1 needs_help 3 3"
+  expect tree.after(said(4, :safe, 2)) fails :needs_a_visit
+  expect tree.after(said(4, :no_answer, none)) == "reached 0 0 1 needs_help 3 3"
+  expect tree.after(said(4, :safe, none)) == "reached 0 0 1 reached 3 3"
 }
 
 test "each caller that a household has had may ask for help for it" {
   var tree = planned([home(3), home(2), home(2), home()])
-  expect tree.report(2, :safe, 0) == "reached 0 reached 1"
-  expect tree.report(1, :no_answer, 0) == "reached no_answer reached 2"
-  expect tree.report(2, :no_answer, none) == "reached no_answer no_answer 0"
-  expect tree.report(3, :needs_help, each(0, 1, 2)) == "reached no_answer no_answer needs_help"
+  expect tree.after(said(2, :safe, 0)) == "reached 0 reached 1"
+  expect tree.after(said(1, :no_answer, 0)) == "reached no_answer reached 2"
+  expect tree.after(said(2, :no_answer, none)) == "reached no_answer no_answer 0"
+  expect tree.after(said(3, :needs_help, each(0, 1, 2))) == "reached no_answer no_answer needs_help"
 }
 
 test "a former caller's request for help hands over the branch, as one at the door does" {
   var tree = planned([home(3), home(3), home(3), home(2, "ja ko"), home(0, "ko")])
-  expect tree.report(1, :no_answer, 0) == "reached no_answer 0 0 3"
+  expect tree.after(said(1, :no_answer, 0)) == "reached no_answer 0 0 3"
   var knocked = copy tree
-  expect knocked.report(3, :needs_help, none) == "reached no_answer 0 needs_help no_caller"
-  _ = tree.report(3, :needs_help, 1)
+  expect knocked.after(said(3, :needs_help, none)) == "reached no_answer 0 needs_help no_caller"
+  tree.after(said(3, :needs_help, 1))
   expect tree == knocked
 }
 
 test "a former caller who gets the call back makes it as their own" {
   var tree = planned([home(1), home(1), home()])
-  expect tree.report(1, :no_answer, 0) == "reached no_answer no_caller"
-  expect tree.report(1, :safe, 0) == "reached reached 1"
-  expect tree.report(2, :needs_help, 1) == "reached reached needs_help"
+  expect tree.after(said(1, :no_answer, 0)) == "reached no_answer no_caller"
+  expect tree.after(said(1, :safe, 0)) == "reached reached 1"
+  expect tree.after(said(2, :needs_help, 1)) == "reached reached needs_help"
   expect tree.entries[2].caller_id == 1 and tree.entries[1].calls == 1
 }
 
@@ -241,7 +240,7 @@ test "a lower limit keeps the highest limits, then those needing assistance, the
 
 test "languages are dealt with before the limit, and a call that was made is never shed" {
   var tree = planned([home(4, "ja pt"), home(0, "pt"), home(), home(), home()])
-  expect tree.report(4, :no_answer, 0) == "reached 0 0 0 no_answer"
+  expect tree.after(said(4, :no_answer, 0)) == "reached 0 0 0 no_answer"
   expect tree.corrected(0, home(2)) == "reached no_caller 0 no_caller no_answer"
   expect tree.corrected(0, home(1)) == "reached no_caller no_caller no_caller no_answer"
   expect tree.corrected(0, home(0)) fails :calls_already_made
@@ -258,11 +257,11 @@ test "a paused caller's branch moves whole, and stays there when they resume" {
 
 test "a paused household's made calls stay, and it gets no more until it resumes" {
   var tree = planned([home(2), home(), home()])
-  _ = tree.report(1, :no_answer, 0)
+  tree.after(said(1, :no_answer, 0))
   expect tree.after(:pause(0)) == "reached no_answer no_caller"
-  expect tree.report(1, :safe, 0) == "reached reached no_caller"
-  expect tree.report(2, :safe, 0) fails :not_your_call
-  expect tree.report(0, :safe, none) == "reached reached no_caller"
+  expect tree.after(said(1, :safe, 0)) == "reached reached no_caller"
+  expect tree.after(said(2, :safe, 0)) fails :not_your_call
+  expect tree.after(said(0, :safe, none)) == "reached reached no_caller"
   expect tree.after(:resume(0)) == "reached reached 0" and tree.entries[0].calls == 2
 }
 
@@ -270,7 +269,7 @@ test "a paused volunteer who loses their caller waits behind one who needs assis
   var tree = planned([home(1), home(2), home(3, "ja pt"), home(needs_assistance: true)])
   expect tree.shown() == "reached 2 0 1"
   expect tree.after(:pause(1)) == "reached 2 0 no_caller"
-  expect tree.report(2, :no_answer, none) == "reached no_caller no_answer 0"
+  expect tree.after(said(2, :no_answer, none)) == "reached no_caller no_answer 0"
 }
 
 test "a second pause, or resuming without one, changes nothing" {
@@ -296,10 +295,6 @@ fn timed(homes: [Profile]) -> Tree {
 
 fn Tree.due_times(self) -> Text {
   @entries.keys().map(id => @due_at.get(id).map(due => "{due.seconds()}") else "-").join(" ")
-}
-
-fn said(household_id: Int, outcome: Outcome, caller_id: Int?) -> Change {
-  :report(Report { household_id, outcome, caller_id })
 }
 
 fn time_out(due_by: Int) -> Change { :time_out(Moment.from_seconds(due_by)) }
@@ -383,7 +378,7 @@ test "in a random drill, nobody is forgotten, overworked or wrongly called safe"
   for step in steps {
     id = Int(step.pick) % residents.size
     caller_id = if step.is_at_door { none } else { tree.entries[id].caller_id }
-    tree.record(Report { household_id: id, outcome: step.outcome, caller_id }) catch reason {
+    _ = tree.after(said(id, step.outcome, caller_id)) catch reason {
       expect reason == :needs_a_visit
       continue
     }
@@ -405,7 +400,7 @@ test "in a random drill, nobody is forgotten, overworked or wrongly called safe"
 }
 
 // ## Random deadlines
-// The model keeps the pauses and the clocks, from the ticket's words. It reads the calls off the
+// The model keeps the pauses and the clocks by the rules in NOTES.md. It reads the calls off the
 // tree.
 
 type Deed =
@@ -601,11 +596,13 @@ test "a correction or a pause moves just the calls that it must, and former call
     size = residents.size
     match event {
       :report(pick, outcome, by) => {
-        _ = tree.report(Int(pick) % size, outcome, by.map(caller => Int(caller) % size)) catch _ {}
+        _ = tree.after(
+          said(Int(pick) % size, outcome, by.map(caller => Int(caller) % size))
+        ) catch _ {}
       }
       :make_call(pick, outcome) => {
         id = Int(pick) % size
-        _ = tree.report(id, outcome, tree.entries[id].caller_id) catch reason {
+        _ = tree.after(said(id, outcome, tree.entries[id].caller_id)) catch reason {
           expect reason == :needs_a_visit
         }
       }
