@@ -1,4 +1,5 @@
 // In these tests, a household's id is its position in the register.
+import ./samples { Few, Resident }
 
 fn home(
   max_calls: Size = 0,
@@ -348,16 +349,8 @@ test "a late report is taken until its caller is paused" {
 // ## Random drills
 // These work from the spec's words, and follow the callers by hand.
 
-type Speaks = ja | pt | both
-type Few = Int where 0 <= it <= 3
-data Resident { max_calls: Few, speaks: Speaks, lives_south: Bool }
 type Residents = List<Resident> where 1 <= it.size <= 12
 data Step { pick: u8, outcome: Outcome, is_at_door: Bool }
-
-fn Resident.profile(self) -> Profile {
-  speaks = if @speaks == :both { "ja pt" } else { @speaks.name }
-  home(@max_calls, speaks, if @lives_south { 2 } else { 1 })
-}
 
 fn Tree.leads_to_a_reached_household(self, id: Int) -> Bool {
   var entry = @entries[id]
@@ -506,7 +499,7 @@ test "clocks and pauses match a plain model, and once reports stop, nobody is le
 type Event =
   | report(pick: u8, outcome: Outcome, by: u8?)
   | make_call(pick: u8, outcome: Outcome)
-  | correct(pick: u8, resident: Resident, needs_assistance: Bool)
+  | correct(pick: u8, resident: Resident)
   | pause(pick: u8)
   | resume(pick: u8)
 
@@ -606,8 +599,7 @@ test "a correction or a pause moves just the calls that it must, and former call
           expect reason == :needs_a_visit
         }
       }
-      :correct(pick, resident, needs_assistance) =>
-        tree.try_correction(Int(pick) % size, Profile { ..resident.profile(), needs_assistance })
+      :correct(pick, resident) => tree.try_correction(Int(pick) % size, resident.profile())
       :pause(pick) => tree.try_pause(Int(pick) % size)
       :resume(pick) => _ = tree.after(:resume(Int(pick) % size))
     }
@@ -626,15 +618,9 @@ test "a correction or a pause moves just the calls that it must, and former call
 // ## Random choices of caller
 // The model follows NOTES.md word by word, and takes no care over speed.
 
-type Limit = Int where 0 <= it <= 4
-data Neighbor { max_calls: Limit, speaks: u8, lives_south: Bool, needs_assistance: Bool }
-type Neighbors = List<Neighbor> where it.size <= 24
+type Neighbors = List<Resident> where it.size <= 24
 
-fn Neighbor.profile(self) -> Profile {
-  choices = ["ja", "ja", "ja", "ja pt", "pt", "pt vie", "vi", "vi vie"]
-  speaks = choices[Int(@speaks) % choices.size]
-  home(@max_calls, speaks, if @lives_south { 2 } else { 1 }, @needs_assistance)
-}
+const many_languages: List<Text> = ["ja", "ja", "ja", "ja pt", "pt", "pt vie", "vi", "vi vie"]
 
 fn Tree.suitable_callers(self, callee: Profile, statuses: [Status]) -> List<Int> {
   @entries.keys().filter(id => {
@@ -703,10 +689,10 @@ test "the plan and each hand-over choose the caller that a plain model does" (
   newcomers: Neighbors,
 ) {
   var register = Map<Int, Profile>()
-  for neighbor in neighbors { register[register.size] = neighbor.profile() }
+  for neighbor in neighbors { register[register.size] = neighbor.profile(many_languages) }
   for neighbor in neighbors {
     for _ in 0..others {
-      register[register.size] = Profile { ..neighbor.profile(), max_calls: 0 }
+      register[register.size] = Profile { ..neighbor.profile(many_languages), max_calls: 0 }
     }
   }
 
@@ -719,7 +705,7 @@ test "the plan and each hand-over choose the caller that a plain model does" (
   }
 
   for newcomer in newcomers {
-    (id, profile) = (tree.entries.size, newcomer.profile())
+    (id, profile) = (tree.entries.size, newcomer.profile(many_languages))
     chosen = tree.plain_choice(profile, [:reached])
     tree.entries[id] = Entry { profile }
     tree.after(:follow_register)

@@ -6,29 +6,17 @@ import server/db { Db, Schema }
 import server/row
 import server/test_db
 import ./database
-import ./tree { Language, Outcome }
+import ./samples { Few, Limit, Resident, plain_resident }
+import ./tree { Outcome }
 
 with fake_net.Network = test_db.network(), Net = fake_net.FakeNet {}
 with test_db.TestDb = test_db.new(database.Migrations.steps)
 
-type Speaks = ja | pt | both
-type Few = Int where 0 <= it <= 3
-data Resident { max_calls: Few, speaks: Speaks, lives_south: Bool, needs_assistance: Bool }
 type Residents = List<Resident> where 3 <= it.size <= 8
 
 type ShortTime = Int where 1 <= it <= 9
 data Step { pick: u8, outcome: Outcome, is_at_door: Bool, seconds_later: Few }
 type Steps = List<Step> where it.size <= 8
-
-fn Resident.profile(self) -> Profile {
-  codes: List<Text> = if @speaks == :both { ["pt", "ja"] } else { [@speaks.name] }
-  Profile {
-    block_id: if @lives_south { 2 } else { 1 },
-    languages: codes.map(code => Language(code)),
-    max_calls: @max_calls,
-    needs_assistance: @needs_assistance,
-  }
-}
 
 // Fills the register, and returns what it says. The first household can always make some calls.
 fn register(edit tx: Tx, residents: [Resident]) -> Map<Int, Profile> {
@@ -110,15 +98,7 @@ test "after each change, the tree that's loaded is the one that was saved" (
 test "a report pauses nobody, and a call that it hands to an overdue caller goes at the time-out" {
   test_db.connect(connection => with db.Pool = db.new_pool(), Db = connection {
     db.transaction(tx => {
-      _ = register(edit tx, [1, 2, 2, 0].map(max_calls => {
-        Resident {
-          max_calls: Few(max_calls),
-          speaks: :ja,
-          lives_south: false,
-          needs_assistance: false,
-        }
-      }))
-
+      _ = register(edit tx, [1, 2, 2, 0].map(max_calls => plain_resident(Limit(max_calls))))
       _ = tx.execute("insert into drill (name, call_seconds) values ('a', 5)")
       start(edit tx, 1, Set.of([1]), account_id: 1)
     })

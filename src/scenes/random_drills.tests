@@ -3,6 +3,7 @@
 import json
 import keys { KeyChecks }
 import server/scenarios { TestClient }
+import ../samples { Resident, plain_resident }
 import ../tree { Outcome }
 import ./scene {
   Home, add_block, add_calling_leader, add_household, admin, call, knock, listed, start_drill,
@@ -11,9 +12,6 @@ import ./scene {
 
 with scenarios
 with Keys, KeyChecks = scene.fake_keys()
-
-type Few = Int where 0 <= it <= 3
-data Resident { max_calls: Few, speaks_pt: Bool, lives_south: Bool, needs_assistance: Bool }
 
 type Action =
   | phone(pick: u8, said: Outcome)
@@ -36,8 +34,8 @@ fn Model.register(edit self, resident: Resident) {
   home = Home {
     name: "Sato {@homes.size + 1}",
     phone: "03-{@homes.size + 1}",
-    block_id: if resident.lives_south { 2 } else { 1 },
-    languages: if resident.speaks_pt { ["pt"] } else { ["ja"] },
+    block_id: resident.block_id(),
+    languages: resident.languages(["ja", "pt"]),
     max_calls: resident.max_calls,
     needs_assistance: resident.needs_assistance,
   }
@@ -148,13 +146,7 @@ test "a leader's list has all of their block who are neither safe nor waiting fo
   with_server(() => {
     blocks = ["north", "south"].map(name => add_block(name))
     var model = Model {}
-    model.register(Resident {
-      max_calls: 3,
-      speaks_pt: false,
-      lives_south: false,
-      needs_assistance: false,
-    })
-
+    model.register(plain_resident(max_calls: 3))
     for resident in residents { model.register(resident) }
     leaders = blocks.map(id => add_calling_leader("leader {id}", id, id))
     start_drill()
