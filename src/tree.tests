@@ -1,5 +1,5 @@
 // In these tests, a household's id is its position in the register.
-import ./samples { Few, Resident }
+import ./samples { CallOrKnock, Few, Resident, Step, picked, report_of }
 
 fn home(
   max_calls: Size = 0,
@@ -350,7 +350,6 @@ test "a late report is taken until its caller is paused" {
 // These work from the spec's words, and follow the callers by hand.
 
 type Residents = List<Resident> where 1 <= it.size <= 12
-data Step { pick: u8, outcome: Outcome, is_at_door: Bool }
 
 fn Tree.leads_to_a_reached_household(self, id: Int) -> Bool {
   var entry = @entries[id]
@@ -364,19 +363,18 @@ fn Tree.leads_to_a_reached_household(self, id: Int) -> Bool {
 
 test "in a random drill, nobody is forgotten, overworked or wrongly called safe" (
   residents: Residents,
-  steps: List<Step>,
+  steps: List<CallOrKnock>,
 ) {
   var tree = planned(residents.map(resident => resident.profile()))
   var said_safe = Set.of([0]), called_by = Map<Int, Int>()
   for step in steps {
-    id = Int(step.pick) % residents.size
-    caller_id = if step.is_at_door { none } else { tree.entries[id].caller_id }
-    _ = tree.after(said(id, step.outcome, caller_id)) catch reason {
+    Report { household_id: id, outcome, caller_id } = report_of(step, tree)
+    _ = tree.after(said(id, outcome, caller_id)) catch reason {
       expect reason == :needs_a_visit
       continue
     }
 
-    if step.outcome == :safe { said_safe.add(id) } else { _ = said_safe.swap_remove(id) }
+    if outcome == :safe { said_safe.add(id) } else { _ = said_safe.swap_remove(id) }
     if caller_id is some(caller) { called_by[id] = caller }
 
     expect tree.entries.size == residents.size
@@ -396,13 +394,7 @@ test "in a random drill, nobody is forgotten, overworked or wrongly called safe"
 // The model keeps the pauses and the clocks by the rules in NOTES.md. It reads the calls off the
 // tree.
 
-type Deed =
-  | make_call(pick: u8, outcome: Outcome)
-  | report(pick: u8, outcome: Outcome, by: u8?)
-  | pause(pick: u8)
-  | resume(pick: u8)
-  | set_deadline(tens: Few)
-  | time_out(tens_behind: Few)
+type TimedStep = Step where it is not :correct(_, _)
 
 data Watch {
   now: Int = 0,
@@ -414,19 +406,6 @@ data Watch {
 fn Tree.unmade_calls(self, caller_id: Int) -> List<Int> {
   @entries.keys()
     .filter(id => @entries[id].status == :assigned and @entries[id].caller_id == caller_id)
-}
-
-fn Deed.as_change(self, tree: Tree, now: Int) -> Change {
-  size = tree.entries.size
-  match self {
-    :make_call(pick, outcome) =>
-      said(Int(pick) % size, outcome, tree.entries[Int(pick) % size].caller_id)
-    :report(pick, outcome, by) => said(Int(pick) % size, outcome, by.map(id => Int(id) % size))
-    :pause(pick) => :pause(Int(pick) % size)
-    :resume(pick) => :resume(Int(pick) % size)
-    :set_deadline(tens) => :set_deadline(if tens == 0 { none } else { tens * 10 })
-    :time_out(tens_behind) => time_out(now - tens_behind * 10)
-  }
 }
 
 fn Watch.due(self, id: Int) -> Int? { (try @started.get(id)) + (try @call_seconds) }
@@ -472,14 +451,14 @@ fn Watch.follow(edit self, edit tree: Tree, change: Change) {
 
 test "clocks and pauses match a plain model, and once reports stop, nobody is left waiting" (
   residents: Residents,
-  deeds: List<(Few, Deed)>,
+  steps: List<(Few, TimedStep)>,
 ) {
   var tree = timed([home(3, "ja pt")] + residents.map(resident => resident.profile()))
   var watch = Watch {}
   watch.follow(edit tree, :follow_register)
-  for (tens, deed) in deeds {
+  for (tens, step) in steps {
     watch.now += tens * 10
-    watch.follow(edit tree, deed.as_change(tree, watch.now))
+    watch.follow(edit tree, step.as_change(tree, watch.now))
   }
 
   watch.follow(edit tree, :set_deadline(10))
@@ -496,12 +475,7 @@ test "clocks and pauses match a plain model, and once reports stop, nobody is le
 
 // ## Random corrections and pauses
 
-type Event =
-  | report(pick: u8, outcome: Outcome, by: u8?)
-  | make_call(pick: u8, outcome: Outcome)
-  | correct(pick: u8, resident: Resident)
-  | pause(pick: u8)
-  | resume(pick: u8)
+type UntimedStep = Step where it is not :set_deadline(_) | :time_out(_)
 
 fn have_language_in_common(a: Profile, b: Profile) -> Bool {
   Set.of(a.languages).has_any(Set.of(b.languages))
@@ -577,36 +551,26 @@ fn Tree.try_pause(edit self, id: Int) {
 
 test "a correction or a pause moves just the calls that it must, and former callers are heard" (
   residents: Residents,
-  events: List<Event>,
+  steps: List<UntimedStep>,
 ) {
   var tree = planned(residents.map(resident => resident.profile()))
   var calls_given = Set<(Int, Int)>()
-  for event in events {
+  for step in steps {
     for id, entry in tree.entries {
       if entry.caller_id is some(caller_id) { calls_given.add((caller_id, id)) }
     }
 
-    size = residents.size
-    match event {
-      :report(pick, outcome, by) => {
-        _ = tree.after(
-          said(Int(pick) % size, outcome, by.map(caller => Int(caller) % size))
-        ) catch _ {}
+    match step {
+      :correct(pick, resident) => tree.try_correction(picked(tree, pick), resident.profile())
+      :pause(pick) => tree.try_pause(picked(tree, pick))
+      else => _ = tree.after(step.as_change(tree)) catch reason {
+        expect step is :report(_, _, _) or step is :make_call(_, _) and reason == :needs_a_visit
       }
-      :make_call(pick, outcome) => {
-        id = Int(pick) % size
-        _ = tree.after(said(id, outcome, tree.entries[id].caller_id)) catch reason {
-          expect reason == :needs_a_visit
-        }
-      }
-      :correct(pick, resident) => tree.try_correction(Int(pick) % size, resident.profile())
-      :pause(pick) => tree.try_pause(Int(pick) % size)
-      :resume(pick) => _ = tree.after(:resume(Int(pick) % size))
     }
 
     expect tree.is_valid(none)
     for id, entry in tree.entries {
-      for caller_id in 0..size {
+      for caller_id in 0..residents.size {
         has_had_it = entry.caller_id == caller_id or calls_given.has((caller_id, id))
         refusal = tree.refusal(Report { household_id: id, outcome: :needs_help, caller_id })
         expect refusal == if has_had_it { none } else { :not_your_call }

@@ -6,17 +6,16 @@ import server/db { Db, Schema }
 import server/row
 import server/test_db
 import ./database
-import ./samples { Few, Limit, Resident, plain_resident }
-import ./tree { Outcome }
+import ./samples { CallOrKnock, Few, Limit, Resident, plain_resident, report_of }
 
 with fake_net.Network = test_db.network(), Net = fake_net.FakeNet {}
 with test_db.TestDb = test_db.new(database.Migrations.steps)
 
 type Residents = List<Resident> where 3 <= it.size <= 8
-
 type ShortTime = Int where 1 <= it <= 9
-data Step { pick: u8, outcome: Outcome, is_at_door: Bool, seconds_later: Few }
-type Steps = List<Step> where it.size <= 8
+
+// Each report comes this many seconds after the last.
+type Steps = List<(Few, CallOrKnock)> where it.size <= 8
 
 // Fills the register, and returns what it says. The first household can always make some calls.
 fn register(edit tx: Tx, residents: [Resident]) -> Map<Int, Profile> {
@@ -61,11 +60,9 @@ test "after each change, the tree that's loaded is the one that was saved" (
       in_memory.apply(:start(profiles, Set.of([1])), started_at)
       expect db.snapshot(tx => load(edit tx, drill_id)) == in_memory
 
-      for step in steps {
-        household_id = 1 + Int(step.pick) % residents.size
-        caller_id = if step.is_at_door { none } else { in_memory.entries[household_id].caller_id }
-        report = Report { household_id, outcome: step.outcome, caller_id }
-        _ = tasks.sleep(Duration.from_seconds(step.seconds_later))
+      for (seconds_later, step) in steps {
+        report = report_of(step, in_memory)
+        _ = tasks.sleep(Duration.from_seconds(seconds_later))
         now = db.transaction(tx => {
           _ = record(edit tx, drill_id, report, account_id: 1)
           began_at = database_time(edit tx)
