@@ -48,49 +48,6 @@ spec fn moved_fairly(before: Tree, after: Tree, reported: Int?) -> Bool {
   }
 }
 
-// No caller takes a household while leaving one with no caller that should have come before it.
-spec fn none_passed_over(before: Tree, after: Tree) -> Bool {
-  every id, was in before.entries {
-    if new_caller(was, after, id) is some(caller) {
-      every other, waiting in before.entries {
-        if after.entries.get(other)?.status == :no_caller and can_talk(caller, waiting.profile) {
-          not comes_before(waiting, was)
-        }
-      }
-    }
-  }
-}
-
-spec fn new_caller(was: Entry, after: Tree, id: Int) -> Profile? {
-  caller_id = try (try after.entries.get(id)).caller_id
-  if caller_id == was.caller_id { none } else { after.entries.get(caller_id)?.profile }
-}
-
-// Of the households that need a new caller, the heads of branches are first.
-spec fn comes_before(first: Entry, second: Entry) -> Bool {
-  not heads_branch(second) and (heads_branch(first) or has_more_need(first, second))
-}
-
-// A volunteer counts even if they have no calls yet, since they make room for others.
-spec fn heads_branch(entry: Entry) -> Bool {
-  entry.status == :assigned and counted_limit(entry) > 0
-}
-
-spec fn has_more_need(first: Entry, second: Entry) -> Bool {
-  counted_limit(first) > counted_limit(second)
-    or counted_limit(first) == counted_limit(second)
-      and first.profile.needs_assistance
-      and not second.profile.needs_assistance
-}
-
-// A paused household counts as having a limit of 0.
-spec fn counted_limit(entry: Entry) -> Int {
-  match entry.paused {
-    some(_) => 0
-    none => entry.profile.max_calls
-  }
-}
-
 // Nothing has changed, except that some calls which hadn't been made have been given up.
 spec fn only_released(before: Tree, after: Tree) -> Bool {
   (every id, _ in after.entries { before.entries.has(id) }) and every id, was in before.entries {

@@ -1,0 +1,133 @@
+// Choosing a caller for a household, in the plan or in a hand-over.
+part of tree
+
+// ## The rules
+
+// This household has no caller, though one with one of these statuses isn't paused, has room and
+// could talk to it.
+spec fn is_overlooked(tree: Tree, entry: Entry, statuses: [Status]) -> Bool {
+  entry.status == :no_caller and any _, caller in tree.entries {
+    statuses.has(caller.status)
+      and caller.paused is none
+      and caller.calls < caller.profile.max_calls
+      and can_talk(caller.profile, entry.profile)
+  }
+}
+
+spec fn none_overlooked(tree: Tree, statuses: [Status]) -> Bool {
+  every _, entry in tree.entries { not is_overlooked(tree, entry, statuses) }
+}
+
+// ## Giving out calls
+
+fn share_language(a: Profile, b: Profile) -> Bool {
+  claim result == can_talk(a, b)
+
+  a.languages.any(language => b.languages.has(language))
+}
+
+fn Entry.has_room(self) -> Bool { @calls < @limit() }
+
+fn Entry.can_call(self, callee: Entry) -> Bool {
+  @has_room() and share_language(@profile, callee.profile)
+}
+
+type Rank = (Int, Bool, Int, Bool, Int, Int)
+
+// The caller with the lowest rank is chosen. Those with more languages are saved for the households
+// that need them.
+fn Entry.rank_as_caller(self, callee: Entry) -> Rank {
+  // A last call is saved for a stranded branch. With a limit of 2, that would leave a single chain.
+  is_last_call = @profile.max_calls >= 3 and @calls == @profile.max_calls - 1
+
+  // Those near the top are reached first, so theirs are the most useful last calls to save.
+  furthest_first = if is_last_call { -@tier } else { 0 }
+
+  is_in_other_block = @profile.block_id != callee.profile.block_id
+  (@profile.languages.size, is_last_call, furthest_first, is_in_other_block, @tier, @calls)
+}
+
+// Returns the best caller for `callee` among the households that have one of these statuses.
+fn Tree.best_caller(self, callee: Entry, statuses: [Status]) -> Int? {
+  claim match result {
+    some(id) =>
+      @entries.get(id) is some(caller) and statuses.has(caller.status) and caller.can_call(callee)
+    none => every _, caller in @entries {
+      not (statuses.has(caller.status) and caller.can_call(callee))
+    }
+  }
+
+  var spoken = LanguageSet {}
+  spoken.add_all_of(callee.profile)
+
+  var best: (Rank, Int)? = none
+  for id, caller in @entries {
+    if not (caller.has_room() and statuses.has(caller.status)) { continue }
+    candidate = (caller.rank_as_caller(callee), id)
+    if best is some(earlier) and earlier < candidate { continue }
+
+    // These are the slowest tests, so they come last.
+    if spoken.has_any_of(caller.profile) and share_language(caller.profile, callee.profile) {
+      best = candidate
+    }
+  }
+
+  best.map(found => found.1)
+}
+
+// Returns the households with no caller that are worth a search for one, out of those that can make
+// at least `min_calls`. A search looks at the whole tree, so this saves one for each of the rest.
+fn Tree.callable(self, statuses: [Status], min_calls: Int = 0) -> List<Int> {
+  claim every id in result { @entries.has(id) }
+  claim every id, entry in @entries {
+    if counted_limit(entry) >= min_calls and is_overlooked(self, entry, statuses) { result.has(id) }
+  }
+
+  claim is_in_order_of_need(self, result)
+
+  on_offer = @languages_on_offer(statuses)
+  @in_order_of_need(entry => {
+    entry.status == :no_caller and entry.limit() >= min_calls and on_offer.has_any_of(entry.profile)
+  })
+}
+
+// The set has every language of each caller who has one of these statuses, and room.
+spec fn covers_callers(languages: LanguageSet, tree: Tree, statuses: [Status]) -> Bool {
+  every _, caller in tree.entries {
+    if caller.has_room() and statuses.has(caller.status) { has_all_of(languages, caller.profile) }
+  }
+}
+
+fn Tree.languages_on_offer(self, statuses: [Status]) -> LanguageSet {
+  claim covers_callers(result, self, statuses)
+
+  var languages = LanguageSet {}
+  for _, caller in @entries {
+    if caller.has_room() and statuses.has(caller.status) { languages.add_all_of(caller.profile) }
+  }
+
+  languages
+}
+
+fn Tree.assign(edit self, id: Int, caller_id: Int) {
+  proved require is_consistent(self)
+  proved require @entries.get(id) is some(callee)
+    and callee.status == :no_caller
+    and @entries.get(caller_id) is some(caller)
+    and caller.can_call(callee)
+    and (caller.status == :reached or caller.status == :assigned and caller.tier < callee.tier)
+
+  claim is_consistent(self)
+  claim @entries.get(id) == Entry { ..(old @entries)[id], status: :assigned, caller_id }
+  claim @entries.get(caller_id)
+    == Entry { ..(old @entries)[caller_id], calls: (old @entries)[caller_id].calls + 1 }
+  claim every other: Int {
+    other == id or other == caller_id or @entries.get(other) == (old @entries).get(other)
+  }
+
+  claim count_uncalled(self) == count_uncalled(old self) - 1
+
+  @entries[id].status = :assigned
+  @entries[id].caller_id = caller_id
+  @entries[caller_id].calls += 1
+}
