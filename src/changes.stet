@@ -12,6 +12,14 @@ pub type Change =
   | time_out(due_by: Moment)
   | end
 
+// Why a change wasn't made. tree_store.stet turns each into a reply.
+pub type Refusal =
+  | unknown_household
+  | not_your_call
+  | needs_a_visit
+  | already_started
+  | calls_already_made
+
 // The household whose calls needn't fit the register before this change.
 pub fn Change.corrected(self) -> Int? {
   if self is :correct(household_id) { household_id } else { none }
@@ -111,6 +119,50 @@ spec fn callers_are_still_heard(before: Tree, after: Tree) -> Bool {
 
 spec fn may_ask_for_help(tree: Tree, household_id: Int, caller_id: Int) -> Bool {
   may_report(tree, Report { household_id, outcome: :needs_help, caller_id })
+}
+
+// ## Rules that several kinds of change share
+
+// Nobody becomes reached, and each household that has a report keeps its status and its caller.
+spec fn leaves_reports_alone(before: Tree, after: Tree) -> Bool {
+  every id, was in before.entries {
+    after.entries.get(id) is some(now)
+      and if was.status is :assigned | :no_caller {
+        now.status is :assigned | :no_caller
+      } else {
+        now.status == was.status and now.caller_id == was.caller_id
+      }
+  }
+}
+
+// What `does_no_harm` asks of a change that isn't a report.
+spec fn harms_no_call(before: Tree, after: Tree) -> Bool {
+  does_no_harm(:follow_register, before, after) and leaves_reports_alone(before, after)
+}
+
+// Nothing has changed, except that some calls which hadn't been made have been given up.
+spec fn only_released(before: Tree, after: Tree) -> Bool {
+  (every id, _ in after.entries { before.entries.has(id) }) and every id, was in before.entries {
+    after.entries.get(id) is some(now)
+      and is_same_volunteer(was, now)
+      and remembers_callers(was, now)
+      and (now.status == was.status and now.caller_id == was.caller_id
+        or was.status == :assigned and now.status == :no_caller)
+  }
+}
+
+spec fn is_same_volunteer(was: Entry, now: Entry) -> Bool {
+  now.profile == was.profile and now.paused == was.paused
+}
+
+spec fn remembers_callers(was: Entry, now: Entry) -> Bool {
+  every caller_id: Int {
+    has_had_call(now, caller_id) == (has_had_call(was, caller_id) or now.caller_id == caller_id)
+  }
+}
+
+spec fn has_had_call(entry: Entry, caller_id: Int) -> Bool {
+  entry.caller_id == caller_id or entry.former_callers.has(caller_id)
 }
 
 // ## Making a change

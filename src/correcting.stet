@@ -51,18 +51,6 @@ spec fn no_longer_fits(entry: Entry, tree: Tree) -> Bool {
       and caller.calls > caller.profile.max_calls
 }
 
-// Nobody becomes reached, and each household that has a report keeps its status and its caller.
-spec fn leaves_reports_alone(before: Tree, after: Tree) -> Bool {
-  every id, was in before.entries {
-    after.entries.get(id) is some(now)
-      and if was.status is :assigned | :no_caller {
-        now.status is :assigned | :no_caller
-      } else {
-        now.status == was.status and now.caller_id == was.caller_id
-      }
-  }
-}
-
 // ## Correcting
 
 fn Tree.correct(edit self, id: Int) {

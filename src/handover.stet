@@ -16,16 +16,6 @@ spec fn is_fair_move(was: Entry, now: Entry, after: Tree) -> Bool {
   }
 }
 
-spec fn is_same_volunteer(was: Entry, now: Entry) -> Bool {
-  now.profile == was.profile and now.paused == was.paused
-}
-
-spec fn remembers_callers(was: Entry, now: Entry) -> Bool {
-  every caller_id: Int {
-    has_had_call(now, caller_id) == (has_had_call(was, caller_id) or now.caller_id == caller_id)
-  }
-}
-
 spec fn has_reached_caller(entry: Entry, tree: Tree) -> Bool {
   entry.status == :assigned
     and entry.caller_id is some(caller_id)
@@ -45,17 +35,6 @@ spec fn is_stranded(entry: Entry, tree: Tree) -> Bool {
 spec fn moved_fairly(before: Tree, after: Tree, reported: Int?) -> Bool {
   (every id, _ in after.entries { before.entries.has(id) }) and every id, was in before.entries {
     after.entries.get(id) is some(now) and (id == reported or is_fair_move(was, now, after))
-  }
-}
-
-// Nothing has changed, except that some calls which hadn't been made have been given up.
-spec fn only_released(before: Tree, after: Tree) -> Bool {
-  (every id, _ in after.entries { before.entries.has(id) }) and every id, was in before.entries {
-    after.entries.get(id) is some(now)
-      and is_same_volunteer(was, now)
-      and remembers_callers(was, now)
-      and (now.status == was.status and now.caller_id == was.caller_id
-        or was.status == :assigned and now.status == :no_caller)
   }
 }
 

@@ -83,11 +83,6 @@ fn Tree.mark_then_settle(edit self, ids: [Int], paused: Pause?) {
 
 // ## For the proofs
 
-// What `does_no_harm` asks of a change that isn't a report.
-spec fn harms_no_call(before: Tree, after: Tree) -> Bool {
-  does_no_harm(:follow_register, before, after) and leaves_reports_alone(before, after)
-}
-
 proof fn marking_does_no_harm(first: Tree, marked: Tree, after: Tree, ids: [Int], paused: Pause?) {
   require only_marked(first, marked, ids, paused) and moved_fairly(marked, after, none)
   require callers_fit(after)

@@ -9,13 +9,6 @@ pub Outcome is Row
 pub data Report { household_id: Int, outcome: Outcome, caller_id: Int? }
 pub Report is Row
 
-pub type Refusal =
-  | unknown_household
-  | not_your_call
-  | needs_a_visit
-  | already_started
-  | calls_already_made
-
 // ## The rules
 
 // Any household's door may be knocked on. A call is reported by the household's own caller, who
@@ -29,10 +22,6 @@ spec fn may_report(tree: Tree, report: Report) -> Bool {
       :needs_help => has_had_call(entry, caller_id)
     }
   }
-}
-
-spec fn has_had_call(entry: Entry, caller_id: Int) -> Bool {
-  entry.caller_id == caller_id or entry.former_callers.has(caller_id)
 }
 
 // What a report does to the household that it's about.
