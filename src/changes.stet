@@ -42,19 +42,19 @@ pub spec fn is_result_of(change: Change, before: Tree, after: Tree, now: Moment)
   match change {
     :start(register, confirmed_safe) => before.entries.is_empty()
       and is_plan_for(after, register, confirmed_safe)
-      and none_overlooked(after, [:reached, :assigned])
+      and none_overlooked(after, :planning)
     :report(report) => may_report(before, report)
       and is_recorded(before, after, report)
       and moved_fairly(before, after, report.household_id)
-      and none_overlooked(after, [:reached])
+      and none_overlooked(after, :handing_over)
       and none_passed_over(before, after)
     :follow_register => moved_fairly(before, after, none)
-      and none_overlooked(after, [:reached])
+      and none_overlooked(after, :handing_over)
       and none_passed_over(before, after)
     :correct(id) => may_correct(before, id)
       and is_corrected(before, after, id)
       and leaves_reports_alone(before, after)
-      and none_overlooked(after, [:reached])
+      and none_overlooked(after, :handing_over)
       and none_passed_over(before, after)
     :pause(id) => is_pause_set(before, after, id, :asked)
     :resume(id) => is_pause_set(before, after, id, none)

@@ -1,21 +1,29 @@
 // Choosing a caller for a household, in the plan or in a hand-over.
 part of tree
 
+// When a call is given out.
+type Stage = planning | handing_over
+
 // ## The rules
 
-// This household has no caller, though one with one of these statuses isn't paused, has room and
-// could talk to it.
-spec fn is_overlooked(tree: Tree, entry: Entry, statuses: [Status]) -> Bool {
+// The plan may count on a caller who is still to be called. A replacement has already been reached.
+spec fn may_be_chosen(status: Status, stage: Stage) -> Bool {
+  status == :reached or stage == :planning and status == :assigned
+}
+
+// This household has no caller, though one that may be chosen isn't paused, has room and could talk
+// to it.
+spec fn is_overlooked(tree: Tree, entry: Entry, stage: Stage) -> Bool {
   entry.status == :no_caller and any _, caller in tree.entries {
-    statuses.has(caller.status)
+    may_be_chosen(caller.status, stage)
       and caller.paused is none
       and caller.calls < caller.profile.max_calls
       and can_talk(caller.profile, entry.profile)
   }
 }
 
-spec fn none_overlooked(tree: Tree, statuses: [Status]) -> Bool {
-  every _, entry in tree.entries { not is_overlooked(tree, entry, statuses) }
+spec fn none_overlooked(tree: Tree, stage: Stage) -> Bool {
+  every _, entry in tree.entries { not is_overlooked(tree, entry, stage) }
 }
 
 // ## Giving out calls
@@ -27,6 +35,15 @@ fn share_language(a: Profile, b: Profile) -> Bool {
 }
 
 fn Entry.has_room(self) -> Bool { @calls < @limit() }
+
+fn Entry.is_free_at(self, stage: Stage) -> Bool {
+  claim result == (@has_room() and may_be_chosen(@status, stage))
+
+  @has_room() and match stage {
+    :planning => not @status.needs_knock
+    :handing_over => @status == :reached
+  }
+}
 
 fn Entry.can_call(self, callee: Entry) -> Bool {
   @has_room() and share_language(@profile, callee.profile)
@@ -47,13 +64,14 @@ fn Entry.rank_as_caller(self, callee: Entry) -> Rank {
   (@profile.languages.size, is_last_call, furthest_first, is_in_other_block, @tier, @calls)
 }
 
-// Returns the best caller for `callee` among the households that have one of these statuses.
-fn Tree.best_caller(self, callee: Entry, statuses: [Status]) -> Int? {
+// Returns the best caller for `callee` among those that may be chosen at this stage.
+fn Tree.best_caller(self, callee: Entry, stage: Stage) -> Int? {
   claim match result {
-    some(id) =>
-      @entries.get(id) is some(caller) and statuses.has(caller.status) and caller.can_call(callee)
+    some(id) => @entries.get(id) is some(caller)
+      and may_be_chosen(caller.status, stage)
+      and caller.can_call(callee)
     none => every _, caller in @entries {
-      not (statuses.has(caller.status) and caller.can_call(callee))
+      not (may_be_chosen(caller.status, stage) and caller.can_call(callee))
     }
   }
 
@@ -62,7 +80,7 @@ fn Tree.best_caller(self, callee: Entry, statuses: [Status]) -> Int? {
 
   var best: (Rank, Int)? = none
   for id, caller in @entries {
-    if not (caller.has_room() and statuses.has(caller.status)) { continue }
+    if not caller.is_free_at(stage) { continue }
     candidate = (caller.rank_as_caller(callee), id)
     if best is some(earlier) and earlier < candidate { continue }
 
@@ -77,33 +95,35 @@ fn Tree.best_caller(self, callee: Entry, statuses: [Status]) -> Int? {
 
 // Returns the households with no caller that are worth a search for one, out of those that can make
 // at least `min_calls`. A search looks at the whole tree, so this saves one for each of the rest.
-fn Tree.callable(self, statuses: [Status], min_calls: Int = 0) -> List<Int> {
+fn Tree.callable(self, stage: Stage, min_calls: Int = 0) -> List<Int> {
   claim every id in result { @entries.has(id) }
   claim every id, entry in @entries {
-    if counted_limit(entry) >= min_calls and is_overlooked(self, entry, statuses) { result.has(id) }
+    if counted_limit(entry) >= min_calls and is_overlooked(self, entry, stage) { result.has(id) }
   }
 
   claim is_in_order_of_need(self, result)
 
-  on_offer = @languages_on_offer(statuses)
+  on_offer = @languages_on_offer(stage)
   @in_order_of_need(entry => {
     entry.status == :no_caller and entry.limit() >= min_calls and on_offer.has_any_of(entry.profile)
   })
 }
 
-// The set has every language of each caller who has one of these statuses, and room.
-spec fn covers_callers(languages: LanguageSet, tree: Tree, statuses: [Status]) -> Bool {
+// The set has every language of each caller who may be chosen at this stage, and has room.
+spec fn covers_callers(languages: LanguageSet, tree: Tree, stage: Stage) -> Bool {
   every _, caller in tree.entries {
-    if caller.has_room() and statuses.has(caller.status) { has_all_of(languages, caller.profile) }
+    if caller.has_room() and may_be_chosen(caller.status, stage) {
+      has_all_of(languages, caller.profile)
+    }
   }
 }
 
-fn Tree.languages_on_offer(self, statuses: [Status]) -> LanguageSet {
-  claim covers_callers(result, self, statuses)
+fn Tree.languages_on_offer(self, stage: Stage) -> LanguageSet {
+  claim covers_callers(result, self, stage)
 
   var languages = LanguageSet {}
   for _, caller in @entries {
-    if caller.has_room() and statuses.has(caller.status) { languages.add_all_of(caller.profile) }
+    if caller.is_free_at(stage) { languages.add_all_of(caller.profile) }
   }
 
   languages

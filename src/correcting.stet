@@ -57,7 +57,7 @@ fn Tree.correct(edit self, id: Int) {
   proved require is_sound_except(self, id)
   claim succeeds == may_correct(old self, id)
   claim if fails { identical(self, old self) }
-  claim if succeeds { is_sound(self) and none_overlooked(self, [:reached]) }
+  claim if succeeds { is_sound(self) and none_overlooked(self, :handing_over) }
   claim if succeeds { is_corrected(old self, self, id) }
   claim if succeeds { none_passed_over(old self, self) }
   claim if succeeds { leaves_reports_alone(old self, self) }
@@ -202,7 +202,7 @@ spec fn only_offered(before: Tree, after: Tree, ids: [Int]) -> Bool {
   only_uncalled_moved(before, after) and every id, was in before.entries {
     after.entries.get(id) is some(now)
       and if ids.has(id) {
-        not is_overlooked(after, now, [:reached])
+        not is_overlooked(after, now, :handing_over)
       } else {
         now.caller_id == was.caller_id
       }

@@ -43,7 +43,7 @@ spec fn moved_fairly(before: Tree, after: Tree, reported: Int?) -> Bool {
 // Finds a reached caller, if there's a suitable one, for each household that needs one.
 fn Tree.settle(edit self) {
   proved require is_consistent(self) and none_waits_on_uncalled(self)
-  claim is_sound(self) and none_overlooked(self, [:reached])
+  claim is_sound(self) and none_overlooked(self, :handing_over)
   claim moved_fairly(old self, self, none)
   claim none_passed_over(old self, self)
   claim terminates
@@ -103,17 +103,17 @@ fn Tree.hand_over_branches(edit self) {
 
 fn Tree.offer_uncalled(edit self) {
   proved require is_consistent(self)
-  claim is_consistent(self) and none_overlooked(self, [:reached])
+  claim is_consistent(self) and none_overlooked(self, :handing_over)
   claim only_uncalled_moved(old self, self)
   claim if none_stranded(old self) { none_stranded(self) }
   claim none_passed_over(old self, self)
   claim only_used_free_calls(old self, self)
 
-  uncalled = @callable([:reached])
+  uncalled = @callable(:handing_over)
   for at, id in uncalled {
     invariant is_consistent(self) and only_uncalled_moved(old self, self)
     invariant every other, entry in @entries {
-      uncalled[at..].has(other) or not is_overlooked(self, entry, [:reached])
+      uncalled[at..].has(other) or not is_overlooked(self, entry, :handing_over)
     }
 
     if @entries[id].status != :no_caller { continue }
@@ -138,11 +138,11 @@ fn Tree.has_lost_caller(self, entry: Entry) -> Bool {
 fn Tree.offer(edit self, id: Int) {
   proved require is_consistent(self) and @entries.get(id)?.status == :no_caller
   claim is_consistent(self) and found_caller_or_none(old self, self, id)
-  claim not is_overlooked(self, @entries[id], [:reached])
+  claim not is_overlooked(self, @entries[id], :handing_over)
   claim calls_of_inactive(self) == calls_of_inactive(old self)
   claim only_used_free_calls(old self, self)
 
-  if @best_caller(@entries[id], [:reached]) is some(caller_id) { @assign(id, caller_id) }
+  if @best_caller(@entries[id], :handing_over) is some(caller_id) { @assign(id, caller_id) }
 }
 
 // Gives up the calls that haven't been made. Everyone who hasn't been reached then needs a knock.
@@ -232,7 +232,7 @@ spec fn branches_went_first(before: Tree, after: Tree) -> Bool {
   every id, was in before.entries {
     after.entries.get(id) is some(now)
       and if heads_branch(was) {
-        not is_overlooked(after, now, [:reached])
+        not is_overlooked(after, now, :handing_over)
       } else {
         now.caller_id is none or now.caller_id == was.caller_id
       }
@@ -245,7 +245,7 @@ spec fn broken_for_good(before: Tree, after: Tree) -> Bool {
     if was.status == :assigned
         and was.caller_id is some(caller_id)
         and after.entries.get(caller_id) is some(caller) {
-      caller.paused is not none or not is_overlooked(after, caller, [:reached])
+      caller.paused is not none or not is_overlooked(after, caller, :handing_over)
     }
   }
 }
@@ -275,7 +275,7 @@ spec fn only_used_free_calls(before: Tree, after: Tree) -> Bool {
 // No household that could get a caller has more need of one.
 spec fn is_neediest(tree: Tree, id: Int) -> Bool {
   tree.entries.get(id) is some(entry) and every _, other in tree.entries {
-    not (is_overlooked(tree, other, [:reached]) and has_more_need(other, entry))
+    not (is_overlooked(tree, other, :handing_over) and has_more_need(other, entry))
   }
 }
 
@@ -318,8 +318,8 @@ proof fn makes_no_room(before: Tree, after: Tree, id: Int) {
   require found_caller_or_none(before, after, id)
   claim every other, now in after.entries {
     other == id
-      or is_overlooked(before, before.entries[other], [:reached])
-      or not is_overlooked(after, now, [:reached])
+      or is_overlooked(before, before.entries[other], :handing_over)
+      or not is_overlooked(after, now, :handing_over)
   }
 }
 
@@ -347,7 +347,7 @@ proof fn first_is_neediest(first: Tree, now: Tree, ids: [Int], at: Int) {
   require 0 <= at < ids.size and now.entries.has(ids[at])
   require is_in_order_of_need(first, ids) and only_uncalled_moved(first, now)
   require every other, entry in now.entries {
-    ids[at..].has(other) or not is_overlooked(now, entry, [:reached])
+    ids[at..].has(other) or not is_overlooked(now, entry, :handing_over)
   }
 
   claim is_neediest(now, ids[at])

@@ -18,7 +18,7 @@ spec fn is_marked_then_settled(before: Tree, after: Tree, ids: [Int], paused: Pa
   any marked: Tree {
     only_marked(before, marked, ids, paused)
       and moved_fairly(marked, after, none)
-      and none_overlooked(after, [:reached])
+      and none_overlooked(after, :handing_over)
       and none_passed_over(marked, after)
   }
 }

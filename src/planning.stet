@@ -39,7 +39,7 @@ spec fn tiers_fit(tree: Tree) -> Bool {
 fn plan(register: Map<Int, Profile>, confirmed_safe: Set<Int>) -> Tree {
   claim is_sound(result)
   claim is_plan_for(result, register, confirmed_safe)
-  claim none_overlooked(result, [:reached, :assigned])
+  claim none_overlooked(result, :planning)
   claim terminates
   claim never panics
 
@@ -71,12 +71,12 @@ fn without_callers(register: Map<Int, Profile>, confirmed_safe: Set<Int>) -> Tre
 fn Tree.place_all(edit self, min_calls: Int) {
   proved require is_sound(self) and tiers_fit(self)
   claim is_sound(self) and tiers_fit(self) and only_placed(old self, self)
-  claim if min_calls == 0 { none_overlooked(self, [:reached, :assigned]) }
+  claim if min_calls == 0 { none_overlooked(self, :planning) }
 
   loop {
     decreases count_uncalled(self)
 
-    if not @place_each(@callable([:reached, :assigned], min_calls)) { return }
+    if not @place_each(@callable(:planning, min_calls)) { return }
   }
 }
 
@@ -86,23 +86,22 @@ fn Tree.place_each(edit self, ids: [Int]) -> Bool {
   claim is_sound(self) and tiers_fit(self) and only_placed(old self, self)
   claim result or identical(self, old self)
   claim if result { count_uncalled(self) < count_uncalled(old self) }
-  claim result or every id in ids { not is_overlooked(self, @entries[id], [:reached, :assigned]) }
+  claim result or every id in ids { not is_overlooked(self, @entries[id], :planning) }
 
   // A search that finds nobody shows that some language has run out. Noting which saves a search
   // for each of the others who wait for it, in each round.
   var on_offer = LanguageSet.full(), has_placed = false
   for at, id in ids {
-    invariant covers_callers(on_offer, self, [:reached, :assigned])
-    invariant has_placed or every done in ids[..at] {
-      not is_overlooked(self, @entries[done], [:reached, :assigned])
-    }
+    invariant covers_callers(on_offer, self, :planning)
+    invariant has_placed
+      or every done in ids[..at] { not is_overlooked(self, @entries[done], :planning) }
 
     if @entries[id].status != :no_caller or not on_offer.has_any_of(@entries[id].profile) {
       continue
     }
 
-    caller_id = @best_caller(@entries[id], [:reached, :assigned]) else {
-      on_offer = @languages_on_offer([:reached, :assigned])
+    caller_id = @best_caller(@entries[id], :planning) else {
+      on_offer = @languages_on_offer(:planning)
       continue
     }
 

@@ -53,7 +53,7 @@ fn Tree.record(edit self, report: Report) {
   claim if fails { identical(self, old self) }
   claim if succeeds { is_recorded(old self, self, report) }
   claim if succeeds { moved_fairly(old self, self, report.household_id) }
-  claim if succeeds { none_overlooked(self, [:reached]) }
+  claim if succeeds { none_overlooked(self, :handing_over) }
   claim if succeeds { none_passed_over(old self, self) }
   claim terminates
   claim never panics

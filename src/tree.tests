@@ -586,6 +586,10 @@ type Neighbors = List<Resident> where it.size <= 24
 
 const many_languages: List<Text> = ["ja", "ja", "ja", "ja pt", "pt", "pt vie", "vi", "vi vie"]
 
+// The statuses that a caller may have in the plan, and in a hand-over.
+const first_callers: List<Status> = [:reached, :assigned]
+const replacements: List<Status> = [:reached]
+
 fn Tree.suitable_callers(self, callee: Profile, statuses: [Status]) -> List<Int> {
   @entries.keys().filter(id => {
     caller = @entries[id]
@@ -629,12 +633,12 @@ fn plain_plan(register: Map<Int, Profile>, confirmed_safe: Set<Int>) -> Tree {
       round = in_order.filter(id => {
         tree.entries[id].status == :no_caller
           and register[id].max_calls >= min_calls
-          and not tree.suitable_callers(register[id], [:reached, :assigned]).is_empty()
+          and not tree.suitable_callers(register[id], first_callers).is_empty()
       })
 
       if round.is_empty() { break }
       for id in round {
-        caller_id = tree.plain_choice(register[id], [:reached, :assigned]) else continue
+        caller_id = tree.plain_choice(register[id], first_callers) else continue
         tier = tree.entries[caller_id].tier + 1
         tree.entries[id] = Entry { profile: register[id], status: :assigned, caller_id, tier }
         tree.entries[caller_id].calls += 1
@@ -670,7 +674,7 @@ test "the plan and each hand-over choose the caller that a plain model does" (
 
   for newcomer in newcomers {
     (id, profile) = (tree.entries.size, newcomer.profile(many_languages))
-    chosen = tree.plain_choice(profile, [:reached])
+    chosen = tree.plain_choice(profile, replacements)
     tree.entries[id] = Entry { profile }
     tree.after(:follow_register)
     expect tree.entries[id].caller_id == chosen
