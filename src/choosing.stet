@@ -49,19 +49,34 @@ fn Entry.can_call(self, callee: Entry) -> Bool {
   @has_room() and share_language(@profile, callee.profile)
 }
 
-type Rank = (Int, Bool, Int, Bool, Int, Int)
+// The caller with the lowest rank is chosen. The fields are compared in order, and false is lower.
+type Rank {
+  // Those with more languages are saved for the households that need them.
+  language_count: Int,
 
-// The caller with the lowest rank is chosen. Those with more languages are saved for the households
-// that need them.
-fn Entry.rank_as_caller(self, callee: Entry) -> Rank {
-  // A last call is saved for a stranded branch. With a limit of 2, that would leave a single chain.
-  is_last_call = @profile.max_calls >= 3 and @calls == @profile.max_calls - 1
+  // A last call is saved for a stranded branch.
+  is_last_call: Bool,
 
   // Those near the top are reached first, so theirs are the most useful last calls to save.
-  furthest_first = if is_last_call { -@tier } else { 0 }
+  last_call_height: Int,
+  is_in_other_block: Bool,
+  tier: Int,
+  calls: Int,
+}
 
-  is_in_other_block = @profile.block_id != callee.profile.block_id
-  (@profile.languages.size, is_last_call, furthest_first, is_in_other_block, @tier, @calls)
+Rank is Ordered
+
+fn Entry.rank_as_caller(self, callee: Entry) -> Rank {
+  // With a limit of 2, saving the last call would leave a single chain.
+  is_last_call = @profile.max_calls >= 3 and @calls == @profile.max_calls - 1
+  Rank {
+    language_count: @profile.languages.size,
+    is_last_call,
+    last_call_height: if is_last_call { -@tier } else { 0 },
+    is_in_other_block: @profile.block_id != callee.profile.block_id,
+    tier: @tier,
+    calls: @calls,
+  }
 }
 
 // Returns the best caller for `callee` among those that may be chosen at this stage.
@@ -84,7 +99,9 @@ fn Tree.best_caller(self, callee: Entry, stage: Stage) -> Int? {
     candidate = (caller.rank_as_caller(callee), id)
     if best is some(earlier) and earlier < candidate { continue }
 
-    // These are the slowest tests, so they come last.
+    // Languages are the slowest to test, so they come last. The set quickly rules out a caller who
+    // shares none. It goes by slots, which other text than the register's codes may share, so only
+    // comparing the lists makes sure of a match.
     if spoken.has_any_of(caller.profile) and share_language(caller.profile, callee.profile) {
       best = candidate
     }

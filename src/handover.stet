@@ -69,7 +69,7 @@ fn Tree.hand_over_branches(edit self) {
   loop {
     invariant is_consistent(self) and moved_fairly(old self, self, none)
     invariant branches_went_first(old self, self) and frees_no_call(old self, self)
-    decreases calls_of_inactive(self)
+    decreases calls_of_unreached_or_paused(self)
 
     spec at_start = self
     stranded = @in_order_of_need(entry => @has_lost_caller(entry))
@@ -81,7 +81,7 @@ fn Tree.hand_over_branches(edit self) {
       invariant if at == 0 {
         identical(self, at_start)
       } else {
-        calls_of_inactive(self) < calls_of_inactive(at_start)
+        calls_of_unreached_or_paused(self) < calls_of_unreached_or_paused(at_start)
       }
 
       // Going by way of the first tree keeps this proof short.
@@ -139,7 +139,7 @@ fn Tree.offer(edit self, id: Int) {
   proved require is_consistent(self) and @entries.get(id)?.status == :no_caller
   claim is_consistent(self) and found_caller_or_none(old self, self, id)
   claim not is_overlooked(self, @entries[id], :handing_over)
-  claim calls_of_inactive(self) == calls_of_inactive(old self)
+  claim calls_of_unreached_or_paused(self) == calls_of_unreached_or_paused(old self)
   claim only_used_free_calls(old self, self)
 
   if @best_caller(@entries[id], :handing_over) is some(caller_id) { @assign(id, caller_id) }
@@ -185,7 +185,7 @@ fn Tree.release(edit self, id: Int) {
   }
 
   claim if is_stranded((old @entries)[id], old self) {
-    calls_of_inactive(self) == calls_of_inactive(old self) - 1
+    calls_of_unreached_or_paused(self) == calls_of_unreached_or_paused(old self) - 1
   }
 
   caller_id = @entries[id].caller_id else panic("an assigned household has a caller")
@@ -198,7 +198,7 @@ fn Tree.release(edit self, id: Int) {
 // ## For the proofs
 
 // Each branch that's handed over takes one of these away, so handing over comes to an end.
-spec fn calls_of_inactive(tree: Tree) -> Int {
+spec fn calls_of_unreached_or_paused(tree: Tree) -> Int {
   tree.entries.values().sum(entry => if can_take_over(entry) { 0 } else { entry.calls })
 }
 
