@@ -270,8 +270,8 @@ fn read_callers(edit tx: Tx, ids: [Int]) -> List<CallerRow> {
     """)
 }
 
-// A household's place in the tree. It has no name once it has been removed from the register.
-pub data Place is Json {
+// Where a household stands in a drill. It has no name once it has been removed from the register.
+pub data DrillHousehold is Json {
   household_id: Int,
   name: Text?,
   status: Status,
@@ -282,9 +282,9 @@ pub data Place is Json {
   due_at: Moment?,
 }
 
-pub Place is Row { skip caller }
+pub DrillHousehold is Row { skip caller }
 
-pub fn overseen_places(member: Member, drill_id: Int) -> sql.Rows<Place> {
+pub fn overseen_households(member: Member, drill_id: Int) -> sql.Rows<DrillHousehold> {
   """
     select household_id, name, status, caller_id, calls, paused, due_at
     from {overseen_entries(member, drill_id)}

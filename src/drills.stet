@@ -7,7 +7,7 @@ import server/http { Created, SignedIn }
 import server/row
 import server/row_ids { Id }
 import server/verbs { Verbs }
-import ./access { Bearer, Drills, Member, Organizer, Place }
+import ./access { Bearer, DrillHousehold, Drills, Member, Organizer }
 import ./fields { CallSeconds, Name, Paging }
 import ./tree { Outcome, Status }
 import ./tree_routes
@@ -115,14 +115,19 @@ fn show_progress(member: Member, edit tx: Tx, drill_id: Int) -> Progress {
   Progress { drill, households: count_statuses(statuses) }
 }
 
-fn list_households(member: Member, edit tx: Tx, drill_id: Int, paging: Paging) -> Page<Place> {
+fn list_households(
+  member: Member,
+  edit tx: Tx,
+  drill_id: Int,
+  paging: Paging,
+) -> Page<DrillHousehold> {
   // The reply is the page that was read, with nothing changed but its callers.
   claim if succeeds {
-    any read_places(_, _, _, _) returned page {
+    any read_households(_, _, _, _) returned page {
       result.next == page.next
         and result.items.size == page.items.size
-        and every at, place in page.items {
-          result.items[at] == Place { ..place, caller: result.items[at].caller }
+        and every at, item in page.items {
+          result.items[at] == DrillHousehold { ..item, caller: result.items[at].caller }
         }
     }
   }
@@ -130,29 +135,34 @@ fn list_households(member: Member, edit tx: Tx, drill_id: Int, paging: Paging) -
   // Each household has its own caller, of those that this member may see.
   claim if succeeds {
     any access.visible_callers(asker, _, asked) returned callers {
-      asker.account == member.account and every place in result.items {
-        match place.caller_id {
-          some(id) => asked.has(id) and place.caller == callers.get(id)
-          none => place.caller is none
+      asker.account == member.account and every item in result.items {
+        match item.caller_id {
+          some(id) => asked.has(id) and item.caller == callers.get(id)
+          none => item.caller is none
         }
       }
     }
   }
 
-  page = read_places(member, edit tx, drill_id, paging)
-  callers = access.visible_callers(member, edit tx, page.items.filter_map(place => place.caller_id))
-  items = page.items.map(place => Place {
-    ..place,
-    caller: access.caller_among(callers, place.caller_id),
+  page = read_households(member, edit tx, drill_id, paging)
+  callers = access.visible_callers(member, edit tx, page.items.filter_map(item => item.caller_id))
+  items = page.items.map(item => DrillHousehold {
+    ..item,
+    caller: access.caller_among(callers, item.caller_id),
   })
 
   Page { items, next: page.next }
 }
 
-fn read_places(member: Member, edit tx: Tx, drill_id: Int, paging: Paging) -> Page<Place> {
-  places = access.overseen_places(member, drill_id)
+fn read_households(
+  member: Member,
+  edit tx: Tx,
+  drill_id: Int,
+  paging: Paging,
+) -> Page<DrillHousehold> {
+  households = access.overseen_households(member, drill_id)
   _ = find(edit tx, drill_id)
-  tx.page<Place>(places, "household_id", paging.page())
+  tx.page<DrillHousehold>(households, "household_id", paging.page())
 }
 
 data LoggedReport is Json, Row {

@@ -16,7 +16,7 @@ spec fn is_plan_for(tree: Tree, register: Map<Int, Profile>, confirmed_safe: Set
 }
 
 // Nothing has changed, except that some households which had no caller now have one.
-spec fn only_placed(before: Tree, after: Tree) -> Bool {
+spec fn only_gained_callers(before: Tree, after: Tree) -> Bool {
   (every id, _ in after.entries { before.entries.has(id) }) and every id, was in before.entries {
     after.entries.get(id) is some(now)
       and is_same_volunteer(was, now)
@@ -44,8 +44,8 @@ fn plan(register: Map<Int, Profile>, confirmed_safe: Set<Int>) -> Tree {
   claim never panics
 
   var tree = without_callers(register, confirmed_safe)
-  tree.place_all(min_calls: 1)
-  tree.place_all(min_calls: 0)
+  tree.plan_calls(min_calls: 1)
+  tree.plan_calls(min_calls: 0)
   tree
 }
 
@@ -67,33 +67,33 @@ fn without_callers(register: Map<Int, Profile>, confirmed_safe: Set<Int>) -> Tre
 }
 
 // Finds callers for the households that can make at least `min_calls`. It goes round until nothing
-// changes, since one may have to wait for a volunteer who shares their language to be placed.
-fn Tree.place_all(edit self, min_calls: Int) {
+// changes, since one may have to wait until a volunteer who shares their language has a caller.
+fn Tree.plan_calls(edit self, min_calls: Int) {
   proved require is_sound(self) and tiers_fit(self)
-  claim is_sound(self) and tiers_fit(self) and only_placed(old self, self)
+  claim is_sound(self) and tiers_fit(self) and only_gained_callers(old self, self)
   claim if min_calls == 0 { none_overlooked(self, :planning) }
 
   loop {
     decreases count_uncalled(self)
 
-    if not @place_each(@callable(:planning, min_calls)) { return }
+    if not @plan_round(@callable(:planning, min_calls)) { return }
   }
 }
 
 // Returns whether any of these households got a caller.
-fn Tree.place_each(edit self, ids: [Int]) -> Bool {
+fn Tree.plan_round(edit self, ids: [Int]) -> Bool {
   proved require is_sound(self) and tiers_fit(self) and every id in ids { @entries.has(id) }
-  claim is_sound(self) and tiers_fit(self) and only_placed(old self, self)
+  claim is_sound(self) and tiers_fit(self) and only_gained_callers(old self, self)
   claim result or identical(self, old self)
   claim if result { count_uncalled(self) < count_uncalled(old self) }
   claim result or every id in ids { not is_overlooked(self, @entries[id], :planning) }
 
   // A search that finds nobody shows that some language has run out. Noting which saves a search
   // for each of the others who wait for it, in each round.
-  var on_offer = LanguageSet.full(), has_placed = false
+  var on_offer = LanguageSet.full(), has_planned = false
   for at, id in ids {
     invariant covers_callers(on_offer, self, :planning)
-    invariant has_placed
+    invariant has_planned
       or every done in ids[..at] { not is_overlooked(self, @entries[done], :planning) }
 
     if @entries[id].status != :no_caller or not on_offer.has_any_of(@entries[id].profile) {
@@ -105,22 +105,22 @@ fn Tree.place_each(edit self, ids: [Int]) -> Bool {
       continue
     }
 
-    @place(id, caller_id)
+    @plan_call(id, caller_id)
     on_offer.add_all_of(@entries[id].profile)
-    has_placed = true
+    has_planned = true
   }
 
-  has_placed
+  has_planned
 }
 
-fn Tree.place(edit self, id: Int, caller_id: Int) {
+fn Tree.plan_call(edit self, id: Int, caller_id: Int) {
   proved require is_sound(self) and tiers_fit(self)
   proved require @entries.get(id) is some(callee)
     and callee.status == :no_caller
     and @entries.get(caller_id) is some(caller)
     and caller.can_call(callee)
     and caller.status is :reached | :assigned
-  claim is_sound(self) and tiers_fit(self) and only_placed(old self, self)
+  claim is_sound(self) and tiers_fit(self) and only_gained_callers(old self, self)
   claim count_uncalled(self) == count_uncalled(old self) - 1
   claim every other, now in @entries {
     other == id

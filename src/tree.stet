@@ -33,7 +33,7 @@ pub data Profile {
 
 pub Profile is Row
 
-// A household's place in the tree.
+// Where a household stands in the tree.
 pub data Entry {
   profile: Profile,
   status: Status = :no_caller,
