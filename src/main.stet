@@ -6,7 +6,6 @@ import cores
 import keys
 import settings
 import system
-import server/auth
 import server/config
 import server/db { Db, Tx }
 import server/http
@@ -72,12 +71,6 @@ fn add_routes(edit router: http.Router<Bearer>) {
   router.health("/healthz", () => true)
 }
 
-// Looking up a write's token can wait for the database, so its place in line is kept meanwhile.
-fn sign_in(request: http.SignInRequest, admin_token: keys.Key) -> auth.SignIn<Bearer> {
-  if request.without_body().method == "GET" { return access.sign_in(request, admin_token) }
-  turns.hold_place(Clock.monotonic(), () => access.sign_in(request, admin_token))
-}
-
 // HOSTS lists the names that the server answers to, and DATABASE_URL names the database.
 fn main() {
   system.private_file_modes()  // so that this machine's other users can't read what it saves
@@ -111,7 +104,7 @@ fn main() {
           host,
           port,
           http_config,
-          request => sign_in(request, admin_token),
+          request => turns.sign_in(request, admin_token),
           http.json_errors,
           add_routes,
         )

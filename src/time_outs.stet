@@ -4,19 +4,14 @@ import tasks
 import server/db
 import ./access
 import ./tree_store
-import ./turns
-
-// A busy core may be a moment late in reading a request, so each round goes by how far the line had
-// got this long before.
-const interval = 500ms
+import ./turns { Cutoff }
 
 // A round that fails is left to the next, which is soon enough once the fault has gone.
 pub fn keep_time() {
   var is_failing = false
   loop {
-    done_until = turns.done_until()
-    if tasks.sleep(interval) is not :woke { return }
-    tasks.limit_waits(turns.time_limit, () => pause_overdue(done_until)) catch e {
+    cutoff = turns.wait_for_cutoff() else return
+    tasks.limit_waits(turns.time_limit, () => pause_overdue(cutoff)) catch e {
       if not is_failing { Log.line("time-outs are failing: {e.detail()}") }
       is_failing = true
       continue
@@ -28,21 +23,18 @@ pub fn keep_time() {
 
 data Due is Row { id: Int, next_due_at: Moment, now: Moment }
 
-// Pauses those who were due by `done_until`. Anyone who's due later may have a report in the line.
-pub fn pause_overdue(done_until: MonotonicTime) {
+// Pauses those who were due by the cutoff. Anyone who's due later may have a report in the line.
+pub fn pause_overdue(cutoff: Cutoff) {
   claim never uses access.reports_for_tree
 
   found =
     db.one<Due>("select id, next_due_at, now() from {access.drills()} where next_due_at <= now()")
   drill = found else return
 
-  // This is `done_until` by the database's clock. That was read first, so it can only be early.
-  due_by = drill.now - (Clock.monotonic() - done_until)
+  due_by = cutoff.as_moment(database_now: drill.now)
   if drill.next_due_at > due_by { return }
-
-  // It goes just ahead of whatever was then first in line.
-  turns.in_turn(
-    done_until - 1us,
+  turns.time_out_in_turn(
+    cutoff,
     () => db.transaction(tx => tree_store.time_out(edit tx, drill.id, due_by)),
   )
 }

@@ -7,9 +7,9 @@ import server/marks
 import server/repeats
 import server/row_ids { Searchable }
 import server/verbs
-import ./access { Bearer, Writer }
+import ./access { Bearer }
 import ./resending
-import ./turns
+import ./turns { Writer }
 
 // A route with a time limit of its own waits without one of the server's slots. Those would run
 // out, and leave later reports with no place in line. It's carried out even if its client hangs up.
@@ -24,10 +24,8 @@ pub fn change<W: Writer, A: record of Input, O: Searchable + verbs.Outcome of db
 
   use = router.use_of_keys<O>(:optional)
   router.with(options, group => group.writes(route.planned, call => {
-    // This runs once the body has arrived, so a request that's sent slowly holds nobody up.
-    arrived_at = Clock.monotonic() - W.bearer(call.by).lookup_time
     key = repeats.key_sent(call, use)
-    resending.as_sent(turns.in_turn(arrived_at, () => {
+    resending.as_sent(turns.write_in_turn<W, http.Response>(call.by, () => {
       verbs.change_once<http.Router<Bearer>, W, A, O, error.Error>(call, key, use, (caller, tx) => {
         handler(caller, edit tx, ..call.inputs<A>())
       })

@@ -3,8 +3,8 @@
 part of access
 
 // Who a request's token belongs to. The admin's token is a setting, so it has no stored hash.
-// `lookup_time` is how long the request waited for its token to be looked up.
-pub type Bearer { account_id: Int, token_hash: [u8; 32]?, pub readonly lookup_time: Duration = 0s }
+// `sign_in_time` is carried here for turns.stet, which says when a write arrived.
+pub type Bearer { account_id: Int, token_hash: [u8; 32]?, pub readonly sign_in_time: Duration }
 
 // A token is looked up before its request's body has arrived, and may be revoked in between. So
 // `Member` and `Organizer` look it up again, in the handler's transaction.
@@ -35,40 +35,32 @@ pub Organizer is verbs.Caller<Bearer> {
   }
 }
 
-// A caller of a route that may change a tree.
-pub trait Writer: verbs.Caller<Bearer> { bearer(by: Self.By) -> Bearer }
-
-pub Member is Writer {
-  fn bearer(by: SignedIn<Bearer>) -> Bearer { by.id }
-}
-
-pub Organizer is Writer {
-  fn bearer(by: Staff<Bearer>) -> Bearer { by.id }
-}
-
 // A migration adds this account, which is an organizer's.
 const admin_id = 1
 
 data TokenOwner is Row { id: Int, role: Role }
 
-pub fn sign_in(request: http.SignInRequest, admin_token: keys.Key) -> auth.SignIn<Bearer> {
+pub fn sign_in(
+  request: http.SignInRequest,
+  admin_token: keys.Key,
+  time_taken: fn() -> Duration,
+) -> auth.SignIn<Bearer> {
   proof = auth.verify_key("ADMIN_TOKEN", request.bearer(), admin_token) catch e {
     return auth.key_unavailable(e)
   }
 
   if proof is not none {
-    admin = Bearer { account_id: admin_id, token_hash: none }
+    admin = Bearer { account_id: admin_id, token_hash: none, sign_in_time: time_taken() }
     return auth.by_proof_lookup_with_id(proof, _ => :found(admin, Int(Role.organizer)), name_of)
   }
 
-  auth.by_hash_with_id(request.bearer(), find_bearer, name_of)
+  auth.by_hash_with_id(request.bearer(), hash => find_bearer(hash, time_taken), name_of)
 }
 
-fn find_bearer(take hash: [u8; 32]) -> auth.LookupResult<Bearer> {
-  began_at = Clock.monotonic()
+fn find_bearer(take hash: [u8; 32], time_taken: fn() -> Duration) -> auth.LookupResult<Bearer> {
   owner = Accounts.whole().find_by_token<TokenOwner>("token_hash", hash) else return :unknown
-  lookup_time = Clock.monotonic() - began_at
-  :found(Bearer { account_id: owner.id, token_hash: hash, lookup_time }, Int(owner.role))
+  bearer = Bearer { account_id: owner.id, token_hash: hash, sign_in_time: time_taken() }
+  :found(bearer, Int(owner.role))
 }
 
 fn name_of(bearer: Bearer) -> Text { "{bearer.account_id}" }
