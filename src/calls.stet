@@ -5,14 +5,14 @@ import server/http
 import server/verbs { Verbs }
 import ./access { Bearer, Call, Member, Standing }
 import ./drills
-import ./resending { Answer }
-import ./tree { Outcome, Pause, Report }
+import ./report_routes { NewReport }
+import ./tree { Pause }
 import ./tree_routes
-import ./tree_store { Caller }
+import ./tree_store { Caller, Recorded }
 
 pub fn add_routes(edit router: http.Router<Bearer>) {
   router.query("GET /drills/:drill_id/callers/:caller_id/calls", list_calls)
-  tree_routes.change(edit router, "POST /drills/:drill_id/callers/:caller_id/calls", report_call)
+  report_routes.add(edit router, "POST /drills/:drill_id/callers/:caller_id/calls", report_call)
   tree_routes.change(edit router, "POST /drills/:drill_id/callers/:caller_id/pause", pause)
   tree_routes.change(edit router, "POST /drills/:drill_id/callers/:caller_id/resume", resume)
 }
@@ -38,23 +38,16 @@ fn list_calls(member: Member, edit tx: Tx, drill_id: Int, caller_id: Int) -> Cal
   Calls { items: access.calls_of(member, edit tx, drill_id, caller_id), paused, due_at }
 }
 
-data NewReport is Json { household_id: Int, outcome: Outcome }
-
 fn report_call(
   member: Member,
   edit tx: Tx,
   drill_id: Int,
   caller_id: Int,
   new: NewReport,
-  request: http.Request,
-) -> Answer {
-  resending.answer(edit tx, request, same => {
-    access.check_speaks_for(member, caller_id)
-    drills.check_open(edit same, drill_id)
-
-    report = Report { household_id: new.household_id, outcome: new.outcome, caller_id }
-    tree_store.record(edit same, drill_id, report, member.account.id.value)
-  })
+) -> Recorded {
+  access.check_speaks_for(member, caller_id)
+  drills.check_open(edit tx, drill_id)
+  tree_store.record(edit tx, drill_id, new.made_by(caller_id), member.account.id.value)
 }
 
 fn pause(member: Member, edit tx: Tx, drill_id: Int, caller_id: Int) -> Caller {

@@ -6,14 +6,12 @@ import server/http
 import server/verbs { Verbs }
 import ./access { Bearer, CallerDetails, Contact, Member }
 import ./drills
-import ./resending { Answer }
-import ./tree { Outcome, Report }
-import ./tree_routes
-import ./tree_store
+import ./report_routes { NewReport }
+import ./tree_store { Recorded }
 
 pub fn add_routes(edit router: http.Router<Bearer>) {
   router.query("GET /drills/:drill_id/door-knocks", list_knocks)
-  tree_routes.change(edit router, "POST /drills/:drill_id/door-knocks", report_knock)
+  report_routes.add(edit router, "POST /drills/:drill_id/door-knocks", report_knock)
 }
 
 spec fn is_urgent(contact: Contact) -> Bool {
@@ -105,23 +103,11 @@ fn list_knocks(member: Member, edit tx: Tx, drill_id: Int, filter: Filter) -> Kn
   Knocks { items }
 }
 
-data NewReport is Json { household_id: Int, outcome: Outcome }
-
 // The household needn't be on the list. So a leader can correct a mistaken report, or say that a
 // volunteer has gone silent since they were reached.
-fn report_knock(
-  member: Member,
-  edit tx: Tx,
-  drill_id: Int,
-  new: NewReport,
-  request: http.Request,
-) -> Answer {
-  resending.answer(edit tx, request, same => {
-    access.check_is_overseer(member)
-    drills.check_open(edit same, drill_id)
-    access.check_oversees(member, edit same, drill_id, new.household_id)
-
-    report = Report { household_id: new.household_id, outcome: new.outcome, caller_id: none }
-    tree_store.record(edit same, drill_id, report, member.account.id.value)
-  })
+fn report_knock(member: Member, edit tx: Tx, drill_id: Int, new: NewReport) -> Recorded {
+  access.check_is_overseer(member)
+  drills.check_open(edit tx, drill_id)
+  access.check_oversees(member, edit tx, drill_id, new.household_id)
+  tree_store.record(edit tx, drill_id, new.made_by(caller_id: none), member.account.id.value)
 }
