@@ -11,29 +11,15 @@ from pathlib import Path
 
 sys.dont_write_bytecode = True
 sys.path.append(str(Path(__file__).resolve().parent.parent / "test"))
-from full_register import HOUSEHOLDS, PORT, read_tree, running_server, send, timed
-from time_outs import due_time, wait_for_pause
-
-
-def register(count, max_calls):
-    home = {"name": "佐藤", "block_id": 1, "address": "1-2-3", "phone": "03", "languages": ["ja"]}
-    for _ in range(count):
-        send("POST", "/households", {**home, "max_calls": max_calls})
-
-
-def add_resident(id):
-    account = send("POST", "/accounts", {"name": "佐藤", "role": "resident", "household_id": id})
-    return send("POST", f"/accounts/{account['id']}/token")["token"]
-
-
-def start(confirmed_safe, call_seconds):
-    new_drill = {"name": "April", "confirmed_safe": confirmed_safe, "call_seconds": call_seconds}
-    return "/drills/%d" % send("POST", "/drills", new_drill)["id"]
+from support.service import (
+    HOUSEHOLDS, PORT, add_account, due_time, household, read_tree, running_server, send, start_drill,
+    timed, wait_for_pause,
+)
 
 
 def reports_in_time(tokens, early):
     """All of these callers report at once, this many seconds before they're due."""
-    drill = start(list(tokens), 20)
+    drill = start_drill(tokens, call_seconds=20)
     callees = {item.get("caller_id"): id for id, item in read_tree(drill).items()}
     due = due_time(drill, 1)
 
@@ -53,7 +39,7 @@ def reports_in_time(tokens, early):
 
 def refused_reports(households, token, has_keys):
     """The top is idle, while the last household keeps sending a report that's refused."""
-    drill = start([1], 5)
+    drill = start_drill([1], call_seconds=5)
     is_done = False
 
     def keep_reporting():
@@ -77,7 +63,7 @@ def refused_reports(households, token, has_keys):
 
 def load(callers, calls_each):
     """With no deadline, callers all begin at once, and each waits for a reply before the next call."""
-    drill = start(list(range(1, 401)), None)
+    drill = start_drill(range(1, 401))
     calls = [(item["caller_id"], id) for id, item in read_tree(drill).items() if "caller_id" in item]
 
     def make_calls(first):
@@ -92,13 +78,14 @@ def load(callers, calls_each):
 with running_server(PORT):
     send("POST", "/blocks", {"name": "一丁目"})
     for added, households in [(1000, 1000), (HOUSEHOLDS - 1000, HOUSEHOLDS)]:
-        register(added, 3)
+        for _ in range(added):
+            send("POST", "/households", household(["ja"], 3))
         for has_keys in [False, True]:
-            refused_reports(households, add_resident(households), has_keys)
+            refused_reports(households, add_account("resident", household_id=households), has_keys)
 
     for id in range(1, HOUSEHOLDS + 1):
         send("PATCH", f"/households/{id}", {"max_calls": 100 if id <= 400 else 0})
-    tokens = {id: add_resident(id) for id in range(1, 401)}
+    tokens = {id: add_account("resident", household_id=id) for id in range(1, 401)}
     for early in [5, 0.5]:
         reports_in_time(tokens, early)
     load(1000, 1)

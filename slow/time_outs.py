@@ -7,35 +7,20 @@ That's real time, so it needs the machine to itself. After `stet build`, run thi
 """
 import random
 import sys
-import time
 from concurrent.futures import ThreadPoolExecutor
-from datetime import datetime
 from pathlib import Path
 
 sys.dont_write_bytecode = True
 sys.path.append(str(Path(__file__).resolve().parent.parent / "test"))
-from full_register import (
-    CALLERS_AT_ONCE, PORT, check_rules, fill_register, read_tree, running_server, send, timed,
+from support.neighborhood import CALLERS_AT_ONCE, check_rules, fill_register
+from support.service import (
+    PORT, due_time, read_tree, running_server, send, start_drill, timed, wait_for_pause,
 )
-
-
-def due_time(drill, caller):
-    return datetime.fromisoformat(send("GET", f"{drill}/callers/{caller}/calls")["due_at"]).timestamp()
-
-
-def wait_for_pause(label, drill, caller, due):
-    while "paused" not in send("GET", f"{drill}/callers/{caller}/calls"):
-        assert time.time() < due + 5, label
-        time.sleep(0.05)
-    late = time.time() - due
-    print(f"{label}: paused {late:.2f} s after they were due", flush=True)
-    assert late >= 0
 
 
 def idle_top(register, top):
     """The top is idle while both copies are kept busy with knocks."""
-    new_drill = {"name": "April", "confirmed_safe": [top], "call_seconds": 3}
-    drill = "/drills/%d" % send("POST", "/drills", new_drill)["id"]
+    drill = start_drill([top], call_seconds=3)
     due = due_time(drill, top)
     doors = [id for id in register if register[id]["max_calls"] == 0]
     is_done = False
@@ -60,8 +45,7 @@ def idle_top(register, top):
 def idle_volunteers(register):
     """Every volunteer is reached, so all who have calls fall due together."""
     volunteers = {id for id in register if register[id]["max_calls"] > 0}
-    new_drill = {"name": "May", "confirmed_safe": list(volunteers)}
-    drill = "/drills/%d" % send("POST", "/drills", new_drill)["id"]
+    drill = start_drill(volunteers)
     busy = {id for id, item in read_tree(drill).items() if item["calls"] > 0}
     timed("set a deadline", lambda: send("PATCH", drill, {"call_seconds": 4}))
     wait_for_pause(f"{len(busy)} callers", drill, min(busy), due_time(drill, min(busy)))

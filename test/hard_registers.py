@@ -8,16 +8,11 @@ from pathlib import Path
 from string import ascii_lowercase
 
 sys.dont_write_bytecode = True
-from full_register import HOUSEHOLDS, PORT, running_server, send
+from support.service import HOUSEHOLDS, PORT, household, running_server, send, start_drill
 
 HALF = HOUSEHOLDS // 2
 MAX_CPU_SECONDS = 1.5  # Half of a request's limit.
 CODES = ["".join(letters) for letters in product(ascii_lowercase, repeat=3)]
-
-
-def household(languages, max_calls):
-    details = {"name": "佐藤", "block_id": 1, "address": "1-2-3", "phone": "03"}
-    return {**details, "languages": languages, "max_calls": max_calls}
 
 
 # Planning goes in rounds, and in each it searches the callers for every household that's waiting.
@@ -61,9 +56,9 @@ def cpu_seconds(server):
     return (int(user) + int(system)) / os.sysconf("SC_CLK_TCK")
 
 
-def post_with_time_to_spare(server, label, path, body=None):
+def with_time_to_spare(server, label, request):
     before = cpu_seconds(server)
-    reply = send("POST", path, body)
+    reply = request()
     used = cpu_seconds(server) - before
     print(f"{label}: {used:.2f} s of CPU time", flush=True)
     assert used < MAX_CPU_SECONDS, label
@@ -74,8 +69,7 @@ def start(server, label, homes, confirmed_safe):
     """Puts these households in the place of those registered, and returns the new drill's path."""
     with ThreadPoolExecutor(4) as pool:
         list(pool.map(lambda at: send("PATCH", f"/households/{at + 1}", homes[at]), range(HOUSEHOLDS)))
-    new_drill = {"name": label, "confirmed_safe": confirmed_safe}
-    return "/drills/%d" % post_with_time_to_spare(server, label, "/drills", new_drill)["id"]
+    return with_time_to_spare(server, label, lambda: start_drill(confirmed_safe))
 
 
 def run_drills(server):
@@ -89,7 +83,7 @@ def run_drills(server):
         reached = len(confirmed_safe)
         counts = {"reached": reached, "assigned": HOUSEHOLDS - reached, "door_knock": 0}
         assert send("GET", drill)["households"] == counts
-        post_with_time_to_spare(server, "  pausing its top", f"{drill}/callers/1/pause")
+        with_time_to_spare(server, "  pausing its top", lambda: send("POST", f"{drill}/callers/1/pause"))
         send("POST", f"{drill}/end")
 
 
