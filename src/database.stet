@@ -173,6 +173,8 @@ pub Migrations is db.Schema {
         create index drill_by_next_due_at on drill (next_due_at, id) where next_due_at is not null
         """,
     ),
+    // Time-outs once ran on the job library, and nothing uses its tables now. But existing
+    // databases have run this, and a step that has shipped stays in the list.
     jobs_sql.create_calls_table,
   ]
 }

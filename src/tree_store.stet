@@ -147,7 +147,8 @@ fn does_not_fit() -> error.Error {
   error.conflict("That doesn't fit the calls in the open drill.", code: "drill_open")
 }
 
-// Every change reads the whole tree, so two that overlap conflict, and one of them runs again.
+// One copy of the service makes its changes in turn, but another copy's may overlap them. Each
+// reads the whole tree, so the two then conflict, and one of them runs again.
 fn load(edit tx: Tx, drill_id: Int) -> Tree {
   rows = tx.all<Loaded>("""
     select id, block_id, languages, max_calls, needs_assistance, status, caller_id, calls, tier,
