@@ -1,6 +1,6 @@
 // A neighborhood's calling tree, as an HTTP API on Postgres. Any number of copies can share the
 // database. database.stet has the tables, and access/roles.stet says who may do what. NOTES.md
-// lists the rules that must always hold, and README.md says what keeps each of them.
+// lists the rules that must always hold, and README.md says what's proved of them.
 
 import cores
 import keys
