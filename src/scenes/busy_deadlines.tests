@@ -91,29 +91,51 @@ test "a report that waits too long gets 503, and runs again with its key" {
   })
 }
 
+// No token can be looked up for eight seconds. The admin's needn't be.
+fn hold_up_sign_ins() {
+  with db.Pool = db.new_pool(), Db = test_db.of_scene() {
+    db.transaction_no_retry(tx => {
+      _ = tx.execute_and_count("lock table account")
+      for _ in 0..8 {
+        _ = tasks.sleep(1s)
+        _ = tx.one<Int>("select 1")
+      }
+    })
+  }
+}
+
 test "a report that arrives in time is taken, though its token can't be looked up until later" {
   with_server(() => {
     due = start_callers(2)
     sato = add_resident("sato", 2)
     wait_until(due - 2s)
-    (_, status) = tasks.all(
-      () => with db.Pool = db.new_pool(), Db = test_db.of_scene() {
-        db.transaction_no_retry(tx => {
-          _ = tx.execute_and_count("lock table account")
-          for _ in 0..8 {
-            _ = tasks.sleep(1s)
-            _ = tx.one<Int>("select 1")
-          }
-        })
-      },
-      () => {
-        wait_until(due - 1s)
-        call(sato, 2, 4, "safe").status()
-      },
-    )
+    (_, status) = tasks.all(hold_up_sign_ins, () => {
+      wait_until(due - 1s)
+      call(sato, 2, 4, "safe").status()
+    })
 
     wait(5s)
     expect status == 200 and shown_pauses() == "overdue - - -"
+  })
+}
+
+test "the wait for its token doesn't send a report to the back of the line" {
+  with_server(() => {
+    abe = start_pair()
+    _ = tasks.all(
+      hold_up_sign_ins,
+      () => {
+        wait(1s)
+        expect call(abe, 1, 2, "safe").status() == 200
+      },
+      () => {
+        wait(2s)
+        expect tasks.map_index(4, _ => knock(admin(), 1, "safe").status()) == [200, 200, 200, 200]
+      },
+    )
+
+    // One knock may begin between the end of the report's sign-in and the reading of its body.
+    expect listed(admin().get("/drills/1/reports")) is [1, 2, 1, 1, 1, 1] | [1, 1, 2, 1, 1, 1]
   })
 }
 
